@@ -1,0 +1,127 @@
+// Reads one of a feed's CSV files, and keeps a list of the rows that are wrong.
+import csv
+import system
+
+// `rows` counts the rows with the same mistake, and `line` is the first of them.
+pub data Problem { file: Text, line: Int, message: Text, rows: Int = 1 }
+pub type Problems { by_message: Map<(Text, Text), Problem> }
+
+pub fn Problems.new() -> Problems { Problems { by_message: Map() } }
+
+pub fn Problems.add(edit self, file: Str, line: Int, message: Str) {
+  first = Problem { file, line, message, rows: 0 }
+  edit problem = @by_message.get_or_insert((first.file, first.message), first)
+  problem.line = min(problem.line, line)
+  problem.rows += 1
+}
+
+pub fn Problems.list(self) -> List<Problem> {
+  @by_message.values().sorted_by(problem => (problem.file[..], problem.line))
+}
+
+// The failure for a feed that can't be checked at all.
+pub data Unreadable { message: Text }
+
+// The failure for a row that has to be left out.
+pub data BadRow { message: Text }
+
+pub type Row { reader: csv.LineReader, columns: List<Text> = [], complaints: List<Text> = [] }
+
+pub fn Row.line(self) -> Int { @reader.line }
+
+// A cell is blank if the file doesn't have its column.
+pub fn Row.cell(self, column: Str) -> Str {
+  position = @columns.find_where(name => name == column) else return ""
+  (@reader.row.get(position) else return "").trim()
+}
+
+pub fn Row.required(self, column: Str) -> Str {
+  text = @cell(column)
+  if text.is_empty() { fail BadRow { message: "{column} is blank" } }
+  text
+}
+
+// Says what's wrong with a cell, as in `stop_lat "north" isn't a latitude`.
+pub fn Row.mistake(self, column: Str, what: Str) -> BadRow {
+  BadRow { message: "{column} \"{@cell(column)}\" {what}" }
+}
+
+pub fn Row.whole_number(self, column: Str) -> u64 {
+  @required(column).to_u64() else fail @mistake(column, "isn't a whole number")
+}
+
+// Reports a mistake in a row that's still of some use.
+pub fn Row.complain(edit self, mistake: BadRow) { @complaints.push(mistake.message) }
+
+// Returns false for a line with nothing in its cells.
+fn Row.load(edit self, line: [u8]) -> Bool {
+  without_cr = line.strip_suffix("\r") else line
+  var outcome = if without_cr.utf8() is some(text) {
+    @reader.add_line(text)
+  } else {
+    @complain(BadRow { message: "the row isn't UTF-8" })
+    @reader.add_line(without_cr.utf8_lossy())
+  }
+
+  // GTFS has no line breaks in cells, so a quote that's left open spoils only its own line.
+  if @reader.is_mid_row() { outcome = @reader.end() }
+  match outcome {
+    :row => @reader.row.any(cell => not cell.is_blank())
+    :need_input => false
+    :invalid(reason) => fail BadRow { message: "{reason.message()}" }
+  }
+}
+
+fn Row.check_width(edit self) {
+  cells = @reader.row.size
+  if cells < @columns.size {
+    @complain(BadRow { message: "the row has fewer cells than the header" })
+  } else if @reader.row[@columns.size..].any(cell => not cell.is_blank()) {
+    fail BadRow { message: "the row has more cells than the header" }
+  }
+}
+
+fn Row.use_as_header(edit self, file: Str, required_columns: [Str]) {
+  @columns = @reader.row.map(name => name.trim().lower_ascii())
+  for column in required_columns {
+    count = @columns.count(name => name == column)
+    if count == 0 { fail Unreadable { message: "{file} has no column {column}" } }
+    if count > 1 {
+      fail Unreadable { message: "{file} has the column {column} twice" }
+    }
+  }
+}
+
+// Calls `handle` for each row. A row that's damaged, or that it refuses, is added to the problems.
+pub fn each_row(
+  file: Str,
+  contents: [u8],
+  required_columns: [Str],
+  edit problems: Problems,
+  handle: fn(edit Row) fails BadRow,
+) {
+  options = csv.Options {
+    leniency: csv.Leniency { quotes: :allow_stray, trim_around_quotes: true },
+    max_row_bytes: system.no_limit,
+  }
+
+  var row = Row { reader: csv.line_reader_with(options) }
+  for line in contents.split('\n') {
+    if row.columns.is_empty() {
+      is_filled = row.load(line) catch e { fail Unreadable { message: "{file}: {e.message}" } }
+      if is_filled { row.use_as_header(file, required_columns) }
+    } else {
+      {
+        if row.load(line) {
+          row.check_width()
+          handle(edit row)
+        }
+      } catch e {
+        row.complain(e)
+      }
+    }
+
+    for message in row.complaints { problems.add(file, row.line(), message) }
+    row.complaints.clear()
+  }
+}

@@ -1,0 +1,41 @@
+// Returns each row's id and number, and then each problem.
+fn read(contents: [u8]) -> List<Text> {
+  var problems = Problems.new(), lines = List<Text>()
+  each_row("a.txt", contents, ["id"], edit problems, (edit row) => {
+    lines.push("{row.required("id")}={row.whole_number("n")}")
+  })
+
+  lines + problems.list().map(problem => "line {problem.line} x{problem.rows}: {problem.message}")
+}
+
+test "columns are found by name, however a spreadsheet saved them" {
+  expect read("\u{feff}N, id ,other\r\n1, a ,\r\n\r\n,,\r\n2,\"b,c\",x") == ["a=1", "b,c=2"]
+  expect read("").is_empty()
+}
+
+test "a bad row is reported, and the rest are read" {
+  expect read("id,n\n\"a,1\nb,2\n,3\nc,4,5\nd,-1\ne,6,\n") == [
+    "b=2",
+    "e=6",
+    "line 2 x1: a quote isn't closed",
+    "line 4 x1: id is blank",
+    "line 5 x1: the row has more cells than the header",
+    "line 6 x1: n \"-1\" isn't a whole number",
+  ]
+}
+
+test "a row that's short or isn't UTF-8 is reported, and still read" {
+  expect read("id,n,x\na,1") == ["a=1", "line 2 x1: the row has fewer cells than the header"]
+  expect read(concat(["id,n\na", [u8(0xe9)], ",1"]))
+    == ["a\u{fffd}=1", "line 2 x1: the row isn't UTF-8"]
+}
+
+test "a mistake that's repeated is listed once" {
+  expect read("id,n\n\na,x\nb,x\nc,x\n") == ["line 3 x3: n \"x\" isn't a whole number"]
+}
+
+test "a file with a bad header can't be read" {
+  expect read("name,n\n") fails Unreadable { message: "a.txt has no column id" }
+  expect read("id,id\n") fails Unreadable { message: "a.txt has the column id twice" }
+  expect read("\"id\n") fails Unreadable { message: "a.txt: a quote isn't closed" }
+}
