@@ -1,0 +1,21 @@
+// One operator's schedule, with its ids resolved.
+import ./clock { Time }
+import ./geo
+import ./sheet
+
+pub type StopId = index of Feed.stops
+pub type TripId = index of Feed.trips
+
+pub data Stop { id: Text, name: Text, position: geo.Point }
+pub data Times { arrival: Time, departure: Time }
+
+// A stop between two timing points may have no times.
+pub data Call { stop: StopId, times: Times? }
+
+pub data Trip {
+  id: Text,
+  route: Text,
+  calls: List<Call> = [],  // These are in travel order.
+}
+
+pub data Feed { stops: List<Stop> = [], trips: List<Trip> = [], problems: List<sheet.Problem> = [] }

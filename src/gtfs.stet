@@ -1,0 +1,172 @@
+// Builds a Feed from GTFS files. A row that's wrong is reported, and the rest is still read.
+import ./clock
+import ./feed { Call, Feed, Stop, StopId, Times, Trip, TripId }
+import ./geo
+import ./sheet { BadRow, Problems, Row }
+
+pub table File | is_required: Bool | columns: Str {
+  stops        | true              | "stop_id stop_lat stop_lon"
+  trips        | true              | "route_id trip_id"
+  stop_times   | true              | "trip_id arrival_time departure_time stop_id stop_sequence"
+}
+
+pub fn File.file_name(self) -> Text { "{@name}.txt" }
+
+// The contents of the files that a feed has.
+pub type Files = Map<File, List<u8>>
+
+// A stop whose position can't be read has no StopId. It's reported once, and its calls are left
+// out.
+type StopIds = Map<Text, StopId?>
+
+// A row of stop_times.txt, before it's put in order.
+data CallRow { sequence: u64, line: Int, stop: StopId?, times: (clock.Written, clock.Written)? }
+
+pub fn read(files: Files) -> Feed {
+  var schedule = Feed {}, problems = Problems.new()
+  stop_ids = read_stops(files, edit schedule, edit problems)
+  (trip_ids, trip_lines) = read_trips(files, edit schedule, edit problems)
+  var rows = read_call_rows(files, stop_ids, trip_ids, edit problems)
+  for index, edit trip in schedule.trips {
+    rows[index].sort_by(row => row.sequence)
+    if incompleteness(rows[index]) is some(what) {
+      problems.add(File.trips.file_name(), trip_lines[index], "trip \"{trip.id}\" {what}")
+    }
+
+    trip.calls = calls_of(trip.id, rows[index], edit problems)
+  }
+
+  if schedule.trips.is_empty() {
+    problems.add(File.trips.file_name(), 1, "there are no trips")
+  }
+
+  schedule.problems = problems.list()
+  schedule
+}
+
+fn each_row(files: Files, file: File, edit problems: Problems, handle: fn(edit Row) fails BadRow) {
+  if files.get(file) is some(contents) {
+    sheet.each_row(file.file_name(), contents, file.columns.words().list(), edit problems, handle)
+  } else if file.is_required {
+    fail sheet.Unreadable { message: "{file.file_name()} is missing" }
+  }
+}
+
+fn new_id<T>(row: Row, column: Str, known: Map<Text, T>) -> Text {
+  id = row.required(column)
+  if known.has(id) { fail row.mistake(column, "is used twice") }
+  id
+}
+
+fn look_up<T: Plain>(row: Row, column: Str, known: Map<Text, T>, file: File) -> T {
+  known.get(row.required(column)) else fail row.mistake(column, "isn't in {file.file_name()}")
+}
+
+fn degrees(row: Row, column: Str, limit: F64) -> F64 {
+  if row.required(column).to_float() is some(value) and -limit <= value <= limit { return value }
+  fail row.mistake(column, "isn't a number from {-limit} to {limit}")
+}
+
+fn position(row: Row, latitude: Str, longitude: Str) -> geo.Point {
+  geo.Point(degrees(row, latitude, 90.0), degrees(row, longitude, 180.0))
+}
+
+fn read_stops(files: Files, edit schedule: Feed, edit problems: Problems) -> StopIds {
+  var ids = StopIds()
+  each_row(files, :stops, edit problems, (edit row) => {
+    id = new_id(row, "stop_id", ids)
+
+    // A place inside a station needs no position, and no bus calls there.
+    if row.cell("location_type") is "3" | "4" { return }
+
+    ids[id] = none
+    stop = Stop { id, name: row.cell("stop_name"), position: position(row, "stop_lat", "stop_lon") }
+    schedule.stops.push(stop)
+    ids[id] = StopId.at(schedule.stops, schedule.stops.size - 1)
+  })
+
+  ids
+}
+
+// Also returns the line that each trip is on.
+fn read_trips(
+  files: Files,
+  edit schedule: Feed,
+  edit problems: Problems,
+) -> (Map<Text, TripId>, List<Int>) {
+  var ids = Map<Text, TripId>(), lines = List<Int>()
+  each_row(files, :trips, edit problems, (edit row) => {
+    id = new_id(row, "trip_id", ids)
+    schedule.trips.push(Trip { id, route: row.cell("route_id") })
+    ids[id] = TripId.at(schedule.trips, schedule.trips.size - 1)
+    lines.push(row.line())
+  })
+
+  (ids, lines)
+}
+
+fn time_in(edit row: Row, column: Str) -> clock.Written? {
+  if row.cell(column).is_empty() { return none }
+  time = clock.parse(row.cell(column))
+  if time is none { row.complain(row.mistake(column, "isn't a time")) }
+  time
+}
+
+// Returns each trip's rows, as they come in the file.
+fn read_call_rows(
+  files: Files,
+  stop_ids: StopIds,
+  trip_ids: Map<Text, TripId>,
+  edit problems: Problems,
+) -> List<List<CallRow>> {
+  var rows = List.filled(trip_ids.size, List<CallRow>())
+  each_row(files, :stop_times, edit problems, (edit row) => {
+    trip = look_up(row, "trip_id", trip_ids, :trips)
+    sequence = row.whole_number("stop_sequence")
+    stop = look_up(row, "stop_id", stop_ids, :stops) catch e {
+      row.complain(e)
+      none
+    }
+
+    times = match (time_in(edit row, "arrival_time"), time_in(edit row, "departure_time")) {
+      (some(arrival), some(departure)) => some((arrival, departure))
+      (some(only), none) | (none, some(only)) => some((only, only))
+      (none, none) => none
+    }
+
+    rows[Int(trip)].push(CallRow { sequence, line: row.line(), stop, times })
+  })
+
+  rows
+}
+
+fn incompleteness(rows: [CallRow]) -> Str? {
+  if rows.size < 2 { return "has fewer than two stops" }
+  if rows[0].times is none { return "has no time at its first stop" }
+  if rows[rows.size - 1].times is none { return "has no time at its last stop" }
+  none
+}
+
+// Takes a trip's rows in order, and puts their times on its service day.
+fn calls_of(trip: Str, rows: [CallRow], edit problems: Problems) -> List<Call> {
+  var calls = List<Call>(), first: clock.Time? = none, previous: clock.Time = 0
+  for index, row in rows {
+    if index > 0 and rows[index - 1].sequence == row.sequence {
+      message = "trip \"{trip}\" has stop_sequence {row.sequence} twice"
+      problems.add(File.stop_times.file_name(), row.line, message)
+      continue
+    }
+
+    var times: Times? = none
+    if row.times is some((written_arrival, written_departure)) {
+      start = first else written_arrival
+      arrival = clock.on_service_day(start, previous, written_arrival)
+      departure = clock.on_service_day(start, arrival, written_departure)
+      (first, previous, times) = (start, departure, Times { arrival, departure })
+    }
+
+    if row.stop is some(stop) { calls.push(Call { stop, times }) }
+  }
+
+  calls
+}

@@ -1,0 +1,49 @@
+// Small feeds for the tests. They lie on the equator, so that places can be given in meters.
+import ./feed { Feed }
+import ./gtfs { File }
+
+const meters_per_degree = 111_194.926_644_558_73
+
+// Writes a latitude and a longitude.
+pub fn coordinates(east: Int, north: Int) -> Text {
+  "{F64(north) / meters_per_degree},{F64(east) / meters_per_degree}"
+}
+
+pub data Sample { files: Map<File, Text> }
+
+pub fn Sample.new() -> Sample {
+  Sample {
+    files: Map.of_pairs([
+      (File.stops, "stop_id,stop_name,stop_lat,stop_lon\n"),
+      (File.trips, "route_id,trip_id\n"),
+      (File.stop_times, "trip_id,stop_sequence,stop_id,arrival_time,departure_time\n"),
+    ]),
+  }
+}
+
+pub fn Sample.row(edit self, file: File, row: Str) { @files.get_or_insert(file, "").add("{row}\n") }
+
+pub fn Sample.stop(edit self, id: Str, east: Int, north: Int = 0) {
+  @row(:stops, "{id},,{coordinates(east, north)}")
+}
+
+// `calls` is like "A@8:00 B C@8:10-8:12", where B has no time, and the bus waits at C.
+pub fn Sample.trip(edit self, id: Str, calls: Str) {
+  @row(:trips, "1,{id}")
+  for sequence, call in calls.words().list() {
+    (stop, times) = call.cut('@')
+    (arrival, departure) = (times else "").cut('-')
+    @row(:stop_times, "{id},{sequence},{stop},{arrival},{departure else arrival}")
+  }
+}
+
+pub fn Sample.read(self) -> Feed {
+  gtfs.read(Map.of_pairs(@files.map((file, text) => (file, copy text.bytes))))
+}
+
+// Five stops, A to E, that are a kilometer apart on a straight road.
+pub fn main_street() -> Sample {
+  var sample = Sample.new()
+  for index, id in ["A", "B", "C", "D", "E"] { sample.stop(id, index * 1000) }
+  sample
+}
