@@ -1,9 +1,23 @@
 // Runs every check on one feed.
-import ./feed { Feed }
+import ./faults { Fault, Faults }
+import ./feed { Feed, TripId }
+import ./placing
+import ./running
 import ./sheet
+import ./speed
 
-pub data Findings { problems: List<sheet.Problem> }
+pub data Limits { max_speed: speed.Kmh }
 
-pub fn Findings.count(self) -> Int { @problems.size }
+pub data Findings { problems: List<sheet.Problem>, faults: List<Fault> }
 
-pub fn findings(schedule: Feed) -> Findings { Findings { problems: schedule.problems } }
+pub fn Findings.count(self) -> Int { @problems.size + @faults.size }
+
+pub fn findings(schedule: Feed, limits: Limits) -> Findings {
+  var found = Faults.new()
+  for id: TripId, trip in schedule.trips {
+    places = placing.along_straight_lines(schedule, trip.calls.map(call => call.stop))
+    running.check(id, trip.calls, places, limits.max_speed, edit found)
+  }
+
+  Findings { problems: schedule.problems, faults: found.list() }
+}

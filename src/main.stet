@@ -7,14 +7,20 @@ import ./feed { Feed }
 import ./gtfs
 import ./report
 import ./sheet
+import ./speed
 
 type Folders = List<cli.File> where it.size > 0
 
 // Finds impossible speeds, stops out of order and vehicles due in two places at once.
 // Each FOLDER holds one operator's GTFS files, unzipped.
-data Options { folders: Folders }
+data Options {
+  folders: Folders,
+  max_speed: speed.Kmh = 120,  // the fastest that a bus can go, in km/h
+}
 
-Options is cli.Cli { folders as "FOLDER" }
+Options is cli.Cli { folders as "FOLDER", max_speed as "--max-speed KMH" }
+
+fn Options.limits(self) -> check.Limits { check.Limits { max_speed: @max_speed } }
 
 // A run's exit code is that of its worst outcome.
 table Outcome | exit_code: u8 {
@@ -45,7 +51,7 @@ fn complain(outcome: Outcome, message: Str) -> Outcome {
   outcome
 }
 
-fn check_folder(folder: cli.File, separator: Str) -> Outcome {
+fn check_folder(folder: cli.File, options: Options, separator: Str) -> Outcome {
   name = "{folder}"
   schedule = load(folder.path()) catch e {
     return match e {
@@ -54,7 +60,7 @@ fn check_folder(folder: cli.File, separator: Str) -> Outcome {
     }
   }
 
-  findings = check.findings(schedule)
+  findings = check.findings(schedule, options.limits())
   io.write_stdout(separator + report.text(name, schedule, findings)) catch e {
     return complain(:output_lost, "the report is incomplete: {e}")
   }
@@ -66,7 +72,7 @@ fn main() -> u8 {
   options = cli.read<Options>("buscheck") catch e { return cli.report(e) }
   var exit_code = Outcome.clean.exit_code, has_printed = false
   for folder in options.folders {
-    outcome = check_folder(folder, if has_printed { "\n" } else { "" })
+    outcome = check_folder(folder, options, if has_printed { "\n" } else { "" })
     exit_code = max(exit_code, outcome.exit_code)
     match outcome {
       :clean | :findings => has_printed = true

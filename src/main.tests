@@ -61,6 +61,14 @@ test "a feed that can't be read exits with 2, and the others are still checked" 
   })
 }
 
+test "--max-speed sets the limit" with scenarios {
+  with_feeds([("north", clean_feed())], () => {
+    expect run_command("north --max-speed 18").exit_code == 0
+    expect run_command("north --max-speed 17").stdout.contains("needs at least 18 km/h")
+    expect run_command("north --max-speed 0").exit_code == 2
+  })
+}
+
 test "a wrong command line exits with 2" with scenarios {
   with_feeds([], () => {
     expect run_command("").exit_code == 2

@@ -1,7 +1,9 @@
 // Puts findings into words.
 import printf
 import ./check { Findings }
-import ./feed { Feed }
+import ./clock
+import ./faults { Fault, Run }
+import ./feed { Feed, StopId }
 import ./sheet
 
 pub fn text(name: Str, schedule: Feed, findings: Findings) -> Text {
@@ -11,6 +13,8 @@ pub fn text(name: Str, schedule: Feed, findings: Findings) -> Text {
     lines += ["", "In the files"]
     for problem in findings.problems { lines.push("  {problem_line(problem)}") }
   }
+
+  for fault in findings.faults { lines += [""] + fault_lines(schedule, fault) }
 
   printable(lines)
 }
@@ -23,4 +27,36 @@ fn printable(lines: [Text]) -> Text {
 fn problem_line(problem: sheet.Problem) -> Text {
   others = if problem.rows > 1 { " (and {(problem.rows - 1).with_noun("more row")})" } else { "" }
   "{problem.file} line {problem.line}: {problem.message}{others}"
+}
+
+fn stop_label(schedule: Feed, id: StopId) -> Text {
+  stop = schedule.stops[id]
+  if stop.name.is_empty() { stop.id } else { "{stop.name} ({stop.id})" }
+}
+
+fn run_text(run: Run) -> Text {
+  times = "from {clock.show(run.leaves)} to {clock.show(run.arrives)}"
+  "{run.meters.with_commas()} m {times} needs at least {run.needed_speed().with_commas()} km/h"
+}
+
+// Says what's wrong, and then which trips it's wrong in.
+fn fault_lines(schedule: Feed, fault: Fault) -> List<Text> {
+  first = stop_label(schedule, fault.stops[0])
+  last = stop_label(schedule, fault.stops[fault.stops.size - 1])
+  place = if fault.stops.size == 1 { "at {first}" } else { "from {first} to {last}" }
+  what = match fault.evidence {
+    :too_fast(run) => "Too fast {place}: {run_text(run)}"
+    :time_goes_back(from, to) => "Time goes back {place}: {clock.show(from)}, then {clock.show(to)}"
+  }
+
+  ["  {what}", "    {trips_text(schedule, fault)}"]
+}
+
+fn trips_text(schedule: Feed, fault: Fault) -> Text {
+  var routes = fault.trips.map(trip => schedule.trips[trip].route).sorted()
+  routes.dedup()
+  others = fault.trips.size - 1
+  more = if others > 0 { " and {others.with_noun("more trip")}" } else { "" }
+  noun = if routes.size == 1 { "route" } else { "routes" }
+  "trip {schedule.trips[fault.worst_trip].id}{more}, on {noun} {routes.join(", ")}"
 }

@@ -1,6 +1,8 @@
 // Small feeds for the tests. They lie on the equator, so that places can be given in meters.
+import ./check
 import ./feed { Feed }
 import ./gtfs { File }
+import ./report
 
 const meters_per_degree = 111_194.926_644_558_73
 
@@ -39,6 +41,16 @@ pub fn Sample.trip(edit self, id: Str, calls: Str) {
 
 pub fn Sample.read(self) -> Feed {
   gtfs.read(Map.of_pairs(@files.map((file, text) => (file, copy text.bytes))))
+}
+
+// At 60 km/h, a bus covers a kilometer in each minute.
+pub const limits = check.Limits { max_speed: 60 }
+
+// Returns the report's lines, without its first line, its blank lines and its indents.
+pub fn Sample.report(self) -> List<Text> {
+  schedule = @read()
+  lines = report.text("sample", schedule, check.findings(schedule, limits)).lines()
+  lines[1..].filter(line => not line.is_empty()).map(line => "{line.trim()}")
 }
 
 // Five stops, A to E, that are a kilometer apart on a straight road.

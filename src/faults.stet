@@ -1,0 +1,51 @@
+// What can be wrong on a stretch of road. A fault that many trips share is kept once.
+import ./clock { Time }
+import ./feed { StopId, TripId }
+import ./speed
+
+pub data Run { meters: Int, leaves: Time, arrives: Time } where leaves <= arrives
+
+pub fn Run.needed_speed(self) -> Int { speed.needed(@meters, @arrives - @leaves) }
+
+pub type Evidence = too_fast(Run) | time_goes_back(from: Time, to: Time)
+
+type Kind = too_fast | time_goes_back
+
+fn Evidence.kind(self) -> Kind {
+  match self {
+    :too_fast(_) => :too_fast
+    :time_goes_back(_, _) => :time_goes_back
+  }
+}
+
+// This only compares faults of one kind.
+fn Evidence.severity(self) -> Int {
+  match self {
+    :too_fast(run) => run.needed_speed()
+    :time_goes_back(from, to) => from - to
+  }
+}
+
+pub data Fault {
+  stops: List<StopId>,  // These are in travel order.
+  trips: Set<TripId>,
+  worst_trip: TripId,
+  evidence: Evidence,  // This is the worst trip's.
+}
+
+pub type Faults { by_place: Map<(Kind, List<StopId>), Fault> }
+
+pub fn Faults.new() -> Faults { Faults { by_place: Map() } }
+
+pub fn Faults.add(edit self, stops: [StopId], trip: TripId, evidence: Evidence) {
+  edit fault = @by_place.get_or_insert_by((evidence.kind(), copy stops), () => {
+    Fault { stops: copy stops, trips: Set(), worst_trip: trip, evidence }
+  })
+
+  fault.trips.add(trip)
+  if evidence.severity() > fault.evidence.severity() {
+    (fault.worst_trip, fault.evidence) = (trip, evidence)
+  }
+}
+
+pub fn Faults.list(self) -> List<Fault> { @by_place.values() }
