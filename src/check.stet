@@ -1,16 +1,17 @@
 // Runs every check on one feed.
-import ./faults { Fault, Faults }
+import ./faults { Faults }
 import ./feed { Feed, TripId }
 import ./placing
 import ./running
 import ./sheet
 import ./speed
+import ./stretches { Stretch }
 
 pub data Limits { max_speed: speed.Kmh }
 
-pub data Findings { problems: List<sheet.Problem>, faults: List<Fault> }
+pub data Findings { problems: List<sheet.Problem>, stretches: List<Stretch> }
 
-pub fn Findings.count(self) -> Int { @problems.size + @faults.size }
+pub fn Findings.count(self) -> Int { @problems.size + @stretches.size }
 
 pub fn findings(schedule: Feed, limits: Limits) -> Findings {
   var found = Faults.new()
@@ -19,5 +20,5 @@ pub fn findings(schedule: Feed, limits: Limits) -> Findings {
     running.check(id, trip.calls, places, limits.max_speed, edit found)
   }
 
-  Findings { problems: schedule.problems, faults: found.list() }
+  Findings { problems: schedule.problems, stretches: stretches.group(found.list()) }
 }

@@ -5,6 +5,7 @@ import ./clock
 import ./faults { Fault, Run }
 import ./feed { Feed, StopId }
 import ./sheet
+import ./stretches { Stretch }
 
 pub fn text(name: Str, schedule: Feed, findings: Findings) -> Text {
   count = if findings.count() == 0 { "no findings" } else { findings.count().with_noun("finding") }
@@ -14,7 +15,10 @@ pub fn text(name: Str, schedule: Feed, findings: Findings) -> Text {
     for problem in findings.problems { lines.push("  {problem_line(problem)}") }
   }
 
-  for fault in findings.faults { lines += [""] + fault_lines(schedule, fault) }
+  for stretch in findings.stretches {
+    lines += ["", heading(schedule, stretch)]
+    for fault in stretch.faults { lines += fault_lines(schedule, fault) }
+  }
 
   printable(lines)
 }
@@ -32,6 +36,13 @@ fn problem_line(problem: sheet.Problem) -> Text {
 fn stop_label(schedule: Feed, id: StopId) -> Text {
   stop = schedule.stops[id]
   if stop.name.is_empty() { stop.id } else { "{stop.name} ({stop.id})" }
+}
+
+fn heading(schedule: Feed, stretch: Stretch) -> Text {
+  stops = stretch.likeliest_stops()
+  named = stops.first_items(3).map(stop => stop_label(schedule, stop)).join(", ")
+  more = if stops.size > 3 { " and {(stops.size - 3).with_noun("more stop")}" } else { "" }
+  "Around {named}{more}: {stretch.trip_count().with_noun("trip")}"
 }
 
 fn run_text(run: Run) -> Text {
