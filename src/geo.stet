@@ -22,3 +22,54 @@ pub fn Point.meters_to(self, other: Point) -> F64 {
 pub fn whole_meters(meters: F64) -> Int {
   meters.round().to_int() else panic("a distance on the Earth is finite")
 }
+
+// A drawn route. `along` has the distance to each point from the first.
+pub type Line { points: List<Point>, along: List<F64> } where points.size == along.size >= 2
+
+// Returns none unless there are at least two different points.
+pub fn Line.through(drawn: [Point]) -> Line? {
+  var points = List<Point>(), along = List<F64>(), meters = 0.0
+  for point in drawn {
+    if points.last() is some(previous) {
+      if (point.direction - previous.direction).length_squared() == 0.0 { continue }
+      meters += previous.meters_to(point)
+    }
+
+    points.push(point)
+    along.push(meters)
+  }
+
+  if points.size < 2 { none } else { Line { points, along } }
+}
+
+// A place where a line stops coming closer to a point, in meters along the line and from the point.
+pub data Pass { along: Int, offset: Int }
+
+// Returns every pass, near or far, in order along the line. There's always at least one, and a loop
+// has one for each time that it comes by.
+pub fn Line.passes(self, point: Point) -> List<Pass> {
+  var passes = List<Pass>(), is_approaching = true
+  for index in 0..@points.size - 1 {
+    start = @points[index].direction
+    step = @points[index + 1].direction - start
+    share = (point.direction - start).dot(step) / step.length_squared()
+    if share < 1.0 and (share > 0.0 or is_approaching) {
+      // A long step cuts under the ground, but only the direction of this vector matters.
+      nearest = Point { direction: start + step.scale(max(share, 0.0)) }
+      passes.push(@pass_at(index, nearest, point))
+    }
+
+    is_approaching = share >= 1.0
+  }
+
+  last = @points.size - 1
+  if is_approaching { passes.push(@pass_at(last, @points[last], point)) }
+  passes
+}
+
+fn Line.pass_at(self, index: Int, nearest: Point, point: Point) -> Pass {
+  Pass {
+    along: whole_meters(@along[index] + @points[index].meters_to(nearest)),
+    offset: whole_meters(nearest.meters_to(point)),
+  }
+}

@@ -7,3 +7,55 @@ test "distances match known ones" {
   expect distance(Point(0.0, 179.995), Point(0.0, -179.995)) == 1112
   expect distance(Point(90.0, 0.0), Point(-90.0, 0.0)) == 20_015_087
 }
+
+fn at(east: Int, north: Int) -> Point { Point(F64(north) / 111_194.927, F64(east) / 111_194.927) }
+
+fn passes_of(corners: [(Int, Int)], east: Int, north: Int) -> List<(Int, Int)> {
+  line = Line.through(corners.map(corner => at(corner.0, corner.1))) else panic("it's a line")
+  line.passes(at(east, north)).map(pass => (pass.along, pass.offset))
+}
+
+test "a straight line passes a point once, even at a corner or beyond an end" {
+  road = [(0, 0), (500, 0), (500, 0), (1000, 0)]
+  expect passes_of(road, 300, 20) == [(300, 20)]
+  expect passes_of(road, 500, 0) == [(500, 0)]
+  expect passes_of(road, -30, 40) == [(0, 50)]
+  expect passes_of(road, 1030, -40) == [(1000, 50)]
+}
+
+test "a loop passes its corner twice" {
+  lasso = [(0, 0), (2000, 0), (2000, 1000), (1000, 1000), (1000, -1000)]
+  expect passes_of(lasso, 1005, 10).filter(pass => pass.1 < 100) == [(1005, 10), (4990, 5)]
+  expect passes_of([(0, 0), (1000, 0), (0, 0)], 400, 10) == [(400, 10), (1600, 10)]
+}
+
+test "a long step follows the ground, and can cross the 180th meridian" {
+  expect passes_of([(0, 0), (100_000, 0)], 50_000, 0) == [(50_000, 0)]
+  line = Line.through([Point(0.0, 179.99), Point(0.0, -179.99)]) else panic("it's a line")
+  expect line.passes(Point(0.0, 180.0)) == [Pass { along: 1112, offset: 0 }]
+}
+
+expect Line.through([at(5, 5), at(5, 5)]) is none
+
+type Near = Int where -200 <= it <= 200
+type Corners = List<(Near, Near)> where it.size <= 6
+
+test "the nearest pass is as near as any spot on the line" (
+  more: Corners,
+  east: Near,
+  north: Near,
+) {
+  corners = [(-201, 0), (0, 201)] + more.map(corner => (Int(corner.0), Int(corner.1)))
+  var nearest = F64.infinity()
+  for index in 1..corners.size {
+    ((x0, y0), (x1, y1)) = (corners[index - 1], corners[index])
+    for step in 0..=1000 {
+      x = F64(x0 - east) + F64((x1 - x0) * step) / 1000.0
+      y = F64(y0 - north) + F64((y1 - y0) * step) / 1000.0
+      nearest = min(nearest, (x * x + y * y).sqrt())
+    }
+  }
+
+  found = passes_of(corners, east, north).map(pass => pass.1).min() else panic("there's a pass")
+  expect (F64(found) - nearest).abs() < 1.0
+}
