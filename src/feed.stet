@@ -4,9 +4,11 @@ import ./geo
 import ./sheet
 
 pub type StopId = index of Feed.stops
+pub type ShapeId = index of Feed.shapes
 pub type TripId = index of Feed.trips
 
 pub data Stop { id: Text, name: Text, position: geo.Point }
+pub data Shape { id: Text, line: geo.Line }
 pub data Times { arrival: Time, departure: Time }
 
 // A stop between two timing points may have no times.
@@ -15,7 +17,13 @@ pub data Call { stop: StopId, times: Times? }
 pub data Trip {
   id: Text,
   route: Text,
+  shape: ShapeId?,
   calls: List<Call> = [],  // These are in travel order.
 }
 
-pub data Feed { stops: List<Stop> = [], trips: List<Trip> = [], problems: List<sheet.Problem> = [] }
+pub data Feed {
+  stops: List<Stop> = [],
+  shapes: List<Shape> = [],
+  trips: List<Trip> = [],
+  problems: List<sheet.Problem> = [],
+}

@@ -1,6 +1,6 @@
 // Builds a Feed from GTFS files. A row that's wrong is reported, and the rest is still read.
 import ./clock
-import ./feed { Call, Feed, Stop, StopId, Times, Trip, TripId }
+import ./feed { Call, Feed, Shape, ShapeId, Stop, StopId, Times, Trip, TripId }
 import ./geo
 import ./sheet { BadRow, Problems, Row }
 
@@ -8,6 +8,7 @@ pub table File | is_required: Bool | columns: Str {
   stops        | true              | "stop_id stop_lat stop_lon"
   trips        | true              | "route_id trip_id"
   stop_times   | true              | "trip_id arrival_time departure_time stop_id stop_sequence"
+  shapes       | false             | "shape_id shape_pt_lat shape_pt_lon shape_pt_sequence"
 }
 
 pub fn File.file_name(self) -> Text { "{@name}.txt" }
@@ -19,13 +20,19 @@ pub type Files = Map<File, List<u8>>
 // out.
 type StopIds = Map<Text, StopId?>
 
+// Likewise, a trip whose shape can't be used is checked as if it had none.
+type ShapeIds = Map<Text, ShapeId?>
+
+data ShapeRow { sequence: u64, line: Int, point: geo.Point }
+
 // A row of stop_times.txt, before it's put in order.
 data CallRow { sequence: u64, line: Int, stop: StopId?, times: (clock.Written, clock.Written)? }
 
 pub fn read(files: Files) -> Feed {
   var schedule = Feed {}, problems = Problems.new()
   stop_ids = read_stops(files, edit schedule, edit problems)
-  (trip_ids, trip_lines) = read_trips(files, edit schedule, edit problems)
+  shape_ids = read_shapes(files, edit schedule, edit problems)
+  (trip_ids, trip_lines) = read_trips(files, shape_ids, edit schedule, edit problems)
   var rows = read_call_rows(files, stop_ids, trip_ids, edit problems)
   for index, edit trip in schedule.trips {
     rows[index].sort_by(row => row.sequence)
@@ -88,16 +95,69 @@ fn read_stops(files: Files, edit schedule: Feed, edit problems: Problems) -> Sto
   ids
 }
 
+fn read_shapes(files: Files, edit schedule: Feed, edit problems: Problems) -> ShapeIds {
+  var rows = Map<Text, List<ShapeRow>>(), damaged = Set<Text>(), ids = ShapeIds()
+  each_row(files, :shapes, edit problems, (edit row) => {
+    id = row.required("shape_id")
+    edit points = rows.get_or_insert(id, [])
+    {
+      sequence = row.whole_number("shape_pt_sequence")
+      point = position(row, "shape_pt_lat", "shape_pt_lon")
+      points.push(ShapeRow { sequence, line: row.line(), point })
+    } catch e {
+      damaged.add(id)
+      fail e
+    }
+  })
+
+  for id, edit points in rows {
+    ids[id] = none
+    if damaged.has(id) { continue }
+    points.sort_by(point => point.sequence)
+    schedule.shapes.push(Shape { id, line: line_of(id, points, edit problems) else continue })
+    ids[id] = ShapeId.at(schedule.shapes, schedule.shapes.size - 1)
+  }
+
+  ids
+}
+
+fn line_of(shape: Str, rows: [ShapeRow], edit problems: Problems) -> geo.Line? {
+  for index in 1..rows.size {
+    if rows[index].sequence == rows[index - 1].sequence {
+      message = "shape \"{shape}\" has shape_pt_sequence {rows[index].sequence} twice"
+      problems.add(File.shapes.file_name(), rows[index].line, message)
+      return none
+    }
+  }
+
+  line = geo.Line.through(rows.map(row => row.point))
+  if line is none {
+    problems.add(File.shapes.file_name(), rows[0].line, "shape \"{shape}\" has no length")
+  }
+
+  line
+}
+
+fn shape_of(edit row: Row, shape_ids: ShapeIds) -> ShapeId? {
+  if row.cell("shape_id").is_empty() { return none }
+  look_up(row, "shape_id", shape_ids, :shapes) catch e {
+    row.complain(e)
+    none
+  }
+}
+
 // Also returns the line that each trip is on.
 fn read_trips(
   files: Files,
+  shape_ids: ShapeIds,
   edit schedule: Feed,
   edit problems: Problems,
 ) -> (Map<Text, TripId>, List<Int>) {
   var ids = Map<Text, TripId>(), lines = List<Int>()
   each_row(files, :trips, edit problems, (edit row) => {
     id = new_id(row, "trip_id", ids)
-    schedule.trips.push(Trip { id, route: row.cell("route_id") })
+    shape = shape_of(edit row, shape_ids)
+    schedule.trips.push(Trip { id, route: row.cell("route_id"), shape })
     ids[id] = TripId.at(schedule.trips, schedule.trips.size - 1)
     lines.push(row.line())
   })

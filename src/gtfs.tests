@@ -17,7 +17,7 @@ fn first_trip(sample: Sample) -> Text {
 
 test "calls are put in the order of their numbers, and one time stands for both" {
   var sample = main_street()
-  sample.row(:trips, "1,t")
+  sample.row(:trips, "1,t,")
   for row in ["t,10,C,8:10,", "t,9,B,,", "t,0,A,,8:00"] { sample.row(:stop_times, row) }
   expect first_trip(sample) == "A@08:00-08:00 B C@08:10-08:10"
   expect problems_of(sample).is_empty()
@@ -47,7 +47,7 @@ test "mistakes in ids, times and trips are reported with their lines" {
   sample.trip("short", "A@8:00")
   sample.trip("open", "A@8:00 B")
   sample.trip("late", "A B@8:00")
-  sample.row(:trips, "1,t")
+  sample.row(:trips, "1,t,")
   sample.row(:stop_times, "t,3,D,8:20,8:20")
   sample.row(:stop_times, "ghost,1,D,8:20,8:20")
   expect problems_of(sample) == [
@@ -78,4 +78,31 @@ test "a feed with no trips, or without one of its main files, isn't clean" {
   file = each(File.stops, File.trips, File.stop_times)
   _ = sample.files.swap_remove(file)
   expect sample.read() fails sheet.Unreadable { .. }
+}
+
+test "a shape's points are put in the order of their numbers" {
+  var sample = main_street()
+  for row in ["S,10,0,0.02", "S,2,0,0", "S,9,0,0.01"] { sample.row(:shapes, row) }
+  sample.trip("t", "A@8:00 B@8:05", shape: "S")
+  schedule = sample.read()
+  expect schedule.problems.is_empty() and schedule.trips[0].shape is not none
+  expect schedule.shapes[0].line.passes(geo.Point(0.0, 0.02))
+    == [geo.Pass { along: 2224, offset: 0 }]
+}
+
+test "a shape that can't be trusted is reported once, and isn't used" {
+  var sample = main_street()
+  sample.shape("dot", [(0, 0), (0, 0)])
+  sample.shape("twice", [(0, 0), (1000, 0)])
+  sample.row(:shapes, "twice,1,0,0.02")
+  sample.shape("torn", [(0, 0), (1000, 0)])
+  sample.row(:shapes, "torn,2,0,181")
+  for shape in ["dot", "twice", "torn", "gone"] { sample.trip(shape, "A@8:00 B@8:05", shape) }
+  expect problems_of(sample) == [
+    `shapes.txt:2: shape "dot" has no length`,
+    `shapes.txt:6: shape "twice" has shape_pt_sequence 1 twice`,
+    `shapes.txt:9: shape_pt_lon "181" isn't a number from -180 to 180`,
+    `trips.txt:5: shape_id "gone" isn't in shapes.txt`,
+  ]
+  expect sample.read().trips.all(trip => trip.shape is none)
 }

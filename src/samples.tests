@@ -17,7 +17,8 @@ pub fn Sample.new() -> Sample {
   Sample {
     files: Map.of_pairs([
       (File.stops, "stop_id,stop_name,stop_lat,stop_lon\n"),
-      (File.trips, "route_id,trip_id\n"),
+      (File.trips, "route_id,trip_id,shape_id\n"),
+      (File.shapes, "shape_id,shape_pt_sequence,shape_pt_lat,shape_pt_lon\n"),
       (File.stop_times, "trip_id,stop_sequence,stop_id,arrival_time,departure_time\n"),
     ]),
   }
@@ -29,9 +30,15 @@ pub fn Sample.stop(edit self, id: Str, east: Int, north: Int = 0) {
   @row(:stops, "{id},,{coordinates(east, north)}")
 }
 
+pub fn Sample.shape(edit self, id: Str, corners: [(Int, Int)]) {
+  for sequence, (east, north) in corners {
+    @row(:shapes, "{id},{sequence},{coordinates(east, north)}")
+  }
+}
+
 // `calls` is like "A@8:00 B C@8:10-8:12", where B has no time, and the bus waits at C.
-pub fn Sample.trip(edit self, id: Str, calls: Str) {
-  @row(:trips, "1,{id}")
+pub fn Sample.trip(edit self, id: Str, calls: Str, shape: Str = "") {
+  @row(:trips, "1,{id},{shape}")
   for sequence, call in calls.words().list() {
     (stop, times) = call.cut('@')
     (arrival, departure) = (times else "").cut('-')
