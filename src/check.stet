@@ -1,23 +1,28 @@
 // Runs every check on one feed.
 import ./faults { Faults }
 import ./feed { Feed, TripId }
-import ./placing
+import ./placing { Pattern, Placement }
 import ./running
 import ./sheet
 import ./speed
 import ./stretches { Stretch }
 
-pub data Limits { max_speed: speed.Kmh }
+pub data Limits { max_speed: speed.Kmh, max_offset: Size }
 
 pub data Findings { problems: List<sheet.Problem>, stretches: List<Stretch> }
 
 pub fn Findings.count(self) -> Int { @problems.size + @stretches.size }
 
 pub fn findings(schedule: Feed, limits: Limits) -> Findings {
-  var found = Faults.new()
+  var found = Faults.new(), placements = Map<Pattern, Placement>()
   for id: TripId, trip in schedule.trips {
-    places = placing.along_straight_lines(schedule, trip.calls.map(call => call.stop))
-    running.check(id, trip.calls, places, limits.max_speed, edit found)
+    pattern = Pattern.of(trip)
+    placement = placements.get_or_insert_by(pattern, () => {
+      placing.place(schedule, pattern, limits.max_offset)
+    })
+
+    for misfit in placement.misfits { found.add(misfit.stops, id, misfit.evidence) }
+    running.check(id, trip.calls, placement.places, limits.max_speed, edit found)
   }
 
   Findings { problems: schedule.problems, stretches: stretches.group(found.list()) }

@@ -7,14 +7,22 @@ pub data Run { meters: Int, leaves: Time, arrives: Time } where leaves <= arrive
 
 pub fn Run.needed_speed(self) -> Int { speed.needed(@meters, @arrives - @leaves) }
 
-pub type Evidence = too_fast(Run) | time_goes_back(from: Time, to: Time)
+pub type Evidence =
+  | too_fast(Run)
+  | time_goes_back(from: Time, to: Time)
+  | off_line(meters: Int)      // The farthest of the stops is this far from the line.
+  | out_of_order(meters: Int)  // The first stop is this far beyond the second.
+  | drawn_backwards
 
-type Kind = too_fast | time_goes_back
+type Kind = too_fast | time_goes_back | off_line | out_of_order | drawn_backwards
 
 fn Evidence.kind(self) -> Kind {
   match self {
     :too_fast(_) => :too_fast
     :time_goes_back(_, _) => :time_goes_back
+    :off_line(_) => :off_line
+    :out_of_order(_) => :out_of_order
+    :drawn_backwards => :drawn_backwards
   }
 }
 
@@ -23,6 +31,8 @@ fn Evidence.severity(self) -> Int {
   match self {
     :too_fast(run) => run.needed_speed()
     :time_goes_back(from, to) => from - to
+    :off_line(meters) | :out_of_order(meters) => meters
+    :drawn_backwards => 0
   }
 }
 

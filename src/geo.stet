@@ -19,8 +19,8 @@ pub fn Point.meters_to(self, other: Point) -> F64 {
   earth_radius * @direction.cross(other.direction).length().atan2(@direction.dot(other.direction))
 }
 
-pub fn whole_meters(meters: F64) -> Int {
-  meters.round().to_int() else panic("a distance on the Earth is finite")
+pub fn whole_meters(meters: F64) -> Size {
+  meters.round().to_int(0, Size.largest()) else panic("a distance on the Earth is finite")
 }
 
 // A drawn route. `along` has the distance to each point from the first.
@@ -42,8 +42,10 @@ pub fn Line.through(drawn: [Point]) -> Line? {
   if points.size < 2 { none } else { Line { points, along } }
 }
 
+pub fn Line.length(self) -> Size { whole_meters(@along[@along.size - 1]) }
+
 // A place where a line stops coming closer to a point, in meters along the line and from the point.
-pub data Pass { along: Int, offset: Int }
+pub data Pass { along: Size, offset: Size }
 
 // Returns every pass, near or far, in order along the line. There's always at least one, and a loop
 // has one for each time that it comes by.

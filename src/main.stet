@@ -16,11 +16,16 @@ type Folders = List<cli.File> where it.size > 0
 data Options {
   folders: Folders,
   max_speed: speed.Kmh = 120,  // the fastest that a bus can go, in km/h
+  max_offset: Size = 100,      // the farthest that a stop can be from its line, in meters
 }
 
-Options is cli.Cli { folders as "FOLDER", max_speed as "--max-speed KMH" }
+Options is cli.Cli {
+  folders as "FOLDER", max_speed as "--max-speed KMH", max_offset as "--max-offset METERS"
+}
 
-fn Options.limits(self) -> check.Limits { check.Limits { max_speed: @max_speed } }
+fn Options.limits(self) -> check.Limits {
+  check.Limits { max_speed: @max_speed, max_offset: @max_offset }
+}
 
 // A run's exit code is that of its worst outcome.
 table Outcome | exit_code: u8 {

@@ -69,6 +69,17 @@ test "--max-speed sets the limit" with scenarios {
   })
 }
 
+test "--max-offset sets how far a stop can be from its line" with scenarios {
+  var sample = main_street()
+  sample.shape("S", [(0, 150), (4000, 150)])
+  sample.trip("t", "A@8:00 B@8:03", shape: "S")
+  with_feeds([("north", sample)], () => {
+    expect run_command("north").stdout.contains("up to 150 m from shape S")
+    expect run_command("north --max-offset 149").exit_code == 1
+    expect run_command("north --max-offset 150").exit_code == 0
+  })
+}
+
 test "a wrong command line exits with 2" with scenarios {
   with_feeds([], () => {
     expect run_command("").exit_code == 2

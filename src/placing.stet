@@ -1,18 +1,108 @@
-// Finds how far along its route each of a trip's stops is.
-import ./feed { Feed, StopId }
+// Finds how far along its route each of a trip's stops is, and which stops don't fit the route.
+import ./faults { Evidence }
+import ./feed { Feed, ShapeId, StopId, Trip }
+import ./fit { Place }
 import ./geo
-import ./running { Place }
+
+// Trips with the same pattern have their stops in the same places.
+pub data Pattern { shape: ShapeId?, stops: List<StopId> }
+
+pub fn Pattern.of(trip: Trip) -> Pattern {
+  Pattern { shape: trip.shape, stops: trip.calls.map(call => call.stop) }
+}
+
+pub data Misfit { stops: List<StopId>, evidence: Evidence }
+
+// `places` has an item for each stop, which is none if the stop doesn't fit.
+pub data Placement { places: List<Place?>, misfits: List<Misfit> = [] }
+
+pub fn place(schedule: Feed, pattern: Pattern, max_offset: Size) -> Placement {
+  points = pattern.stops.map(stop => schedule.stops[stop].position)
+  shape = pattern.shape else return Placement { places: along_straight_lines(points) }
+  along_line(schedule.shapes[shape].line, pattern.stops, points, max_offset)
+}
 
 // No road between two stops is shorter than a straight line.
-pub fn along_straight_lines(schedule: Feed, stops: [StopId]) -> List<Place?> {
+fn along_straight_lines(points: [geo.Point]) -> List<Place?> {
   var places = List<Place?>(), meters = 0.0
-  for index, stop in stops {
-    if index > 0 {
-      meters += schedule.stops[stops[index - 1]].position.meters_to(schedule.stops[stop].position)
-    }
-
+  for index, point in points {
+    if index > 0 { meters += points[index - 1].meters_to(point) }
     places.push(Place { earliest: geo.whole_meters(meters), latest: geo.whole_meters(meters) })
   }
 
   places
+}
+
+fn along_line(line: geo.Line, stops: [StopId], points: [geo.Point], max_offset: Size) -> Placement {
+  // `near` has the positions of the stops that are near the line, and `passes` has their passes.
+  var offsets = List<Size>(), near = List<Int>(), passes = List<List<Size>>()
+  for index, point in points {
+    all = line.passes(point)
+    offsets.push(all.map(pass => pass.offset).min() else panic("a line passes every point"))
+    if offsets[index] <= max_offset {
+      near.push(index)
+      passes.push(all.filter(pass => pass.offset <= max_offset).map(pass => pass.along))
+    }
+  }
+
+  var misfits = off_line(stops, offsets, max_offset), fitted = fit.most_stops(passes)
+  if fitted.count(found => found is none) >= 2 and backwards(line, passes) is some(places) {
+    fitted = places.map(found => some(found))
+    misfits.push(Misfit { stops: [stops[0], stops[stops.size - 1]], evidence: :drawn_backwards })
+  }
+
+  misfits += out_of_order(near.map(index => stops[index]), passes, fitted)
+
+  var places = List<Place?>.filled(stops.size, none)
+  for rank, index in near { places[index] = fitted[rank] }
+  Placement { places, misfits }
+}
+
+// Fits the stops from the far end of the line.
+fn backwards(line: geo.Line, passes: [List<Size>]) -> List<Place>? {
+  fit.all_stops(passes.map(choices => choices.map(along => Size(line.length() - along))))
+}
+
+// Stops in a row that are all off the line are one misfit, since the line probably lacks a detour.
+fn off_line(stops: [StopId], offsets: [Size], max_offset: Size) -> List<Misfit> {
+  var misfits = List<Misfit>(), start = 0
+  for run in offsets.chunks_by(offset => offset > max_offset) {
+    if run.max() is some(farthest) and farthest > max_offset {
+      misfits.push(Misfit {
+        stops: copy stops[start..start + run.size],
+        evidence: :off_line(farthest),
+      })
+    }
+
+    start += run.size
+  }
+
+  misfits
+}
+
+// Pairs each stop that was left out with the neighbor that it's on the wrong side of. Either one
+// may be the misplaced stop, so the misfit has both.
+fn out_of_order(stops: [StopId], passes: [List<Size>], places: [Place?]) -> List<Misfit> {
+  var misfits = List<Misfit>()
+  for index, found in places {
+    if found is not none { continue }
+
+    // Each clash has the earlier stop, the later one, and how far the earlier is beyond the later.
+    var clashes = List<(Int, Int, Int)>()
+    if places[..index].find_last_where(other => other is not none) is some(before)
+        and places[before] is some(neighbor) {
+      for pass in passes[index] { clashes.push((before, index, neighbor.earliest - pass)) }
+    }
+
+    if places[index..].find_where(other => other is not none) is some(gap)
+        and places[index + gap] is some(neighbor) {
+      for pass in passes[index] { clashes.push((index, index + gap, pass - neighbor.latest)) }
+    }
+
+    (first, second, meters) = clashes.filter(clash => clash.2 > 0).min_by(clash => clash.2)
+      else panic("a stop that's between its neighbors isn't left out")
+    misfits.push(Misfit { stops: [stops[first], stops[second]], evidence: :out_of_order(meters) })
+  }
+
+  misfits
 }

@@ -58,9 +58,26 @@ fn fault_lines(schedule: Feed, fault: Fault) -> List<Text> {
   what = match fault.evidence {
     :too_fast(run) => "Too fast {place}: {run_text(run)}"
     :time_goes_back(from, to) => "Time goes back {place}: {clock.show(from)}, then {clock.show(to)}"
+    :off_line(meters) => {
+      distance = "{if fault.stops.size > 1 { "up to " } else { "" }}{meters.with_commas()} m"
+      "Off the line {place}: {distance} from {shapes_text(schedule, fault)}"
+    }
+    :out_of_order(meters) => {
+      distance = "{meters.with_commas()} m beyond it on {shapes_text(schedule, fault)}"
+      "Out of order: {first} is served before {last}, but lies {distance}"
+    }
+    :drawn_backwards => "Drawn backwards {place}: {shapes_text(schedule, fault)}"
   }
 
   ["  {what}", "    {trips_text(schedule, fault)}"]
+}
+
+// Names the worst trip's shape, and then any others that have the fault.
+fn shapes_text(schedule: Feed, fault: Fault) -> Text {
+  shapes =
+    Set.of([fault.worst_trip] + fault.trips.keys()).filter_map(trip => schedule.trips[trip].shape)
+  ids = Set.of(shapes).map(shape => schedule.shapes[shape].id)
+  if ids.size == 1 { "shape {ids[0]}" } else { "shape {ids[0]} (also {ids[1..].join(", ")})" }
 }
 
 fn trips_text(schedule: Feed, fault: Fault) -> Text {

@@ -1,10 +1,8 @@
 // Tests a trip's running times, given where its stops are along its route.
 import ./faults { Faults, Run }
 import ./feed { Call, StopId, Times, TripId }
+import ./fit { Place }
 import ./speed { Kmh, Visit }
-
-// How far along the route a stop is, in meters, at the least and at the most.
-pub data Place { earliest: Int, latest: Int }
 
 // Visits whose times are in order, and the position of each among the trip's calls.
 data Leg { visits: List<Visit> = [], call_indexes: List<Int> = [] }
