@@ -1,14 +1,19 @@
 // Builds a Feed from GTFS files. A row that's wrong is reported, and the rest is still read.
+part gtfs_calendar
+
+import ./calendar
 import ./clock
-import ./feed { Call, Feed, Shape, ShapeId, Stop, StopId, Times, Trip, TripId }
+import ./feed { Call, Feed, ServiceId, Shape, ShapeId, Stop, StopId, Times, Trip, TripId }
 import ./geo
 import ./sheet { BadRow, Problems, Row }
 
-pub table File | is_required: Bool | columns: Str {
-  stops        | true              | "stop_id stop_lat stop_lon"
-  trips        | true              | "route_id trip_id"
-  stop_times   | true              | "trip_id arrival_time departure_time stop_id stop_sequence"
-  shapes       | false             | "shape_id shape_pt_lat shape_pt_lon shape_pt_sequence"
+pub table File   | is_required: Bool | columns: Str {
+  stops          | true              | "stop_id stop_lat stop_lon"
+  trips          | true              | "route_id service_id trip_id"
+  stop_times     | true              | "trip_id arrival_time departure_time stop_id stop_sequence"
+  shapes         | false             | "shape_id shape_pt_lat shape_pt_lon shape_pt_sequence"
+  calendar       | false             | "service_id start_date end_date"
+  calendar_dates | false             | "service_id date exception_type"
 }
 
 pub fn File.file_name(self) -> Text { "{@name}.txt" }
@@ -32,7 +37,8 @@ pub fn read(files: Files) -> Feed {
   var schedule = Feed {}, problems = Problems.new()
   stop_ids = read_stops(files, edit schedule, edit problems)
   shape_ids = read_shapes(files, edit schedule, edit problems)
-  (trip_ids, trip_lines) = read_trips(files, shape_ids, edit schedule, edit problems)
+  service_ids = read_services(files, edit schedule, edit problems)
+  (trip_ids, trip_lines) = read_trips(files, shape_ids, service_ids, edit schedule, edit problems)
   var rows = read_call_rows(files, stop_ids, trip_ids, edit problems)
   for index, edit trip in schedule.trips {
     rows[index].sort_by(row => row.sequence)
@@ -150,6 +156,7 @@ fn shape_of(edit row: Row, shape_ids: ShapeIds) -> ShapeId? {
 fn read_trips(
   files: Files,
   shape_ids: ShapeIds,
+  service_ids: ServiceIds,
   edit schedule: Feed,
   edit problems: Problems,
 ) -> (Map<Text, TripId>, List<Int>) {
@@ -157,7 +164,8 @@ fn read_trips(
   each_row(files, :trips, edit problems, (edit row) => {
     id = new_id(row, "trip_id", ids)
     shape = shape_of(edit row, shape_ids)
-    schedule.trips.push(Trip { id, route: row.cell("route_id"), shape })
+    service = service_of(edit row, service_ids)
+    schedule.trips.push(Trip { id, route: row.cell("route_id"), shape, service })
     ids[id] = TripId.at(schedule.trips, schedule.trips.size - 1)
     lines.push(row.line())
   })

@@ -17,7 +17,7 @@ fn first_trip(sample: Sample) -> Text {
 
 test "calls are put in the order of their numbers, and one time stands for both" {
   var sample = main_street()
-  sample.row(:trips, "1,t,")
+  sample.row(:trips, "1,t,,daily")
   for row in ["t,10,C,8:10,", "t,9,B,,", "t,0,A,,8:00"] { sample.row(:stop_times, row) }
   expect first_trip(sample) == "A@08:00-08:00 B C@08:10-08:10"
   expect problems_of(sample).is_empty()
@@ -47,7 +47,7 @@ test "mistakes in ids, times and trips are reported with their lines" {
   sample.trip("short", "A@8:00")
   sample.trip("open", "A@8:00 B")
   sample.trip("late", "A B@8:00")
-  sample.row(:trips, "1,t,")
+  sample.row(:trips, "1,t,,daily")
   sample.row(:stop_times, "t,3,D,8:20,8:20")
   sample.row(:stop_times, "ghost,1,D,8:20,8:20")
   expect problems_of(sample) == [
@@ -105,4 +105,49 @@ test "a shape that can't be trusted is reported once, and isn't used" {
     `trips.txt:5: shape_id "gone" isn't in shapes.txt`,
   ]
   expect sample.read().trips.all(trip => trip.shape is none)
+}
+
+// The days of January 2027 on which the first trip runs.
+fn january_days(sample: Sample) -> List<Int> {
+  schedule = sample.read()
+  service = schedule.services[schedule.trips[0].service else return []]
+  new_year = calendar.parse_day("20270101") else panic("that's a date")
+  List.filled_by(31, index => index + 1).filter(day => service.runs_on(new_year + day - 1))
+}
+
+test "a service runs on its weekdays from its first date to its last, with its exceptions" {
+  var sample = main_street()
+  sample.service("s", "1000001", first: "20270104", last: "20270117")
+  sample.trip("t", "A@8:00 B@8:05", service: "s")
+  expect january_days(sample) == [4, 10, 11, 17]
+
+  for row in ["s,20270110,2", "s,20270102,1", "s,20270102,1"] { sample.row(:calendar_dates, row) }
+  expect january_days(sample) == [2, 4, 11, 17] and problems_of(sample).is_empty()
+}
+
+test "a service can be just a list of dates" {
+  var sample = main_street()
+  _ = sample.files.swap_remove(:calendar)
+  sample.row(:calendar_dates, "daily,20270120,1")
+  sample.trip("t", "A@8:00 B@8:05")
+  expect january_days(sample) == [20] and problems_of(sample).is_empty()
+}
+
+test "mistakes in the calendars are reported once" {
+  var sample = main_street()
+  sample.service("daily", "1111111")
+  sample.service("leap", "1111111", last: "20270229")
+  sample.service("upside", "1111111", last: "20270103")
+  sample.service("maybe", "11?1111")
+  for row in ["x,20270110,1", "x,20270110,2", "x,20270111,3"] { sample.row(:calendar_dates, row) }
+  for service in ["leap", "gone"] { sample.trip(service, "A@8:00 B@8:05", service: service) }
+  expect problems_of(sample) == [
+    `calendar.txt:3: service_id "daily" is used twice`,
+    `calendar.txt:4: end_date "20270229" isn't a date like 20270131`,
+    `calendar.txt:5: end_date "20270103" is before start_date`,
+    `calendar.txt:6: wednesday "?" isn't 1 or 0`,
+    `calendar_dates.txt:3: date "20270110" is both added to and removed from service "x"`,
+    `calendar_dates.txt:4: exception_type "3" isn't 1 or 2`,
+    `trips.txt:3: service_id "gone" isn't in calendar.txt or calendar_dates.txt`,
+  ]
 }

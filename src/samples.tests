@@ -6,6 +6,8 @@ import ./report
 
 const meters_per_degree = 111_194.926_644_558_73
 
+const weekdays = "monday,tuesday,wednesday,thursday,friday,saturday,sunday"
+
 // Writes a latitude and a longitude.
 pub fn coordinates(east: Int, north: Int) -> Text {
   "{F64(north) / meters_per_degree},{F64(east) / meters_per_degree}"
@@ -17,7 +19,12 @@ pub fn Sample.new() -> Sample {
   Sample {
     files: Map.of_pairs([
       (File.stops, "stop_id,stop_name,stop_lat,stop_lon\n"),
-      (File.trips, "route_id,trip_id,shape_id\n"),
+      (File.trips, "route_id,trip_id,shape_id,service_id\n"),
+      (
+        File.calendar,
+        "service_id,{weekdays},start_date,end_date\ndaily,1,1,1,1,1,1,1,20270104,20270131\n",
+      ),
+      (File.calendar_dates, "service_id,date,exception_type\n"),
       (File.shapes, "shape_id,shape_pt_sequence,shape_pt_lat,shape_pt_lon\n"),
       (File.stop_times, "trip_id,stop_sequence,stop_id,arrival_time,departure_time\n"),
     ]),
@@ -36,9 +43,20 @@ pub fn Sample.shape(edit self, id: Str, corners: [(Int, Int)]) {
   }
 }
 
+// `days` is like "1111100", from Monday to Sunday. January 4, 2027 is a Monday.
+pub fn Sample.service(
+  edit self,
+  id: Str,
+  days: Str,
+  first: Str = "20270104",
+  last: Str = "20270131",
+) {
+  @row(:calendar, "{id},{days.char_list().map(day => "{day}").join(",")},{first},{last}")
+}
+
 // `calls` is like "A@8:00 B C@8:10-8:12", where B has no time, and the bus waits at C.
-pub fn Sample.trip(edit self, id: Str, calls: Str, shape: Str = "") {
-  @row(:trips, "1,{id},{shape}")
+pub fn Sample.trip(edit self, id: Str, calls: Str, shape: Str = "", service: Str = "daily") {
+  @row(:trips, "1,{id},{shape},{service}")
   for sequence, call in calls.words().list() {
     (stop, times) = call.cut('@')
     (arrival, departure) = (times else "").cut('-')

@@ -21,6 +21,7 @@ expect_text() {
 mkdir north
 printf 'stop_id,stop_lat,stop_lon\nA,0,0\nB,0,0.01\n' > north/stops.txt
 printf 'route_id,service_id,trip_id\n1,daily,t\n' > north/trips.txt
+printf 'service_id,date,exception_type\ndaily,20270104,1\n' > north/calendar_dates.txt
 cat > north/stop_times.txt <<END
 trip_id,stop_sequence,stop_id,arrival_time,departure_time
 t,1,A,08:00:00,08:00:00

@@ -1,0 +1,66 @@
+// Reads the files that say on which dates trips run.
+part of gtfs
+
+import arrays
+
+type ServiceIds = Map<Text, ServiceId>
+
+const weekday_columns: [Str; 7] = [
+  "monday", "tuesday", "wednesday", "thursday", "friday", "saturday", "sunday",
+]
+
+fn day_in(row: Row, column: Str) -> calendar.Day {
+  calendar.parse_day(row.required(column))
+    else fail row.mistake(column, "isn't a date like 20270131")
+}
+
+// Returns true for `yes` and false for `no`.
+fn choice(row: Row, column: Str, yes: Str, no: Str) -> Bool {
+  text = row.required(column)
+  if text != yes and text != no { fail row.mistake(column, "isn't {yes} or {no}") }
+  text == yes
+}
+
+fn service_named(id: Str, edit ids: ServiceIds, edit schedule: Feed) -> ServiceId {
+  ids.get_or_insert_by(id, () => {
+    schedule.services.push(calendar.Service {})
+    ServiceId.at(schedule.services, schedule.services.size - 1)
+  })
+}
+
+fn read_services(files: Files, edit schedule: Feed, edit problems: Problems) -> ServiceIds {
+  // A service is known as soon as it's named, so that its trips don't repeat a bad row's mistake.
+  var ids = ServiceIds()
+  each_row(files, :calendar, edit problems, (edit row) => {
+    service = service_named(new_id(row, "service_id", ids), edit ids, edit schedule)
+    weekly = calendar.Weekly {
+      first: day_in(row, "start_date"),
+      last: day_in(row, "end_date"),
+      weekdays: arrays.map(weekday_columns, column => choice(row, column, "1", "0")),
+    }
+
+    if weekly.last < weekly.first { fail row.mistake("end_date", "is before start_date") }
+    schedule.services[service].weekly = weekly
+  })
+
+  each_row(files, :calendar_dates, edit problems, (edit row) => {
+    id = row.required("service_id")
+    service = service_named(id, edit ids, edit schedule)
+    is_added = choice(row, "exception_type", "1", "2")
+    edit exceptions = schedule.services[service].exceptions
+    if exceptions.get_or_insert(day_in(row, "date"), is_added) != is_added {
+      fail row.mistake("date", "is both added to and removed from service \"{id}\"")
+    }
+  })
+
+  ids
+}
+
+fn service_of(edit row: Row, service_ids: ServiceIds) -> ServiceId? {
+  service = service_ids.get(row.cell("service_id"))
+  if service is none {
+    row.complain(row.mistake("service_id", "isn't in calendar.txt or calendar_dates.txt"))
+  }
+
+  service
+}
