@@ -1,0 +1,61 @@
+// One vehicle's work, on a clock that runs on from day to day.
+import ./calendar { Day }
+import ./feed { TripId }
+
+// One trip on one service day. Its times are seconds since 1970.
+pub data Booking { start: Int, end: Int, trip: TripId, day: Day } where start <= end
+
+// One trip may leave at the very time that another arrives.
+pub spec fn overlap(a: Booking, b: Booking) -> Bool { a.start < b.end and b.start < a.end }
+
+// The positions of two bookings.
+pub data Pair { earlier: Int, later: Int }
+
+pub data Pairs { overlaps: List<Pair> = [], turnarounds: List<Pair> = [] }
+
+// Sorts the bookings, and pairs each with the earlier one that ends last. Listing every two that
+// overlap would swamp the report for a feed that puts all its trips in one block.
+pub fn pair_up(edit bookings: List<Booking>) -> Pairs {
+  claim is_permutation(bookings, old bookings)
+
+  // No conflict is made up.
+  claim every pair in result.overlaps {
+    0 <= pair.earlier < pair.later < bookings.size
+      and overlap(bookings[pair.earlier], bookings[pair.later])
+  }
+
+  // Each booking that overlaps an earlier one is reported.
+  claim every j in 0..bookings.size {
+    every i in 0..j {
+      if overlap(bookings[i], bookings[j]) {
+        any pair in result.overlaps { pair.later == j }
+      }
+    }
+  }
+
+  // A turnaround starts when the vehicle has finished all its earlier work.
+  claim every pair in result.turnarounds {
+    0 <= pair.earlier < pair.later < bookings.size and every i in 0..pair.later {
+      bookings[i].end <= bookings[pair.earlier].end <= bookings[pair.later].start
+    }
+  }
+
+  bookings.sort_by(booking => (booking.start, booking.end))
+  var pairs = Pairs {}, earlier = 0
+  if bookings.is_empty() { return pairs }
+
+  for later in 1..bookings.size {
+    invariant 0 <= earlier < later
+    invariant every i in 0..later { bookings[i].end <= bookings[earlier].end }
+
+    if bookings[later].start < bookings[earlier].end {
+      pairs.overlaps.push(Pair { earlier, later })
+    } else {
+      pairs.turnarounds.push(Pair { earlier, later })
+    }
+
+    if bookings[later].end >= bookings[earlier].end { earlier = later }
+  }
+
+  pairs
+}
