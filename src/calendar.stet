@@ -1,5 +1,6 @@
 // The dates on which trips run.
 import time { Date }
+import ./clock
 
 pub type Day = time.DayNumber
 
@@ -20,4 +21,22 @@ pub fn parse_day(text: Str) -> Day? {
   if text.size != 8 { return none }
   digits = Int(try text.parse_digits(10))
   (try Date.of(digits / 10_000, digits / 100 % 100, digits % 100)).day_number()
+}
+
+// A service day, and the second since 1970 that its times count from.
+pub data ServiceDay { day: Day, start: Int }
+
+// Returns each day from the first on which any service may run to the last.
+pub fn days(services: [Service]) -> List<ServiceDay> {
+  var named = List<Day>()
+  for service in services {
+    if service.weekly is some(weekly) { named.extend([weekly.first, weekly.last]) }
+    named.extend(service.exceptions.keys())
+  }
+
+  (first, last) = (named.min() else return [], named.max() else return [])
+  List.filled_by(last - first + 1, index => ServiceDay {
+    day: first + index,
+    start: (first + index) * clock.day,
+  })
 }

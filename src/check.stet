@@ -6,12 +6,17 @@ import ./running
 import ./sheet
 import ./speed
 import ./stretches { Stretch }
+import ./vehicles { Conflict }
 
 pub data Limits { max_speed: speed.Kmh, max_offset: Size }
 
-pub data Findings { problems: List<sheet.Problem>, stretches: List<Stretch> }
+pub data Findings {
+  problems: List<sheet.Problem>,
+  stretches: List<Stretch>,
+  conflicts: List<Conflict>,
+}
 
-pub fn Findings.count(self) -> Int { @problems.size + @stretches.size }
+pub fn Findings.count(self) -> Int { @problems.size + @stretches.size + @conflicts.size }
 
 pub fn findings(schedule: Feed, limits: Limits) -> Findings {
   var found = Faults.new(), placements = Map<Pattern, Placement>()
@@ -25,5 +30,6 @@ pub fn findings(schedule: Feed, limits: Limits) -> Findings {
     running.check(id, trip.calls, placement.places, limits.max_speed, edit found)
   }
 
-  Findings { problems: schedule.problems, stretches: stretches.group(found.list()) }
+  conflicts = vehicles.check(schedule)
+  Findings { problems: schedule.problems, stretches: stretches.group(found.list()), conflicts }
 }

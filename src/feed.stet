@@ -7,6 +7,7 @@ import ./sheet
 pub type StopId = index of Feed.stops
 pub type ShapeId = index of Feed.shapes
 pub type ServiceId = index of Feed.services
+pub type VehicleId = index of Feed.vehicles
 pub type TripId = index of Feed.trips
 
 pub data Stop { id: Text, name: Text, position: geo.Point }
@@ -16,18 +17,35 @@ pub data Times { arrival: Time, departure: Time }
 // A stop between two timing points may have no times.
 pub data Call { stop: StopId, times: Times? }
 
+// A block is one vehicle's work, so it stands for that vehicle.
+pub type Vehicle = block(Text)
+
 pub data Trip {
   id: Text,
   route: Text,
   shape: ShapeId?,
-  service: ServiceId?,     // A trip whose service is unknown runs on no date.
+  service: ServiceId?,  // A trip whose service is unknown runs on no date.
+  vehicle: VehicleId? = none,
   calls: List<Call> = [],  // These are in travel order.
+}
+
+// The time for which a trip needs its vehicle, and where that starts and ends.
+pub data Journey { from: StopId, leaves: Time, to: StopId, arrives: Time } where leaves <= arrives
+
+// Returns none if the trip lacks the times, or ends before it starts. Other checks report those.
+pub fn Trip.journey(self) -> Journey? {
+  first = try @calls.find_where(call => call.times is not none)
+  last = try @calls.find_last_where(call => call.times is not none)
+  (leaves, arrives) = (try @calls[first].times?.departure, try @calls[last].times?.arrival)
+  if first == last or arrives < leaves { return none }
+  Journey { from: @calls[first].stop, leaves, to: @calls[last].stop, arrives }
 }
 
 pub data Feed {
   stops: List<Stop> = [],
   shapes: List<Shape> = [],
   services: List<calendar.Service> = [],
+  vehicles: List<Vehicle> = [],
   trips: List<Trip> = [],
   problems: List<sheet.Problem> = [],
 }

@@ -3,7 +3,9 @@ part gtfs_calendar
 
 import ./calendar
 import ./clock
-import ./feed { Call, Feed, ServiceId, Shape, ShapeId, Stop, StopId, Times, Trip, TripId }
+import ./feed {
+  Call, Feed, ServiceId, Shape, ShapeId, Stop, StopId, Times, Trip, TripId, VehicleId,
+}
 import ./geo
 import ./sheet { BadRow, Problems, Row }
 
@@ -152,6 +154,11 @@ fn shape_of(edit row: Row, shape_ids: ShapeIds) -> ShapeId? {
   }
 }
 
+fn add_vehicle(edit schedule: Feed, take vehicle: feed.Vehicle) -> VehicleId {
+  schedule.vehicles.push(vehicle)
+  VehicleId.at(schedule.vehicles, schedule.vehicles.size - 1)
+}
+
 // Also returns the line that each trip is on.
 fn read_trips(
   files: Files,
@@ -160,12 +167,19 @@ fn read_trips(
   edit schedule: Feed,
   edit problems: Problems,
 ) -> (Map<Text, TripId>, List<Int>) {
-  var ids = Map<Text, TripId>(), lines = List<Int>()
+  var ids = Map<Text, TripId>(), lines = List<Int>(), blocks = Map<Text, VehicleId>()
   each_row(files, :trips, edit problems, (edit row) => {
     id = new_id(row, "trip_id", ids)
     shape = shape_of(edit row, shape_ids)
     service = service_of(edit row, service_ids)
-    schedule.trips.push(Trip { id, route: row.cell("route_id"), shape, service })
+    block = row.cell("block_id")
+    vehicle: VehicleId? = if block.is_empty() {
+      none
+    } else {
+      blocks.get_or_insert_by(block, () => add_vehicle(edit schedule, :block(block)))
+    }
+
+    schedule.trips.push(Trip { id, route: row.cell("route_id"), shape, service, vehicle })
     ids[id] = TripId.at(schedule.trips, schedule.trips.size - 1)
     lines.push(row.line())
   })

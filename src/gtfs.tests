@@ -17,7 +17,7 @@ fn first_trip(sample: Sample) -> Text {
 
 test "calls are put in the order of their numbers, and one time stands for both" {
   var sample = main_street()
-  sample.row(:trips, "1,t,,daily")
+  sample.row(:trips, "1,t,,daily,")
   for row in ["t,10,C,8:10,", "t,9,B,,", "t,0,A,,8:00"] { sample.row(:stop_times, row) }
   expect first_trip(sample) == "A@08:00-08:00 B C@08:10-08:10"
   expect problems_of(sample).is_empty()
@@ -47,7 +47,7 @@ test "mistakes in ids, times and trips are reported with their lines" {
   sample.trip("short", "A@8:00")
   sample.trip("open", "A@8:00 B")
   sample.trip("late", "A B@8:00")
-  sample.row(:trips, "1,t,,daily")
+  sample.row(:trips, "1,t,,daily,")
   sample.row(:stop_times, "t,3,D,8:20,8:20")
   sample.row(:stop_times, "ghost,1,D,8:20,8:20")
   expect problems_of(sample) == [

@@ -1,11 +1,15 @@
 // Puts findings into words.
 import printf
+import time
+import zone
+import ./calendar
 import ./check { Findings }
 import ./clock
 import ./faults { Fault, Run }
-import ./feed { Feed, StopId }
+import ./feed { Feed, StopId, VehicleId }
 import ./sheet
 import ./stretches { Stretch }
+import ./timeline { Booking }
 
 pub fn text(name: Str, schedule: Feed, findings: Findings) -> Text {
   count = if findings.count() == 0 { "no findings" } else { findings.count().with_noun("finding") }
@@ -18,6 +22,14 @@ pub fn text(name: Str, schedule: Feed, findings: Findings) -> Text {
   for stretch in findings.stretches {
     lines += ["", heading(schedule, stretch)]
     for fault in stretch.faults { lines += fault_lines(schedule, fault) }
+  }
+
+  for conflict in findings.conflicts {
+    lines += ["", "In two places at once: {vehicle_label(schedule, conflict.vehicle)}"]
+    for overlap in conflict.overlaps {
+      lines.push("  Trip {booking_text(schedule, overlap.earlier)}")
+      lines.push("    overlaps trip {booking_text(schedule, overlap.later)}")
+    }
   }
 
   printable(lines)
@@ -87,4 +99,20 @@ fn trips_text(schedule: Feed, fault: Fault) -> Text {
   more = if others > 0 { " and {others.with_noun("more trip")}" } else { "" }
   noun = if routes.size == 1 { "route" } else { "routes" }
   "trip {schedule.trips[fault.worst_trip].id}{more}, on {noun} {routes.join(", ")}"
+}
+
+fn vehicle_label(schedule: Feed, vehicle: VehicleId) -> Text {
+  match schedule.vehicles[vehicle] {
+    :block(id) => "block {id}"
+  }
+}
+
+fn day_text(day: calendar.Day) -> Text {
+  zone.format("%a %F", time.Date.from_day_number(day).start_of_day())
+}
+
+fn booking_text(schedule: Feed, booking: Booking) -> Text {
+  trip = schedule.trips[booking.trip]
+  journey = trip.journey() else panic("a trip without a journey isn't booked")
+  "{trip.id} of {day_text(booking.day)}, {clock.show(journey.leaves)} to {clock.show(journey.arrives)}"
 }

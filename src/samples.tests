@@ -19,7 +19,7 @@ pub fn Sample.new() -> Sample {
   Sample {
     files: Map.of_pairs([
       (File.stops, "stop_id,stop_name,stop_lat,stop_lon\n"),
-      (File.trips, "route_id,trip_id,shape_id,service_id\n"),
+      (File.trips, "route_id,trip_id,shape_id,service_id,block_id\n"),
       (
         File.calendar,
         "service_id,{weekdays},start_date,end_date\ndaily,1,1,1,1,1,1,1,20270104,20270131\n",
@@ -55,8 +55,15 @@ pub fn Sample.service(
 }
 
 // `calls` is like "A@8:00 B C@8:10-8:12", where B has no time, and the bus waits at C.
-pub fn Sample.trip(edit self, id: Str, calls: Str, shape: Str = "", service: Str = "daily") {
-  @row(:trips, "1,{id},{shape},{service}")
+pub fn Sample.trip(
+  edit self,
+  id: Str,
+  calls: Str,
+  shape: Str = "",
+  service: Str = "daily",
+  block: Str = "",
+) {
+  @row(:trips, "1,{id},{shape},{service},{block}")
   for sequence, call in calls.words().list() {
     (stop, times) = call.cut('@')
     (arrival, departure) = (times else "").cut('-')

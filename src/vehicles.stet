@@ -1,0 +1,54 @@
+// Follows each vehicle from trip to trip, through the dates on which its trips run.
+import ./calendar { ServiceDay }
+import ./feed { Feed, Journey, TripId, VehicleId }
+import ./timeline { Booking }
+
+// The first time that two trips need the vehicle at once.
+pub data Overlap { earlier: Booking, later: Booking }
+pub data Conflict { vehicle: VehicleId, overlaps: List<Overlap> }
+
+pub fn check(schedule: Feed) -> List<Conflict> {
+  journeys = schedule.trips.map(trip => trip.journey())
+  days = calendar.days(schedule.services)
+  days_by_service = schedule.services.map(service => days.filter(each => service.runs_on(each.day)))
+  var trips_by_vehicle = SideTable<VehicleId, List<TripId>>.filled(schedule.vehicles, [])
+  for id: TripId, trip in schedule.trips {
+    if trip.vehicle is some(vehicle) { trips_by_vehicle[vehicle].push(id) }
+  }
+
+  var conflicts = List<Conflict>()
+  for vehicle: VehicleId, _ in schedule.vehicles {
+    var bookings = List<Booking>()
+    for trip in trips_by_vehicle[vehicle] {
+      journey = journeys[Int(trip)] else continue
+      service = schedule.trips[trip].service else continue
+      for day in days_by_service[Int(service)] { bookings.push(book(trip, journey, day)) }
+    }
+
+    pairs = timeline.pair_up(edit bookings)
+    if not pairs.overlaps.is_empty() {
+      conflicts.push(Conflict { vehicle, overlaps: first_overlaps(bookings, pairs.overlaps) })
+    }
+  }
+
+  conflicts
+}
+
+// A time past 24:00 counts from the start of the trip's own service day, so it falls on the next
+// date.
+fn book(trip: TripId, journey: Journey, on: ServiceDay) -> Booking {
+  Booking { start: on.start + journey.leaves, end: on.start + journey.arrives, trip, day: on.day }
+}
+
+// Two trips usually overlap on many dates, and only the first is kept.
+fn first_overlaps(bookings: [Booking], pairs: [timeline.Pair]) -> List<Overlap> {
+  var seen = Set<(TripId, TripId)>(), overlaps = List<Overlap>()
+  for pair in pairs {
+    (earlier, later) = (bookings[pair.earlier], bookings[pair.later])
+    if seen.add((min(earlier.trip, later.trip), max(earlier.trip, later.trip))) {
+      overlaps.push(Overlap { earlier, later })
+    }
+  }
+
+  overlaps
+}

@@ -1,0 +1,61 @@
+import ./samples { Sample, main_street }
+
+fn with_services() -> Sample {
+  var sample = main_street()
+  sample.service("fri", "0000100")
+  sample.service("sat", "0000010")
+  sample
+}
+
+test "two trips that overlap in one block are reported once, with their first date" {
+  var sample = with_services()
+  sample.trip("a", "A@8:00 B@8:30", block: "7")
+  sample.trip("b", "B@8:29 A@9:00", service: "sat", block: "7")
+  sample.trip("other", "A@8:00 B@8:30", block: "8")
+  for id in ["loose", "loose too"] { sample.trip(id, "A@8:00 B@8:30") }
+  expect sample.report() == [
+    "In two places at once: block 7",
+    "Trip a of Sat 2027-01-09, 08:00 to 08:30",
+    "overlaps trip b of Sat 2027-01-09, 08:29 to 09:00",
+  ]
+}
+
+test "trips at the same time conflict only if they share a date" {
+  var sample = with_services()
+  sample.service("february", "0000100", first: "20270201", last: "20270228")
+  for id in ["fri", "sat", "february"] { sample.trip(id, "A@8:00 B@8:30", service: id, block: "7") }
+  expect sample.report().is_empty()
+
+  sample.row(:calendar_dates, "sat,20270115,1")
+  expect sample.report()[1] == "Trip fri of Fri 2027-01-15, 08:00 to 08:30"
+
+  sample.row(:calendar_dates, "fri,20270115,2")
+  expect sample.report().is_empty()
+}
+
+test "Friday's trip past midnight meets Saturday's early trip, and not Friday's" {
+  var sample = with_services()
+  sample.trip("night", each("A@23:50 B@24:40", "A@23:50 B@0:40"), service: "fri", block: "7")
+  sample.trip("early friday", "B@0:30 A@1:00", service: "fri", block: "7")
+  expect sample.report().is_empty()
+
+  sample.trip("early", "B@0:30 A@1:00", service: "sat", block: "7")
+  expect sample.report()[1..] == [
+    "Trip night of Fri 2027-01-08, 23:50 to 24:40",
+    "overlaps trip early of Sat 2027-01-09, 00:30 to 01:00",
+  ]
+}
+
+test "waiting at the ends of a trip isn't part of it" {
+  var sample = main_street()
+  sample.trip("a", "A@8:00 B@8:30-8:40", block: "7")
+  sample.trip("b", "B@8:25-8:30 A@9:00", block: "7")
+  expect sample.report().is_empty()
+}
+
+test "a trip that ends before it starts is only reported for that" {
+  var sample = main_street()
+  sample.trip("a", "A@8:00 B@9:00", block: "7")
+  sample.trip("b", "B@8:40 A@8:30", block: "7")
+  expect sample.report().size == 3 and sample.report()[1].starts_with("Time goes back")
+}
