@@ -8,7 +8,7 @@ import ./speed
 import ./stretches { Stretch }
 import ./vehicles { Conflict }
 
-pub data Limits { max_speed: speed.Kmh, max_offset: Size }
+pub data Limits { max_speed: speed.Kmh, max_offset: Size, min_turnaround_minutes: u16 = 0 }
 
 pub data Findings {
   problems: List<sheet.Problem>,
@@ -30,6 +30,8 @@ pub fn findings(schedule: Feed, limits: Limits) -> Findings {
     running.check(id, trip.calls, placement.places, limits.max_speed, edit found)
   }
 
-  conflicts = vehicles.check(schedule)
+  standing = Int(limits.min_turnaround_minutes) * 60
+  conflicts =
+    vehicles.check(schedule, vehicles.Limits { max_speed: limits.max_speed, standing }, edit found)
   Findings { problems: schedule.problems, stretches: stretches.group(found.list()), conflicts }
 }

@@ -28,6 +28,11 @@ pub fn show(time: Time) -> Text {
   if time % 60 == 0 { minutes } else { "{minutes}:{(time % 60).zero_pad(2)}" }
 }
 
+// Writes 5 min or 5 min 30 s.
+pub fn show_length(seconds: Int) -> Text {
+  if seconds % 60 == 0 { "{seconds / 60} min" } else { "{seconds / 60} min {seconds % 60} s" }
+}
+
 // Some operators write the time after 23:55 as 24:05, and others as 00:05. This reads both as
 // 24:05, given the trip's first time and its latest one.
 pub fn on_service_day(first: Time, previous: Time, written: Written) -> Time {

@@ -5,6 +5,8 @@ expect parse("08:05") == 29_100
 expect parse("25:10:00") == 90_600
 expect parse("999:59:59") == 3_599_999
 
+expect show_length(300) == "5 min" and show_length(90) == "1 min 30 s"
+
 test "what isn't a time is refused" {
   text = each("", "8", "8:5", "8:60", "8:00:60", "-1:00", "+1:00", "1000:00", ":00", "8:00:00:00")
   expect parse(text) is none

@@ -1,11 +1,28 @@
 // What can be wrong on a stretch of road. A fault that many trips share is kept once.
+import ./calendar
 import ./clock { Time }
-import ./feed { StopId, TripId }
+import ./feed { StopId, TripId, VehicleId }
 import ./speed
 
 pub data Run { meters: Int, leaves: Time, arrives: Time } where leaves <= arrives
 
 pub fn Run.needed_speed(self) -> Int { speed.needed(@meters, @arrives - @leaves) }
+
+// A vehicle has `seconds` after one trip to drive `meters` to its `next`, and to stand for
+// `standing` seconds. `day` is the first trip's service day.
+pub data Turnaround {
+  vehicle: VehicleId,
+  next: TripId,
+  day: calendar.Day,
+  meters: Int,
+  seconds: Int,
+  standing: Int,
+}
+
+// Returns none if there's no time left for driving.
+pub fn Turnaround.needed_speed(self) -> Int? {
+  speed.needed(@meters, try Size.of(@seconds - @standing))
+}
 
 pub type Evidence =
   | too_fast(Run)
@@ -13,8 +30,9 @@ pub type Evidence =
   | off_line(meters: Int)      // The farthest of the stops is this far from the line.
   | out_of_order(meters: Int)  // The first stop is this far beyond the second.
   | drawn_backwards
+  | short_turnaround(Turnaround)
 
-type Kind = too_fast | time_goes_back | off_line | out_of_order | drawn_backwards
+type Kind = too_fast | time_goes_back | off_line | out_of_order | drawn_backwards | short_turnaround
 
 fn Evidence.kind(self) -> Kind {
   match self {
@@ -23,6 +41,7 @@ fn Evidence.kind(self) -> Kind {
     :off_line(_) => :off_line
     :out_of_order(_) => :out_of_order
     :drawn_backwards => :drawn_backwards
+    :short_turnaround(_) => :short_turnaround
   }
 }
 
@@ -33,6 +52,7 @@ fn Evidence.severity(self) -> Int {
     :time_goes_back(from, to) => from - to
     :off_line(meters) | :out_of_order(meters) => meters
     :drawn_backwards => 0
+    :short_turnaround(turnaround) => -turnaround.seconds
   }
 }
 

@@ -17,14 +17,22 @@ data Options {
   folders: Folders,
   max_speed: speed.Kmh = 120,  // the fastest that a bus can go, in km/h
   max_offset: Size = 100,      // the farthest that a stop can be from its line, in meters
+  min_turnaround: u16 = 0,     // the least time that a bus stands between trips, in minutes
 }
 
 Options is cli.Cli {
-  folders as "FOLDER", max_speed as "--max-speed KMH", max_offset as "--max-offset METERS"
+  folders as "FOLDER",
+  max_speed as "--max-speed KMH",
+  max_offset as "--max-offset METERS",
+  min_turnaround as "--min-turnaround MINUTES"
 }
 
 fn Options.limits(self) -> check.Limits {
-  check.Limits { max_speed: @max_speed, max_offset: @max_offset }
+  check.Limits {
+    max_speed: @max_speed,
+    max_offset: @max_offset,
+    min_turnaround_minutes: @min_turnaround,
+  }
 }
 
 // A run's exit code is that of its worst outcome.

@@ -80,6 +80,19 @@ test "--max-offset sets how far a stop can be from its line" with scenarios {
   })
 }
 
+test "--min-turnaround sets how long a bus stands between trips" with scenarios {
+  var sample = main_street()
+  sample.trip("a", "A@8:00 B@8:10", block: "7")
+  sample.trip("b", "B@8:15 A@8:25", block: "7")
+  sample.trip("c", "E@8:31 D@8:40", block: "7")
+  with_feeds([("north", sample)], () => {
+    expect run_command("north --min-turnaround 5").exit_code == 0
+    report = run_command("north --min-turnaround 6").stdout
+    expect report.contains("at B: 5 min is less than the minimum of 6 min")
+    expect report.contains("A to E: 4,000 m in 6 min, less 6 min standing, needs at least 240 km/h")
+  })
+}
+
 test "a wrong command line exits with 2" with scenarios {
   with_feeds([], () => {
     expect run_command("").exit_code == 2

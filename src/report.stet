@@ -5,7 +5,7 @@ import zone
 import ./calendar
 import ./check { Findings }
 import ./clock
-import ./faults { Fault, Run }
+import ./faults { Fault, Run, Turnaround }
 import ./feed { Feed, StopId, VehicleId }
 import ./sheet
 import ./stretches { Stretch }
@@ -79,9 +79,26 @@ fn fault_lines(schedule: Feed, fault: Fault) -> List<Text> {
       "Out of order: {first} is served before {last}, but lies {distance}"
     }
     :drawn_backwards => "Drawn backwards {place}: {shapes_text(schedule, fault)}"
+    :short_turnaround(turnaround) => "Short turnaround {place}: {turnaround_text(turnaround)}"
   }
 
-  ["  {what}", "    {trips_text(schedule, fault)}"]
+  var lines: List<Text> = ["  {what}", "    {trips_text(schedule, fault)}"]
+  if fault.evidence is :short_turnaround(turnaround) {
+    (arriving, leaving) = (schedule.trips[fault.worst_trip].id, schedule.trips[turnaround.next].id)
+    vehicle = vehicle_label(schedule, turnaround.vehicle)
+    lines.push(
+      "    {vehicle} goes from trip {arriving} of {day_text(turnaround.day)} to trip {leaving}"
+    )
+  }
+
+  lines
+}
+
+fn turnaround_text(turnaround: Turnaround) -> Text {
+  (gap, standing) = (clock.show_length(turnaround.seconds), clock.show_length(turnaround.standing))
+  needed = turnaround.needed_speed() else return "{gap} is less than the minimum of {standing}"
+  less = if turnaround.standing > 0 { ", less {standing} standing," } else { "" }
+  "{turnaround.meters.with_commas()} m in {gap}{less} needs at least {needed.with_commas()} km/h"
 }
 
 // Names the worst trip's shape, and then any others that have the fault.

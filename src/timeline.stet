@@ -1,9 +1,10 @@
 // One vehicle's work, on a clock that runs on from day to day.
 import ./calendar { Day }
-import ./feed { TripId }
+import ./feed { StopId, TripId }
 
 // One trip on one service day. Its times are seconds since 1970.
-pub data Booking { start: Int, end: Int, trip: TripId, day: Day } where start <= end
+pub data Booking { start: Int, end: Int, trip: TripId, day: Day, from: StopId, to: StopId }
+  where start <= end
 
 // One trip may leave at the very time that another arrives.
 pub spec fn overlap(a: Booking, b: Booking) -> Bool { a.start < b.end and b.start < a.end }

@@ -1,15 +1,13 @@
 import ./samples { main_street }
 
-fn any_trip() -> TripId {
-  var sample = main_street()
-  sample.trip("t", "A@8:00 B@8:05")
-  TripId.at(sample.read().trips, 0)
-}
-
 // Shows each overlap with "x" and each turnaround with ">", between the two starts.
 fn paired(spans: [(Int, Int)]) -> List<Text> {
-  trip = any_trip()
-  var bookings = spans.map(((start, end)) => Booking { start, end, trip, day: 0 })
+  var sample = main_street()
+  sample.trip("t", "A@8:00 B@8:05")
+  schedule = sample.read()
+  (trip, stop) = (TripId.at(schedule.trips, 0), StopId.at(schedule.stops, 0))
+  var bookings =
+    spans.map(((start, end)) => Booking { start, end, trip, day: 0, from: stop, to: stop })
   pairs = pair_up(edit bookings)
   pairs.overlaps.map(pair => "{bookings[pair.earlier].start}x{bookings[pair.later].start}")
     + pairs.turnarounds.map(pair => "{bookings[pair.earlier].start}>{bookings[pair.later].start}")

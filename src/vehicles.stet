@@ -1,13 +1,21 @@
 // Follows each vehicle from trip to trip, through the dates on which its trips run.
 import ./calendar { ServiceDay }
-import ./feed { Feed, Journey, TripId, VehicleId }
+import ./faults { Faults, Turnaround }
+import ./feed { Feed, Journey, StopId, TripId, VehicleId }
+import ./geo
+import ./speed { Kmh }
 import ./timeline { Booking }
 
 // The first time that two trips need the vehicle at once.
 pub data Overlap { earlier: Booking, later: Booking }
 pub data Conflict { vehicle: VehicleId, overlaps: List<Overlap> }
 
-pub fn check(schedule: Feed) -> List<Conflict> {
+// `standing` is the least time in seconds that a vehicle has to stand between trips.
+pub data Limits { max_speed: Kmh, standing: Size }
+
+// Returns the overlaps. A turnaround that's too short may be down to a misplaced stop, so it's
+// added to the faults of the road.
+pub fn check(schedule: Feed, limits: Limits, edit found: Faults) -> List<Conflict> {
   journeys = schedule.trips.map(trip => trip.journey())
   days = calendar.days(schedule.services)
   days_by_service = schedule.services.map(service => days.filter(each => service.runs_on(each.day)))
@@ -26,6 +34,11 @@ pub fn check(schedule: Feed) -> List<Conflict> {
     }
 
     pairs = timeline.pair_up(edit bookings)
+    for pair in pairs.turnarounds {
+      (arriving, leaving) = (bookings[pair.earlier], bookings[pair.later])
+      check_turnaround(schedule, vehicle, arriving, leaving, limits, edit found)
+    }
+
     if not pairs.overlaps.is_empty() {
       conflicts.push(Conflict { vehicle, overlaps: first_overlaps(bookings, pairs.overlaps) })
     }
@@ -37,7 +50,43 @@ pub fn check(schedule: Feed) -> List<Conflict> {
 // A time past 24:00 counts from the start of the trip's own service day, so it falls on the next
 // date.
 fn book(trip: TripId, journey: Journey, on: ServiceDay) -> Booking {
-  Booking { start: on.start + journey.leaves, end: on.start + journey.arrives, trip, day: on.day }
+  Booking {
+    start: on.start + journey.leaves,
+    end: on.start + journey.arrives,
+    trip,
+    day: on.day,
+    from: journey.from,
+    to: journey.to,
+  }
+}
+
+fn check_turnaround(
+  schedule: Feed,
+  vehicle: VehicleId,
+  arriving: Booking,
+  leaving: Booking,
+  limits: Limits,
+  edit found: Faults,
+) {
+  (from, to) = (arriving.to, leaving.from)
+  meters = geo.whole_meters(schedule.stops[from].position.meters_to(schedule.stops[to].position))
+  seconds = leaving.start - arriving.end
+  standing = limits.standing
+  if seconds >= standing and not speed.is_impossible(meters, seconds - standing, limits.max_speed) {
+    return
+  }
+
+  stops: List<StopId> = if from == to { [from] } else { [from, to] }
+  turnaround = Turnaround {
+    vehicle,
+    next: leaving.trip,
+    day: arriving.day,
+    meters,
+    seconds,
+    standing,
+  }
+
+  found.add(stops, arriving.trip, :short_turnaround(turnaround))
 }
 
 // Two trips usually overlap on many dates, and only the first is kept.

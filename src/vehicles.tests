@@ -59,3 +59,38 @@ test "a trip that ends before it starts is only reported for that" {
   sample.trip("b", "B@8:40 A@8:30", block: "7")
   expect sample.report().size == 3 and sample.report()[1].starts_with("Time goes back")
 }
+
+test "a vehicle needs time to reach its next trip, and gets the extra minute too" {
+  var sample = main_street()
+  sample.trip("a", "B@7:30 A@8:00", block: "7")
+  sample.trip("b", "E@8:03 A@8:30", block: "7")
+  expect sample.report().is_empty()
+
+  sample.trip("c", "E@8:32 A@9:00", block: "7")
+  expect sample.report() == [
+    "Around A, E: 1 trip",
+    "Short turnaround from A to E: 4,000 m in 2 min needs at least 80 km/h",
+    "trip b, on route 1",
+    "block 7 goes from trip b of Mon 2027-01-04 to trip c",
+  ]
+}
+
+test "a turnaround is only between trips that follow each other on some date" {
+  var sample = with_services()
+  sample.trip("a", "B@23:30 A@23:59", service: "fri", block: "7")
+  sample.trip("same clock", "E@0:00 A@0:30", service: "fri", block: "7")
+  expect sample.report().is_empty()
+
+  sample.trip("b", "E@0:00 A@0:30", service: "sat", block: "7")
+  expect sample.report()[3] == "block 7 goes from trip a of Fri 2027-01-08 to trip b"
+}
+
+test "a misplaced terminus is one finding, with the turnarounds that it spoils" {
+  var sample = main_street()
+  sample.stop("X", 4000, 50_000)
+  sample.trip("a", "A@8:00 D@8:10 X@8:12", block: "7")
+  sample.trip("b", "E@8:15 A@8:30", block: "7")
+  report = sample.report()
+  expect report.filter(line => line.starts_with("Around")) == ["Around X: 1 trip"]
+  expect report.any(line => line.starts_with("Short turnaround from X to E"))
+}
