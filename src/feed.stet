@@ -17,8 +17,8 @@ pub data Times { arrival: Time, departure: Time }
 // A stop between two timing points may have no times.
 pub data Call { stop: StopId, times: Times? }
 
-// A block is one vehicle's work, so it stands for that vehicle.
-pub type Vehicle = block(Text)
+// A block is one vehicle's work, so it stands for that vehicle wherever no other is named.
+pub type Vehicle = named(Text) | block(Text)
 
 pub data Trip {
   id: Text,
@@ -26,7 +26,8 @@ pub data Trip {
   shape: ShapeId?,
   service: ServiceId?,  // A trip whose service is unknown runs on no date.
   vehicle: VehicleId? = none,
-  calls: List<Call> = [],  // These are in travel order.
+  vehicle_by_day: Map<calendar.Day, VehicleId> = Map(),  // On these service days, it has another.
+  calls: List<Call> = [],                                // These are in travel order.
 }
 
 // The time for which a trip needs its vehicle, and where that starts and ends.

@@ -1,21 +1,22 @@
 // Builds a Feed from GTFS files. A row that's wrong is reported, and the rest is still read.
-part gtfs_calendar
+part gtfs_calendar, gtfs_vehicles
 
 import ./calendar
 import ./clock
 import ./feed {
-  Call, Feed, ServiceId, Shape, ShapeId, Stop, StopId, Times, Trip, TripId, VehicleId,
+  Call, Feed, ServiceId, Shape, ShapeId, Stop, StopId, Times, Trip, TripId, Vehicle, VehicleId,
 }
 import ./geo
 import ./sheet { BadRow, Problems, Row }
 
-pub table File   | is_required: Bool | columns: Str {
-  stops          | true              | "stop_id stop_lat stop_lon"
-  trips          | true              | "route_id service_id trip_id"
-  stop_times     | true              | "trip_id arrival_time departure_time stop_id stop_sequence"
-  shapes         | false             | "shape_id shape_pt_lat shape_pt_lon shape_pt_sequence"
-  calendar       | false             | "service_id start_date end_date"
-  calendar_dates | false             | "service_id date exception_type"
+pub table File        | is_required: Bool | columns: Str {
+  stops               | true              | "stop_id stop_lat stop_lon"
+  trips               | true              | "route_id service_id trip_id"
+  stop_times          | true              | "trip_id arrival_time departure_time stop_id stop_sequence"
+  shapes              | false             | "shape_id shape_pt_lat shape_pt_lon shape_pt_sequence"
+  calendar            | false             | "service_id start_date end_date"
+  calendar_dates      | false             | "service_id date exception_type"
+  vehicle_assignments | false             | "vehicle_id"
 }
 
 pub fn File.file_name(self) -> Text { "{@name}.txt" }
@@ -30,6 +31,12 @@ type StopIds = Map<Text, StopId?>
 // Likewise, a trip whose shape can't be used is checked as if it had none.
 type ShapeIds = Map<Text, ShapeId?>
 
+data TripIndex {
+  by_id: Map<Text, TripId> = Map(),
+  by_block: Map<Text, List<TripId>> = Map(),
+  lines: List<Int> = [],  // Each trip's line in trips.txt.
+}
+
 data ShapeRow { sequence: u64, line: Int, point: geo.Point }
 
 // A row of stop_times.txt, before it's put in order.
@@ -40,12 +47,14 @@ pub fn read(files: Files) -> Feed {
   stop_ids = read_stops(files, edit schedule, edit problems)
   shape_ids = read_shapes(files, edit schedule, edit problems)
   service_ids = read_services(files, edit schedule, edit problems)
-  (trip_ids, trip_lines) = read_trips(files, shape_ids, service_ids, edit schedule, edit problems)
-  var rows = read_call_rows(files, stop_ids, trip_ids, edit problems)
+  trips = read_trips(files, shape_ids, service_ids, edit schedule, edit problems)
+  read_vehicles(files, trips, service_ids, edit schedule, edit problems)
+
+  var rows = read_call_rows(files, stop_ids, trips.by_id, edit problems)
   for index, edit trip in schedule.trips {
     rows[index].sort_by(row => row.sequence)
     if incompleteness(rows[index]) is some(what) {
-      problems.add(File.trips.file_name(), trip_lines[index], "trip \"{trip.id}\" {what}")
+      problems.add(File.trips.file_name(), trips.lines[index], "trip \"{trip.id}\" {what}")
     }
 
     trip.calls = calls_of(trip.id, rows[index], edit problems)
@@ -154,37 +163,28 @@ fn shape_of(edit row: Row, shape_ids: ShapeIds) -> ShapeId? {
   }
 }
 
-fn add_vehicle(edit schedule: Feed, take vehicle: feed.Vehicle) -> VehicleId {
-  schedule.vehicles.push(vehicle)
-  VehicleId.at(schedule.vehicles, schedule.vehicles.size - 1)
-}
-
-// Also returns the line that each trip is on.
 fn read_trips(
   files: Files,
   shape_ids: ShapeIds,
   service_ids: ServiceIds,
   edit schedule: Feed,
   edit problems: Problems,
-) -> (Map<Text, TripId>, List<Int>) {
-  var ids = Map<Text, TripId>(), lines = List<Int>(), blocks = Map<Text, VehicleId>()
+) -> TripIndex {
+  var trips = TripIndex {}
   each_row(files, :trips, edit problems, (edit row) => {
-    id = new_id(row, "trip_id", ids)
+    id = new_id(row, "trip_id", trips.by_id)
     shape = shape_of(edit row, shape_ids)
     service = service_of(edit row, service_ids)
-    block = row.cell("block_id")
-    vehicle: VehicleId? = if block.is_empty() {
-      none
-    } else {
-      blocks.get_or_insert_by(block, () => add_vehicle(edit schedule, :block(block)))
-    }
+    schedule.trips.push(Trip { id, route: row.cell("route_id"), shape, service })
 
-    schedule.trips.push(Trip { id, route: row.cell("route_id"), shape, service, vehicle })
-    ids[id] = TripId.at(schedule.trips, schedule.trips.size - 1)
-    lines.push(row.line())
+    trip = TripId.at(schedule.trips, schedule.trips.size - 1)
+    trips.by_id[id] = trip
+    trips.lines.push(row.line())
+    block = row.cell("block_id")
+    if not block.is_empty() { trips.by_block.get_or_insert(block, []).push(trip) }
   })
 
-  (ids, lines)
+  trips
 }
 
 fn time_in(edit row: Row, column: Str) -> clock.Written? {

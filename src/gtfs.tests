@@ -151,3 +151,19 @@ test "mistakes in the calendars are reported once" {
     `trips.txt:3: service_id "gone" isn't in calendar.txt or calendar_dates.txt`,
   ]
 }
+
+test "an assignment that matches nothing, or contradicts another, is reported" {
+  var sample = main_street()
+  sample.trip("t", "A@8:00 B@8:05", block: "7")
+  rows = [
+    "bus,7,,,", "bus,,t,,", "van,,t,,", "bus,9,,,", "bus,,,,", "bus,7,,x,", "bus,7,,,20270201",
+  ]
+  for row in rows { sample.row(:vehicle_assignments, row) }
+  expect problems_of(sample) == [
+    `vehicle_assignments.txt:4: trip "t" already has another vehicle`,
+    `vehicle_assignments.txt:5: block_id "9" isn't in trips.txt`,
+    `vehicle_assignments.txt:6: the row has neither a trip_id nor a block_id`,
+    `vehicle_assignments.txt:7: service_id "x" has none of this row's trips`,
+    `vehicle_assignments.txt:8: date "20270201" has none of this row's trips`,
+  ]
+}

@@ -120,6 +120,7 @@ fn trips_text(schedule: Feed, fault: Fault) -> Text {
 
 fn vehicle_label(schedule: Feed, vehicle: VehicleId) -> Text {
   match schedule.vehicles[vehicle] {
+    :named(id) => "vehicle {id}"
     :block(id) => "block {id}"
   }
 }

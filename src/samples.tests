@@ -25,6 +25,7 @@ pub fn Sample.new() -> Sample {
         "service_id,{weekdays},start_date,end_date\ndaily,1,1,1,1,1,1,1,20270104,20270131\n",
       ),
       (File.calendar_dates, "service_id,date,exception_type\n"),
+      (File.vehicle_assignments, "vehicle_id,block_id,trip_id,service_id,date\n"),
       (File.shapes, "shape_id,shape_pt_sequence,shape_pt_lat,shape_pt_lon\n"),
       (File.stop_times, "trip_id,stop_sequence,stop_id,arrival_time,departure_time\n"),
     ]),

@@ -1,5 +1,5 @@
 // Follows each vehicle from trip to trip, through the dates on which its trips run.
-import ./calendar { ServiceDay }
+import ./calendar { Day, ServiceDay }
 import ./faults { Faults, Turnaround }
 import ./feed { Feed, Journey, StopId, TripId, VehicleId }
 import ./geo
@@ -16,23 +16,11 @@ pub data Limits { max_speed: Kmh, standing: Size }
 // Returns the overlaps. A turnaround that's too short may be down to a misplaced stop, so it's
 // added to the faults of the road.
 pub fn check(schedule: Feed, limits: Limits, edit found: Faults) -> List<Conflict> {
-  journeys = schedule.trips.map(trip => trip.journey())
-  days = calendar.days(schedule.services)
-  days_by_service = schedule.services.map(service => days.filter(each => service.runs_on(each.day)))
-  var trips_by_vehicle = SideTable<VehicleId, List<TripId>>.filled(schedule.vehicles, [])
-  for id: TripId, trip in schedule.trips {
-    if trip.vehicle is some(vehicle) { trips_by_vehicle[vehicle].push(id) }
-  }
-
+  dates = Dates.of(schedule)
   var conflicts = List<Conflict>()
-  for vehicle: VehicleId, _ in schedule.vehicles {
-    var bookings = List<Booking>()
-    for trip in trips_by_vehicle[vehicle] {
-      journey = journeys[Int(trip)] else continue
-      service = schedule.trips[trip].service else continue
-      for day in days_by_service[Int(service)] { bookings.push(book(trip, journey, day)) }
-    }
-
+  for index, duties in duties_by_vehicle(schedule).items {
+    vehicle = VehicleId.at(schedule.vehicles, index)
+    var bookings = bookings_of(schedule, duties, dates)
     pairs = timeline.pair_up(edit bookings)
     for pair in pairs.turnarounds {
       (arriving, leaving) = (bookings[pair.earlier], bookings[pair.later])
@@ -47,9 +35,58 @@ pub fn check(schedule: Feed, limits: Limits, edit found: Faults) -> List<Conflic
   conflicts
 }
 
+// The service days to look at: when each starts, and which of them each service runs on.
+data Dates { by_day: Map<Day, ServiceDay>, by_service: List<List<ServiceDay>> }
+
+fn Dates.of(schedule: Feed) -> Dates {
+  days = calendar.days(schedule.services)
+  Dates {
+    by_day: Map.of(days, each => (each.day, each)),
+    by_service: schedule.services.map(service => days.filter(each => service.runs_on(each.day))),
+  }
+}
+
+// A trip that a vehicle runs on one day, or else on all the days when it has no other vehicle.
+data Duty { trip: TripId, journey: Journey, only_on: Day? }
+
+fn duties_by_vehicle(schedule: Feed) -> SideTable<VehicleId, List<Duty>> {
+  var duties = SideTable<VehicleId, List<Duty>>.filled(schedule.vehicles, [])
+  for id: TripId, trip in schedule.trips {
+    journey = trip.journey() else continue
+    if trip.vehicle is some(usual) {
+      duties[usual].push(Duty { trip: id, journey, only_on: none })
+    }
+
+    for day, vehicle in trip.vehicle_by_day {
+      duties[vehicle].push(Duty { trip: id, journey, only_on: day })
+    }
+  }
+
+  duties
+}
+
+fn bookings_of(schedule: Feed, duties: [Duty], dates: Dates) -> List<Booking> {
+  var bookings = List<Booking>()
+  for duty in duties {
+    trip = schedule.trips[duty.trip]
+    if duty.only_on is some(day) {
+      bookings.push(
+        book(duty, dates.by_day.get(day) else panic("an assignment's date is looked at"))
+      )
+    } else if trip.service is some(service) {
+      for each in dates.by_service[Int(service)] {
+        if not trip.vehicle_by_day.has(each.day) { bookings.push(book(duty, each)) }
+      }
+    }
+  }
+
+  bookings
+}
+
 // A time past 24:00 counts from the start of the trip's own service day, so it falls on the next
 // date.
-fn book(trip: TripId, journey: Journey, on: ServiceDay) -> Booking {
+fn book(duty: Duty, on: ServiceDay) -> Booking {
+  Duty { trip, journey, .. } = duty
   Booking {
     start: on.start + journey.leaves,
     end: on.start + journey.arrives,

@@ -94,3 +94,37 @@ test "a misplaced terminus is one finding, with the turnarounds that it spoils" 
   expect report.filter(line => line.starts_with("Around")) == ["Around X: 1 trip"]
   expect report.any(line => line.starts_with("Short turnaround from X to E"))
 }
+
+test "a vehicle that's assigned to two blocks conflicts on just the dates when it has both" {
+  var sample = with_services()
+  sample.trip("a", "A@8:00 B@8:30", block: "7")
+  sample.trip("b", "A@8:10 B@8:40", block: "8")
+  for row in ["bus,7,,,20270111", "bus,8,,,20270112"] { sample.row(:vehicle_assignments, row) }
+  expect sample.report().is_empty()
+
+  sample.row(:vehicle_assignments, each("bus,7,,daily,20270112", "bus,,a,,20270112", "bus,7,,,"))
+  expect sample.report().first_items(2)
+    == ["In two places at once: vehicle bus", "Trip a of Tue 2027-01-12, 08:00 to 08:30"]
+}
+
+test "a vehicle for one date replaces the usual one, which replaces the block" {
+  var sample = main_street()
+  sample.trip("a", "A@8:00 B@8:30", block: "7")
+  sample.trip("b", "A@8:10 B@8:40", block: "7")
+  sample.row(:vehicle_assignments, "bus,,a,,")
+  expect sample.report().is_empty()
+
+  for row in ["spare,,b,,20270104", "bus,,b,,"] { sample.row(:vehicle_assignments, row) }
+  expect sample.report()[1] == "Trip a of Tue 2027-01-05, 08:00 to 08:30"
+}
+
+test "an assignment's date is the service day, even for a trip that's after midnight" {
+  var sample = with_services()
+  sample.trip("night", "A@24:10 B@24:40", service: "fri")
+  sample.trip("early", "B@0:30 A@1:00", service: "sat")
+  for row in ["bus,,night,,20270115", "bus,,early,,20270116"] {
+    sample.row(:vehicle_assignments, row)
+  }
+
+  expect sample.report()[2] == "overlaps trip early of Sat 2027-01-16, 00:30 to 01:00"
+}
