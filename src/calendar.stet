@@ -1,5 +1,6 @@
 // The dates on which trips run.
 import time { Date }
+import zone { Zone }
 import ./clock
 
 pub type Day = time.DayNumber
@@ -26,8 +27,18 @@ pub fn parse_day(text: Str) -> Day? {
 // A service day, and the second since 1970 that its times count from.
 pub data ServiceDay { day: Day, start: Int }
 
+// GTFS counts from 12 hours before noon, which isn't midnight on a day when the clocks change.
+fn ServiceDay.of(day: Day, clocks: Zone) -> ServiceDay {
+  noon = time.TimeOfDay { hour: 12, minute: 0, second: 0, ms: 0 }
+  moment = match clocks.to_moment(zone.LocalTime { date: Date.from_day_number(day), time: noon }) {
+    :unique(moment) | :ambiguous(moment, _) | :skipped(moment, _) => moment
+  }
+
+  ServiceDay { day, start: moment.seconds() - clock.day / 2 }
+}
+
 // Returns each day from the first on which any service may run to the last.
-pub fn days(services: [Service]) -> List<ServiceDay> {
+pub fn days(services: [Service], clocks: Zone) -> List<ServiceDay> {
   var named = List<Day>()
   for service in services {
     if service.weekly is some(weekly) { named.extend([weekly.first, weekly.last]) }
@@ -35,8 +46,5 @@ pub fn days(services: [Service]) -> List<ServiceDay> {
   }
 
   (first, last) = (named.min() else return [], named.max() else return [])
-  List.filled_by(last - first + 1, index => ServiceDay {
-    day: first + index,
-    start: (first + index) * clock.day,
-  })
+  List.filled_by(last - first + 1, index => ServiceDay.of(first + index, clocks))
 }

@@ -1,4 +1,5 @@
 // One operator's schedule, with its ids resolved.
+import zone { Zone }
 import ./calendar
 import ./clock { Time }
 import ./geo
@@ -43,6 +44,7 @@ pub fn Trip.journey(self) -> Journey? {
 }
 
 pub data Feed {
+  clocks: Zone = Zone.new_utc(),
   stops: List<Stop> = [],
   shapes: List<Shape> = [],
   services: List<calendar.Service> = [],

@@ -1,6 +1,7 @@
 // Builds a Feed from GTFS files. A row that's wrong is reported, and the rest is still read.
 part gtfs_calendar, gtfs_vehicles
 
+import tzdata
 import ./calendar
 import ./clock
 import ./feed {
@@ -17,6 +18,7 @@ pub table File        | is_required: Bool | columns: Str {
   calendar            | false             | "service_id start_date end_date"
   calendar_dates      | false             | "service_id date exception_type"
   vehicle_assignments | false             | "vehicle_id"
+  agency              | false             | "agency_timezone"
 }
 
 pub fn File.file_name(self) -> Text { "{@name}.txt" }
@@ -44,6 +46,7 @@ data CallRow { sequence: u64, line: Int, stop: StopId?, times: (clock.Written, c
 
 pub fn read(files: Files) -> Feed {
   var schedule = Feed {}, problems = Problems.new()
+  read_time_zone(files, edit schedule, edit problems)
   stop_ids = read_stops(files, edit schedule, edit problems)
   shape_ids = read_shapes(files, edit schedule, edit problems)
   service_ids = read_services(files, edit schedule, edit problems)

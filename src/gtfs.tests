@@ -167,3 +167,13 @@ test "an assignment that matches nothing, or contradicts another, is reported" {
     `vehicle_assignments.txt:8: date "20270201" has none of this row's trips`,
   ]
 }
+
+test "a feed has one time zone" {
+  var sample = main_street()
+  sample.trip("t", "A@8:00 B@8:05")
+  sample.row(:agency, "agency_timezone\nMars\nEurope/Berlin\nEurope/Berlin\nEurope/London")
+  expect problems_of(sample) == [
+    `agency.txt:2: agency_timezone "Mars" isn't a time zone`,
+    `agency.txt:5: agency_timezone "Europe/London" differs from the first agency's`,
+  ]
+}

@@ -64,3 +64,17 @@ fn service_of(edit row: Row, service_ids: ServiceIds) -> ServiceId? {
 
   service
 }
+
+fn read_time_zone(files: Files, edit schedule: Feed, edit problems: Problems) {
+  var chosen: Text? = none
+  each_row(files, :agency, edit problems, (edit row) => {
+    name = row.required("agency_timezone")
+    if chosen is some(first) and first != name {
+      fail row.mistake("agency_timezone", "differs from the first agency's")
+    }
+
+    schedule.clocks =
+      tzdata.load(name) else fail row.mistake("agency_timezone", "isn't a time zone")
+    chosen = name
+  })
+}

@@ -39,7 +39,7 @@ pub fn check(schedule: Feed, limits: Limits, edit found: Faults) -> List<Conflic
 data Dates { by_day: Map<Day, ServiceDay>, by_service: List<List<ServiceDay>> }
 
 fn Dates.of(schedule: Feed) -> Dates {
-  days = calendar.days(schedule.services)
+  days = calendar.days(schedule.services, schedule.clocks)
   Dates {
     by_day: Map.of(days, each => (each.day, each)),
     by_service: schedule.services.map(service => days.filter(each => service.runs_on(each.day))),

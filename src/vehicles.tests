@@ -128,3 +128,22 @@ test "an assignment's date is the service day, even for a trip that's after midn
 
   expect sample.report()[2] == "overlaps trip early of Sat 2027-01-16, 00:30 to 01:00"
 }
+
+// Saturday's last trip ends at 28:30, and the first on Sunday starts at `start`.
+fn weekend(first: Str, last: Str, start: Str) -> List<Text> {
+  var sample = main_street()
+  sample.row(:agency, "agency_timezone\nEurope/Berlin")
+  sample.service("sat", "0000010", first, last)
+  sample.service("sun", "0000001", first, last)
+  sample.trip("night", "A@27:50 B@28:30", service: "sat", block: "7")
+  sample.trip("early", "B@{start} A@6:00", service: "sun", block: "7")
+  sample.report()
+}
+
+test "the night is an hour shorter when the clocks go forward, and longer when they go back" {
+  expect weekend("20270101", "20270327", "5:00").is_empty()
+  expect weekend("20270101", "20271231", "5:00")[2]
+    == "overlaps trip early of Sun 2027-03-28, 05:00 to 06:00"
+  expect weekend("20271030", "20271031", "3:30").is_empty()
+  expect not weekend("20271030", "20271031", "3:29").is_empty()
+}
