@@ -37,14 +37,62 @@ fn ServiceDay.of(day: Day, clocks: Zone) -> ServiceDay {
   ServiceDay { day, start: moment.seconds() - clock.day / 2 }
 }
 
-// Returns each day from the first on which any service may run to the last.
-pub fn days(services: [Service], clocks: Zone) -> List<ServiceDay> {
-  var named = List<Day>()
-  for service in services {
-    if service.weekly is some(weekly) { named.extend([weekly.first, weekly.last]) }
-    named.extend(service.exceptions.keys())
+// Returns the days that have to be looked at to see every way in which trips meet, in order. A
+// calendar may run to the year 9999, but it repeats, so a run of days is left out if an earlier run
+// had the same services and the same lengths.
+//
+// No trip ends after `latest` on its service day. A day in `special` is like no other.
+pub fn telling_days(
+  services: [Service],
+  clocks: Zone,
+  special: Set<Day>,
+  latest: clock.Time,
+) -> List<ServiceDay> {
+  // A run has each day that its first day's trips reach into, and the next, for their turnarounds.
+  run_length = latest / clock.day + 2
+  (first, kinds) = day_kinds(services, special)
+  days = List.filled_by(kinds.size, index => ServiceDay.of(first + index, clocks))
+
+  var telling = List<ServiceDay>(), seen = Set<List<(Int, Int)>>(), taken = 0
+  for start in 0..days.size {
+    end = min(start + run_length, days.size)
+    run = List.filled_by(
+      end - start,
+      i => (kinds[start + i], days[start + i].start - days[start].start),
+    )
+    if seen.add(run) {
+      telling.extend(days[max(start, taken)..end])
+      taken = end
+    }
   }
 
-  (first, last) = (named.min() else return [], named.max() else return [])
-  List.filled_by(last - first + 1, index => ServiceDay.of(first + index, clocks))
+  telling
+}
+
+// Returns the first day that any service names, and a number for each day from there to the last.
+// Two days have the same number only if the same services run on them, and neither is special.
+fn day_kinds(services: [Service], special: Set<Day>) -> (Int, List<Int>) {
+  // Between these days, each week is like the one before.
+  var changes = Set<Int>()
+  for service in services {
+    if service.weekly is some(weekly) { changes.extend([weekly.first, weekly.last + 1]) }
+    for day, _ in service.exceptions { changes.extend([day, day + 1]) }
+  }
+
+  first = changes.keys().min() else 0
+  var kinds = List<Int>(), numbers = Map<(List<Bool>, Day?), Int>(), steady_since = first
+  for day in first..(changes.keys().max() else 0) {
+    if changes.has(day) { steady_since = day }
+    if special.has(day) { steady_since = day + 1 }
+    kinds.push(
+      if day - 7 >= steady_since {
+        kinds[kinds.size - 7]
+      } else {
+        mark: Day? = if special.has(day) { day } else { none }
+        numbers.get_or_insert((services.map(service => service.runs_on(day)), mark), numbers.size)
+      }
+    )
+  }
+
+  (first, kinds)
 }

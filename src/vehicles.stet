@@ -1,5 +1,6 @@
 // Follows each vehicle from trip to trip, through the dates on which its trips run.
 import ./calendar { Day, ServiceDay }
+import ./clock
 import ./faults { Faults, Turnaround }
 import ./feed { Feed, Journey, StopId, TripId, VehicleId }
 import ./geo
@@ -39,7 +40,13 @@ pub fn check(schedule: Feed, limits: Limits, edit found: Faults) -> List<Conflic
 data Dates { by_day: Map<Day, ServiceDay>, by_service: List<List<ServiceDay>> }
 
 fn Dates.of(schedule: Feed) -> Dates {
-  days = calendar.days(schedule.services, schedule.clocks)
+  var assigned = Set<Day>(), latest: clock.Time = 0
+  for trip in schedule.trips {
+    assigned.extend(trip.vehicle_by_day.keys())
+    if trip.journey() is some(journey) { latest = max(latest, journey.arrives) }
+  }
+
+  days = calendar.telling_days(schedule.services, schedule.clocks, assigned, latest)
   Dates {
     by_day: Map.of(days, each => (each.day, each)),
     by_service: schedule.services.map(service => days.filter(each => service.runs_on(each.day))),

@@ -147,3 +147,12 @@ test "the night is an hour shorter when the clocks go forward, and longer when t
   expect weekend("20271030", "20271031", "3:30").is_empty()
   expect not weekend("20271030", "20271031", "3:29").is_empty()
 }
+
+test "calendars that run for a century are checked to the end" {
+  var sample = main_street()
+  sample.service("always", "1111111", last: "21261231")
+  sample.service("far", "0000001", first: "21261201", last: "21261231")
+  sample.trip("a", "A@8:00 B@8:30", service: "always", block: "7")
+  sample.trip("b", "A@8:10 B@8:40", service: "far", block: "7")
+  expect sample.report()[1] == "Trip a of Sun 2126-12-01, 08:00 to 08:30"
+}
