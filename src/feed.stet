@@ -28,14 +28,17 @@ pub data Trip {
   service: ServiceId?,  // A trip whose service is unknown runs on no date.
   vehicle: VehicleId? = none,
   vehicle_by_day: Map<calendar.Day, VehicleId> = Map(),  // On these service days, it has another.
-  calls: List<Call> = [],                                // These are in travel order.
+  is_repeated: Bool = false,  // It runs every few minutes, so its times are only a pattern.
+  calls: List<Call> = [],  // These are in travel order.
 }
 
 // The time for which a trip needs its vehicle, and where that starts and ends.
 pub data Journey { from: StopId, leaves: Time, to: StopId, arrives: Time } where leaves <= arrives
 
 // Returns none if the trip lacks the times, or ends before it starts. Other checks report those.
+// A repeated trip has none either, since it takes many vehicles, at other times than its own.
 pub fn Trip.journey(self) -> Journey? {
+  if @is_repeated { return none }
   first = try @calls.find_where(call => call.times is not none)
   last = try @calls.find_last_where(call => call.times is not none)
   (leaves, arrives) = (try @calls[first].times?.departure, try @calls[last].times?.arrival)

@@ -19,6 +19,7 @@ pub table File        | is_required: Bool | columns: Str {
   calendar_dates      | false             | "service_id date exception_type"
   vehicle_assignments | false             | "vehicle_id"
   agency              | false             | "agency_timezone"
+  frequencies         | false             | "trip_id"
 }
 
 pub fn File.file_name(self) -> Text { "{@name}.txt" }
@@ -51,6 +52,7 @@ pub fn read(files: Files) -> Feed {
   shape_ids = read_shapes(files, edit schedule, edit problems)
   service_ids = read_services(files, edit schedule, edit problems)
   trips = read_trips(files, shape_ids, service_ids, edit schedule, edit problems)
+  read_frequencies(files, trips, edit schedule, edit problems)
   read_vehicles(files, trips, service_ids, edit schedule, edit problems)
 
   var rows = read_call_rows(files, stop_ids, trips.by_id, edit problems)

@@ -88,3 +88,9 @@ fn assigned_trips(
 
   named
 }
+
+fn read_frequencies(files: Files, trips: TripIndex, edit schedule: Feed, edit problems: Problems) {
+  each_row(files, :frequencies, edit problems, (edit row) => {
+    schedule.trips[look_up(row, "trip_id", trips.by_id, :trips)].is_repeated = true
+  })
+}

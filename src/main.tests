@@ -14,7 +14,8 @@ fn with_feeds(feeds: [(Str, Sample)], scene: fn()) {
 
 fn clean_feed() -> Sample {
   var sample = main_street()
-  sample.trip("t", "A@8:00 B@8:03 C@8:06")
+  sample.shape("S", [(0, 0), (4000, 0)])
+  sample.trip("t", "A@8:00 B@8:03 C@8:06", shape: "S", block: "7")
   sample
 }
 
@@ -32,6 +33,8 @@ test "each operator gets a report, and bad rows are findings" with scenarios {
       exit_code: 1,
       stdout: """
         south: 1 finding in 2 trips
+        Note: 1 trip with no shape, measured in straight lines
+        Note: 1 trip with no vehicle or fixed times, not checked for conflicts
 
         In the files
           stop_times.txt line 6: stop_id "Z\u{fffd}" isn't in stops.txt (and 1 more row)

@@ -10,10 +10,12 @@ import ./feed { Feed, StopId, VehicleId }
 import ./sheet
 import ./stretches { Stretch }
 import ./timeline { Booking }
+import ./vehicles
 
 pub fn text(name: Str, schedule: Feed, findings: Findings) -> Text {
   count = if findings.count() == 0 { "no findings" } else { findings.count().with_noun("finding") }
   var lines: List<Text> = ["{name}: {count} in {schedule.trips.size.with_noun("trip")}"]
+  lines += gaps(schedule)
   if not findings.problems.is_empty() {
     lines += ["", "In the files"]
     for problem in findings.problems { lines.push("  {problem_line(problem)}") }
@@ -33,6 +35,24 @@ pub fn text(name: Str, schedule: Feed, findings: Findings) -> Text {
   }
 
   printable(lines)
+}
+
+// Says what couldn't be checked, so that "no findings" isn't taken for more than it is.
+fn gaps(schedule: Feed) -> List<Text> {
+  var lines = List<Text>()
+  undrawn = schedule.trips.count(trip => trip.shape is none)
+  if undrawn > 0 {
+    lines.push("Note: {undrawn.with_noun("trip")} with no shape, measured in straight lines")
+  }
+
+  unfollowed = schedule.trips.count(trip => not vehicles.is_followed(trip))
+  if unfollowed > 0 {
+    lines.push(
+      "Note: {unfollowed.with_noun("trip")} with no vehicle or fixed times, not checked for conflicts"
+    )
+  }
+
+  lines
 }
 
 // Names come from other people's files, so they mustn't be able to control the terminal.

@@ -79,11 +79,13 @@ pub fn Sample.read(self) -> Feed {
 // At 60 km/h, a bus covers a kilometer in each minute.
 pub const limits = check.Limits { max_speed: 60, max_offset: 100 }
 
-// Returns the report's lines, without its first line, its blank lines and its indents.
+// Returns the report's lines, without its first line, its notes, its blank lines and its indents.
 pub fn Sample.report(self) -> List<Text> {
   schedule = @read()
   lines = report.text("sample", schedule, check.findings(schedule, limits)).lines()
-  lines[1..].filter(line => not line.is_empty()).map(line => "{line.trim()}")
+  lines[1..]
+    .filter(line => not line.is_empty() and not line.starts_with("Note:"))
+    .map(line => "{line.trim()}")
 }
 
 // Five stops, A to E, that are a kilometer apart on a straight road.

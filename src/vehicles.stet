@@ -2,7 +2,7 @@
 import ./calendar { Day, ServiceDay }
 import ./clock
 import ./faults { Faults, Turnaround }
-import ./feed { Feed, Journey, StopId, TripId, VehicleId }
+import ./feed { Feed, Journey, StopId, Trip, TripId, VehicleId }
 import ./geo
 import ./speed { Kmh }
 import ./timeline { Booking }
@@ -144,4 +144,10 @@ fn first_overlaps(bookings: [Booking], pairs: [timeline.Pair]) -> List<Overlap> 
   }
 
   overlaps
+}
+
+// Whether the trip can be checked for conflicts on any date.
+pub fn is_followed(trip: Trip) -> Bool {
+  has_vehicle = trip.vehicle is not none or not trip.vehicle_by_day.is_empty()
+  has_vehicle and trip.service is not none and trip.journey() is not none
 }

@@ -156,3 +156,12 @@ test "calendars that run for a century are checked to the end" {
   sample.trip("b", "A@8:10 B@8:40", service: "far", block: "7")
   expect sample.report()[1] == "Trip a of Sun 2126-12-01, 08:00 to 08:30"
 }
+
+test "a trip that's repeated at a headway is judged for speed, but not for conflicts" {
+  var sample = main_street()
+  sample.trip("a", "A@8:00 B@8:30", block: "7")
+  sample.trip("often", "A@8:10 E@8:11", block: "7")
+  sample.row(:frequencies, "trip_id,start_time,end_time,headway_secs\noften,12:00,14:00,600")
+  expect sample.report().size == 3 and sample.report()[1].starts_with("Too fast")
+  expect sample.read().trips.map(is_followed) == [true, false]
+}
