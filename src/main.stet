@@ -5,6 +5,7 @@ import system
 import ./check
 import ./feed { Feed }
 import ./gtfs
+import ./placing
 import ./report
 import ./sheet
 import ./speed
@@ -18,13 +19,15 @@ data Options {
   max_speed: speed.Kmh = 120,  // the fastest that a bus can go, in km/h
   max_offset: Size = 100,      // the farthest that a stop can be from its line, in meters
   min_turnaround: u16 = 0,     // the least time that a bus stands between trips, in minutes
-}
+  trip: Text?,                 // show where this trip's stops are placed, in place of the findings
+} where trip is none or folders.size == 1, "--trip takes just one FOLDER"
 
 Options is cli.Cli {
   folders as "FOLDER",
   max_speed as "--max-speed KMH",
   max_offset as "--max-offset METERS",
-  min_turnaround as "--min-turnaround MINUTES"
+  min_turnaround as "--min-turnaround MINUTES",
+  trip as "--trip ID"
 }
 
 fn Options.limits(self) -> check.Limits {
@@ -73,12 +76,25 @@ fn check_folder(folder: cli.File, options: Options, separator: Str) -> Outcome {
     }
   }
 
+  if options.trip is some(id) {
+    trip = schedule.trips.first_where(trip => trip.id == id)
+      else return complain(:unchecked, "{name}: there's no trip \"{id}\"")
+    placement = placing.place(schedule, placing.Pattern.of(trip), options.max_offset)
+    return print(report.trip_table(schedule, trip, placement.places), :clean)
+  }
+
   findings = check.findings(schedule, options.limits())
-  io.write_stdout(separator + report.text(name, schedule, findings)) catch e {
+  outcome: Outcome = if findings.count() == 0 { :clean } else { :findings }
+  print(separator + report.text(name, schedule, findings), outcome)
+}
+
+// Returns `outcome`, unless the text can't be written.
+fn print(text: Str, outcome: Outcome) -> Outcome {
+  io.write_stdout(text) catch e {
     return complain(:output_lost, "the report is incomplete: {e}")
   }
 
-  if findings.count() == 0 { :clean } else { :findings }
+  outcome
 }
 
 fn main() -> u8 {

@@ -96,6 +96,29 @@ test "--min-turnaround sets how long a bus stands between trips" with scenarios 
   })
 }
 
+test "--trip shows where each stop is placed" with scenarios {
+  var sample = main_street()
+  sample.shape("S", [(0, 0), (2000, 0), (0, 0)])
+  sample.trip("t", "A@23:50 B E@23:58-0:01 A@0:10", shape: "S")
+  with_feeds([("north", sample)], () => {
+    expect run_command("north --trip t") == CommandResult {
+      stdout: """
+        Trip t, along shape S
+        Stop  Arrives  Leaves          Meters
+        A     23:50    23:50                0
+        B                      1,000 or 3,000
+        E     23:58    24:01      doesn't fit
+        A     24:10    24:10            4,000
+
+        """,
+    }
+
+    expect run_command("north --trip u")
+      == CommandResult { exit_code: 2, stderr: "buscheck: north: there's no trip \"u\"\n" }
+    expect run_command("north north --trip t").exit_code == 2
+  })
+}
+
 test "a wrong command line exits with 2" with scenarios {
   with_feeds([], () => {
     expect run_command("").exit_code == 2

@@ -1,12 +1,14 @@
 // Puts findings into words.
 import printf
 import time
+import unicode
 import zone
 import ./calendar
 import ./check { Findings }
 import ./clock
 import ./faults { Fault, Run, Turnaround }
-import ./feed { Feed, StopId, VehicleId }
+import ./feed { Feed, StopId, Trip, VehicleId }
+import ./fit { Place }
 import ./sheet
 import ./stretches { Stretch }
 import ./timeline { Booking }
@@ -153,4 +155,30 @@ fn booking_text(schedule: Feed, booking: Booking) -> Text {
   trip = schedule.trips[booking.trip]
   journey = trip.journey() else panic("a trip without a journey isn't booked")
   "{trip.id} of {day_text(booking.day)}, {clock.show(journey.leaves)} to {clock.show(journey.arrives)}"
+}
+
+// Shows where each of a trip's stops was placed. `places` has an item for each call.
+pub fn trip_table(schedule: Feed, trip: Trip, places: [Place?]) -> Text {
+  route = trip.shape.map(shape => "shape {schedule.shapes[shape].id}") else "straight lines"
+  var rows: List<List<Text>> = [["Stop", "Arrives", "Leaves", "Meters"]]
+  for index, call in trip.calls {
+    rows.push([
+      printf.replace_control_chars(stop_label(schedule, call.stop)),
+      call.times.map(times => clock.show(times.arrival)) else "",
+      call.times.map(times => clock.show(times.departure)) else "",
+      places[index].map(place => place_text(place)) else "doesn't fit",
+    ])
+  }
+
+  printable(["Trip {trip.id}, along {route}"])
+    + unicode.format_table(rows, [:left, :left, :left, :right])
+}
+
+fn place_text(place: Place) -> Text {
+  earliest = place.earliest.with_commas()
+  if place.earliest == place.latest {
+    earliest
+  } else {
+    "{earliest} or {place.latest.with_commas()}"
+  }
 }
