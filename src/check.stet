@@ -27,7 +27,7 @@ pub fn findings(schedule: Feed, limits: Limits) -> Findings {
     })
 
     for misfit in placement.misfits { found.add(misfit.stops, id, misfit.evidence) }
-    running.check(id, trip.calls, placement.places, limits.max_speed, edit found)
+    running.check(id, trip.calls, placement, limits.max_speed, edit found)
   }
 
   standing = Int(limits.min_turnaround_minutes) * 60

@@ -26,17 +26,26 @@ pub fn Turnaround.needed_speed(self) -> Int? {
 
 pub type Evidence =
   | too_fast(Run)
+  | too_fast_on_every_pass
   | time_goes_back(from: Time, to: Time)
   | off_line(meters: Int)      // The farthest of the stops is this far from the line.
   | out_of_order(meters: Int)  // The first stop is this far beyond the second.
   | drawn_backwards
   | short_turnaround(Turnaround)
 
-type Kind = too_fast | time_goes_back | off_line | out_of_order | drawn_backwards | short_turnaround
+type Kind =
+  | too_fast
+  | too_fast_on_every_pass
+  | time_goes_back
+  | off_line
+  | out_of_order
+  | drawn_backwards
+  | short_turnaround
 
 fn Evidence.kind(self) -> Kind {
   match self {
     :too_fast(_) => :too_fast
+    :too_fast_on_every_pass => :too_fast_on_every_pass
     :time_goes_back(_, _) => :time_goes_back
     :off_line(_) => :off_line
     :out_of_order(_) => :out_of_order
@@ -51,7 +60,7 @@ fn Evidence.severity(self) -> Int {
     :too_fast(run) => run.needed_speed()
     :time_goes_back(from, to) => from - to
     :off_line(meters) | :out_of_order(meters) => meters
-    :drawn_backwards => 0
+    :too_fast_on_every_pass | :drawn_backwards => 0
     :short_turnaround(turnaround) => -turnaround.seconds
   }
 }
@@ -63,11 +72,12 @@ pub data Fault {
   evidence: Evidence,  // This is the worst trip's.
 }
 
-pub type Faults { by_place: Map<(Kind, List<StopId>), Fault> }
+pub type Faults { by_place: Map<(Kind, List<StopId>), Fault>, pub readonly times_added: Int = 0 }
 
 pub fn Faults.new() -> Faults { Faults { by_place: Map() } }
 
 pub fn Faults.add(edit self, stops: [StopId], trip: TripId, evidence: Evidence) {
+  @times_added += 1
   edit fault = @by_place.get_or_insert_by((evidence.kind(), copy stops), () => {
     Fault { stops: copy stops, trips: Set(), worst_trip: trip, evidence }
   })

@@ -5,7 +5,7 @@
 
 // Two bays of one station may be surveyed the wrong way round, so a stop can be this many meters
 // behind an earlier one.
-const slack = 30
+pub const slack = 30
 
 pub spec fn is_fit(passes: [List<Size>], places: [Size]) -> Bool {
   places.size == passes.size

@@ -13,8 +13,13 @@ pub fn Pattern.of(trip: Trip) -> Pattern {
 
 pub data Misfit { stops: List<StopId>, evidence: Evidence }
 
-// `places` has an item for each stop, which is none if the stop doesn't fit.
-pub data Placement { places: List<Place?>, misfits: List<Misfit> = [] }
+// `places` has an item for each stop, which is none if the stop doesn't fit. If the line passes any
+// stop more than once within its place, `passes` has each stop's passes, and otherwise it's empty.
+pub data Placement {
+  places: List<Place?>,
+  passes: List<List<Size>> = [],
+  misfits: List<Misfit> = [],
+}
 
 pub fn place(schedule: Feed, pattern: Pattern, max_offset: Size) -> Placement {
   points = pattern.stops.map(stop => schedule.stops[stop].position)
@@ -46,7 +51,9 @@ fn along_line(line: geo.Line, stops: [StopId], points: [geo.Point], max_offset: 
   }
 
   var misfits = off_line(stops, offsets, max_offset), fitted = fit.most_stops(passes)
-  if fitted.count(found => found is none) >= 2 and backwards(line, passes) is some(places) {
+  mirrored = passes.map(choices => choices.map(along => Size(line.length() - along)))
+  if fitted.count(found => found is none) >= 2 and fit.all_stops(mirrored) is some(places) {
+    passes = mirrored
     fitted = places.map(found => some(found))
     misfits.push(Misfit { stops: [stops[0], stops[stops.size - 1]], evidence: :drawn_backwards })
   }
@@ -54,13 +61,16 @@ fn along_line(line: geo.Line, stops: [StopId], points: [geo.Point], max_offset: 
   misfits += out_of_order(near.map(index => stops[index]), passes, fitted)
 
   var places = List<Place?>.filled(stops.size, none)
-  for rank, index in near { places[index] = fitted[rank] }
-  Placement { places, misfits }
-}
+  var open_passes = List.filled(stops.size, List<Size>())
+  for rank, index in near {
+    found = fitted[rank] else continue
+    places[index] = found
+    open_passes[index] =
+      passes[rank].filter(pass => found.earliest <= pass <= found.latest).sorted()
+  }
 
-// Fits the stops from the far end of the line.
-fn backwards(line: geo.Line, passes: [List<Size>]) -> List<Place>? {
-  fit.all_stops(passes.map(choices => choices.map(along => Size(line.length() - along))))
+  if open_passes.all(choices => choices.size <= 1) { open_passes.clear() }
+  Placement { places, passes: open_passes, misfits }
 }
 
 // Stops in a row that are all off the line are one misfit, since the line probably lacks a detour.

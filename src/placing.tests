@@ -41,6 +41,12 @@ test "if either pass could be meant, neither is held against the trip, but the l
     == ["Too fast from A to Z: 6,000 m from 08:00 to 08:02 needs at least 120 km/h"]
 }
 
+test "a time that's too early for one pass and too late for the other is reported" {
+  var sample = with_lasso()
+  sample.trip("t", "A@8:00 B@8:02 Z@8:05", shape: "S")
+  expect faults_of(sample) == ["Too fast from A to Z, on any of the passes of shape S"]
+}
+
 test "a circular route starts and ends at one stop" {
   var sample = main_street()
   sample.shape("S", [(0, 0), (2000, 0), (2000, 500), (0, 500), (0, 0)])

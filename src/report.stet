@@ -91,6 +91,8 @@ fn fault_lines(schedule: Feed, fault: Fault) -> List<Text> {
   place = if fault.stops.size == 1 { "at {first}" } else { "from {first} to {last}" }
   what = match fault.evidence {
     :too_fast(run) => "Too fast {place}: {run_text(run)}"
+    :too_fast_on_every_pass =>
+      "Too fast {place}, on any of the passes of {shapes_text(schedule, fault)}"
     :time_goes_back(from, to) => "Time goes back {place}: {clock.show(from)}, then {clock.show(to)}"
     :off_line(meters) => {
       distance = "{if fault.stops.size > 1 { "up to " } else { "" }}{meters.with_commas()} m"

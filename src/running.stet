@@ -2,13 +2,41 @@
 import ./faults { Faults, Run }
 import ./feed { Call, StopId, Times, TripId }
 import ./fit { Place }
+import ./loops
+import ./placing { Placement }
 import ./speed { Kmh, Visit }
 
 // Visits whose times are in order, and the position of each among the trip's calls.
 data Leg { visits: List<Visit> = [], call_indexes: List<Int> = [] }
 
-// `places` has an item for each call. A stop that has no place is passed over in judging speeds.
-pub fn check(trip: TripId, calls: [Call], places: [Place?], limit: Kmh, edit found: Faults) {
+// A stop that has no place is passed over in judging speeds.
+pub fn check(trip: TripId, calls: [Call], placement: Placement, limit: Kmh, edit found: Faults) {
+  count_before = found.times_added
+  check_times(trip, calls, placement.places, limit, edit found)
+
+  // A fault that's already found would rule out every pass, and be reported twice.
+  if found.times_added == count_before {
+    check_passes(trip, calls, placement.passes, limit, edit found)
+  }
+}
+
+fn check_passes(trip: TripId, calls: [Call], passes: [List<Size>], limit: Kmh, edit found: Faults) {
+  var candidates = List<loops.Candidate>(), call_indexes = List<Int>()
+  for index, choices in passes {
+    if choices.is_empty() { continue }
+    candidates.push(loops.Candidate { passes: choices, times: calls[index].times })
+    call_indexes.push(index)
+  }
+
+  span = loops.impossible_span(candidates, limit) else return
+  found.add(
+    stops_of(calls, call_indexes[span.from], call_indexes[span.to]),
+    trip,
+    :too_fast_on_every_pass,
+  )
+}
+
+fn check_times(trip: TripId, calls: [Call], places: [Place?], limit: Kmh, edit found: Faults) {
   require places.size == calls.size
 
   // A time that goes back is a fault of its own, so no speed is measured across it.
