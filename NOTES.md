@@ -7,6 +7,7 @@
   can conflict with Saturday's 01:00 trip in the same block.
 - **Does a time with seconds count as rounded?** It's taken to, since such times are often worked
   out from rounded ones. Every running time gets the same extra minute.
+- **Do operators share stops or vehicles?** They're taken not to. Each folder is checked by itself.
 - **What's impossible?** SPEC.md gives no figures. The defaults are 120 km/h, 100 m from the line,
   and no minimum turnaround, and each has an option.
 
@@ -20,3 +21,23 @@
    in two places at once is always reported.
 5. One misplaced stop appears once, however many trips call there.
 6. A schedule is never called clean when part of it couldn't be read.
+
+## Other rules
+- A time is read as past midnight if it's before the trip's first time, and more than 12 hours before
+  the time that it follows. Any other time that goes back is a fault, and no speed is measured across it.
+- The extra minute is given once to a run, however many stops it passes. Slow running isn't a fault.
+- Every trip is judged as a bus, whatever its route's type. `shape_dist_traveled` isn't used.
+- A stop can be up to 30 m behind an earlier one and still be in order.
+- A stop that's off its line or out of order is left out of the speeds, and its neighbors are compared.
+- A shape is drawn backwards if two or more stops are out of order along it, and none is from its far end.
+- A shape with a bad row isn't used, and calls at a stop with a bad row are left out.
+- A trip has its vehicle from its first departure to its last arrival. Overlaps get no extra minute,
+  and one trip may leave at the time that another arrives.
+- A trip that overlaps several earlier ones is listed with the one that ends last.
+- A turnaround has to cover the minimum as published, and then, with the extra minute, the straight
+  line to the next trip at the speed limit. It's grouped with the faults at its stops.
+- An assignment with a date overrides one without. The date is the service day. A row that names both
+  a trip and a block is for the trip. Of two rows that disagree, the first is used.
+- Without agency.txt, every day has 24 hours.
+- A row with too few cells, or that isn't UTF-8, is reported and still read. A cell can't span lines.
+- Stretches that affect the most trips are listed first.

@@ -119,6 +119,23 @@ test "--trip shows where each stop is placed" with scenarios {
   })
 }
 
+// A thorough run damages these files, so this feed has rows in every one of them.
+test "a feed with every kind of file is read" with scenarios {
+  var sample = clean_feed()
+  sample.trip("u", "C@23:55 B A@0:05", shape: "S", block: "7")
+  sample.trip("often", "A@9:00 E@9:10")
+  sample.row(:agency, "agency_timezone\nEurope/London")
+  sample.row(:calendar_dates, "daily,20270105,2")
+  sample.row(:frequencies, "trip_id\noften")
+  for row in ["bus,7,,daily,", "van,,u,,20270106"] { sample.row(:vehicle_assignments, row) }
+  expect gtfs.File.all.all(file => sample.files.has(file))
+  with_feeds([("north", sample)], () => {
+    result = run_command("north")
+    expect result.exit_code == 1 and result.stdout.starts_with("north: 1 finding in 3 trips")
+    expect result.stdout.contains("Drawn backwards from C to A: shape S")
+  })
+}
+
 test "a wrong command line exits with 2" with scenarios {
   with_feeds([], () => {
     expect run_command("").exit_code == 2

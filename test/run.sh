@@ -30,6 +30,12 @@ END
 expect_exit 0 "$PROGRAM" north
 expect_text out 'north: no findings in 1 trip'
 
+# The example in README.md.
+project=$(dirname "$0")/..
+cp -R "$project/example" example
+expect_exit 1 "$PROGRAM" example
+diff "$project/test/example.out" out
+
 expect_exit 2 "$PROGRAM" missing
 expect_text err 'no such folder'
 

@@ -1,0 +1,2 @@
+agency_name,agency_timezone
+Valley Buses,Europe/London
