@@ -48,9 +48,6 @@ pub fn earliest(passes: [List<Size>]) -> List<Size>? {
   for at, choices in passes {
     invariant places.size == at
     invariant every i in 0..at { passes[i].has(places[i]) and places[i] <= reach }
-    invariant every j in 0..at {
-      every i in 0..j { places[i] - 30 <= places[j] }
-    }
 
     invariant every other: List<Size> {
       if is_fit(passes, other) {
@@ -78,11 +75,7 @@ pub fn latest(passes: [List<Size>]) -> List<Size>? {
 
   var places = List<Size>.filled(passes.size, 0), floor: Size = Size.largest()
   for at, choices in reverse passes {
-    invariant places.size == passes.size
     invariant every i in at..passes.size { passes[i].has(places[i]) and floor <= places[i] }
-    invariant every j in at..passes.size {
-      every i in at..j { places[i] - 30 <= places[j] }
-    }
 
     invariant every other: List<Size> {
       if is_fit(passes, other) {

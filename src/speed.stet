@@ -81,12 +81,6 @@ pub fn too_fast_spans(visits: [Visit], limit: Kmh) -> List<Span> {
       exact_lead(visits[hindmost], limit) <= exact_lead(visits[i], limit)
     }
 
-    invariant every j in 0..to {
-      every i in 0..j {
-        if is_too_fast(visits[i], visits[j], limit) { touches(spans, i, j) }
-      }
-    }
-
     if cannot_reach(visits[hindmost], visits[to], limit) {
       var from = to - 1
       while not cannot_reach(visits[from], visits[to], limit) { from -= 1 }
