@@ -1,8 +1,6 @@
 // Reads the files that say on which dates trips run.
 part of gtfs
 
-import arrays
-
 type ServiceIds = Map<Text, ServiceId>
 
 const weekday_columns: [Str; 7] = [
@@ -21,6 +19,12 @@ fn choice(row: Row, column: Str, yes: Str, no: Str) -> Bool {
   text == yes
 }
 
+fn weekdays_in(row: Row) -> [Bool; 7] {
+  var weekdays = [false; 7]
+  for index, column in weekday_columns { weekdays[index] = choice(row, column, "1", "0") }
+  weekdays
+}
+
 fn service_named(id: Str, edit ids: ServiceIds, edit schedule: Feed) -> ServiceId {
   ids.get_or_insert_by(id, () => {
     schedule.services.push(calendar.Service {})
@@ -36,7 +40,7 @@ fn read_services(files: Files, edit schedule: Feed, edit problems: Problems) -> 
     weekly = calendar.Weekly {
       first: day_in(row, "start_date"),
       last: day_in(row, "end_date"),
-      weekdays: arrays.map(weekday_columns, column => choice(row, column, "1", "0")),
+      weekdays: weekdays_in(row),
     }
 
     if weekly.last < weekly.first { fail row.mistake("end_date", "is before start_date") }
