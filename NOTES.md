@@ -38,6 +38,9 @@
   line to the next trip at the speed limit. It's grouped with the faults at its stops.
 - An assignment with a date overrides one without. The date is the service day. A row that names both
   a trip and a block is for the trip. Of two rows that disagree, the first is used.
+- A required column that's repeated makes the feed unreadable. Any other is reported, and the first is
+  read. A cell in a column with no name is reported too.
+- A column whose name is unknown is ignored, and an empty file is taken to have no rows.
 - Without agency.txt, every day has 24 hours.
 - A row with too few cells, or that isn't UTF-8, is reported and still read. A cell can't span lines.
 - Stretches that affect the most trips are listed first.

@@ -25,7 +25,12 @@ pub data Unreadable { message: Text }
 // The failure for a row that has to be left out.
 pub data BadRow { message: Text }
 
-pub type Row { reader: csv.LineReader, columns: List<Text> = [], complaints: List<Text> = [] }
+pub type Row {
+  reader: csv.LineReader,
+  columns: List<Text> = [],
+  unnamed: List<Int> = [],  // The positions of the columns whose names are blank.
+  complaints: List<Text> = [],
+}
 
 pub fn Row.line(self) -> Int { @reader.line }
 
@@ -81,6 +86,13 @@ fn Row.check_width(edit self) {
   }
 }
 
+// A spreadsheet may add columns with no name, which only matter if there's something in them.
+fn Row.check_unnamed_columns(edit self) {
+  if @unnamed.any(position => @reader.row.get(position) is some(cell) and not cell.is_blank()) {
+    @complain(BadRow { message: "the row has a cell in a column with no name" })
+  }
+}
+
 fn Row.use_as_header(edit self, file: Str, required_columns: [Str]) {
   @columns = @reader.row.map(name => name.trim().lower_ascii())
   for column in required_columns {
@@ -88,6 +100,15 @@ fn Row.use_as_header(edit self, file: Str, required_columns: [Str]) {
     if count == 0 { fail Unreadable { message: "{file} has no column {column}" } }
     if count > 1 {
       fail Unreadable { message: "{file} has the column {column} twice" }
+    }
+  }
+
+  var seen = Set<Text>()
+  for position, name in copy @columns {
+    if name.is_empty() {
+      @unnamed.push(position)
+    } else if not seen.add(name) {
+      @complain(BadRow { message: "the column {name} is repeated, and only the first is read" })
     }
   }
 }
@@ -114,6 +135,7 @@ pub fn each_row(
       {
         if row.load(line) {
           row.check_width()
+          row.check_unnamed_columns()
           handle(edit row)
         }
       } catch e {

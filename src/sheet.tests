@@ -34,6 +34,16 @@ test "a mistake that's repeated is listed once" {
   expect read("id,n\n\na,x\nb,x\nc,x\n") == ["line 3 x3: n \"x\" isn't a whole number"]
 }
 
+test "an optional column that's repeated is reported, and the first is read" {
+  expect read("id,n,N\na,1,2")
+    == ["a=1", "line 1 x1: the column n is repeated, and only the first is read"]
+}
+
+test "columns with no name are reported only if they hold something" {
+  expect read("id,n,,\na,1,, ") == ["a=1"]
+  expect read("id,,n\na,7,1") == ["a=1", "line 2 x1: the row has a cell in a column with no name"]
+}
+
 test "a file with a bad header can't be read" {
   expect read("name,n\n") fails Unreadable { message: "a.txt has no column id" }
   expect read("id,id\n") fails Unreadable { message: "a.txt has the column id twice" }
