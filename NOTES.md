@@ -40,6 +40,7 @@
   a trip and a block is for the trip. Of two rows that disagree, the first is used.
 - A required column that's repeated makes the feed unreadable. Any other is reported, and the first is
   read. A cell in a column with no name is reported too.
+- A link to a missing file makes the feed unreadable, even if that file is optional.
 - A column whose name is unknown is ignored, and an empty file is taken to have no rows.
 - Without agency.txt, every day has 24 hours.
 - A row with too few cells, or that isn't UTF-8, is reported and still read. A cell can't span lines.

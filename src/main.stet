@@ -1,5 +1,6 @@
 // The command line. This is the only module that reads files or prints.
 import cli
+import file_details
 import io
 import system
 import ./check
@@ -46,6 +47,14 @@ table Outcome | exit_code: u8 {
   output_lost | 3
 }
 
+// A link that leads nowhere reads like a missing file, but the feed was meant to have that file.
+fn read_if_present(path: Path, file: gtfs.File) -> List<u8>? {
+  io.read(path) catch io.Error { reason: :missing, .. } {
+    _ = file_details.link_target(path) catch io.Error { reason: :missing, .. } { return none }
+    fail sheet.Unreadable { message: "{file.file_name()} is a link to a missing file" }
+  }
+}
+
 fn load(folder: Path) -> Feed {
   details = io.stat(folder) else fail sheet.Unreadable { message: "no such folder" }
   if details.kind is not :folder {
@@ -54,9 +63,7 @@ fn load(folder: Path) -> Feed {
 
   var files = gtfs.Files()
   for file in gtfs.File.all {
-    files[file] = io.read("{folder}/{file.file_name()}") catch io.Error { reason: :missing, .. } {
-      continue
-    }
+    files[file] = read_if_present("{folder}/{file.file_name()}", file) else continue
   }
 
   gtfs.read(files)
@@ -68,6 +75,11 @@ fn complain(outcome: Outcome, message: Str) -> Outcome {
 }
 
 fn check_folder(folder: cli.File, options: Options, separator: Str) -> Outcome {
+  // A folder is called clean only if it was loaded, and none of its rows was wrong.
+  claim if result is :clean and options.trip is none {
+    any load(_) returned schedule { schedule.problems.is_empty() }
+  }
+
   name = "{folder}"
   schedule = load(folder.path()) catch e {
     return match e {
@@ -98,6 +110,11 @@ fn print(text: Str, outcome: Outcome) -> Outcome {
 }
 
 fn main() -> u8 {
+  // A later folder that's clean can't hide an earlier one that isn't.
+  claim if result == 0 {
+    every check_folder(_, _, _) returned outcome { outcome is :clean }
+  }
+
   options = cli.read<Options>("buscheck") catch e { return cli.report(e) }
   var exit_code = Outcome.clean.exit_code, has_printed = false
   for folder in options.folders {

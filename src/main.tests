@@ -1,5 +1,5 @@
 // These tests run the real main on a simulated machine.
-import server/scenarios { CommandResult, run_command, start_command, write_file }
+import server/scenarios { CommandResult, main_host, run_command, start_command, write_file }
 import ./samples { Sample, main_street }
 
 // Runs a test's commands on a machine that has each sample in a folder.
@@ -61,6 +61,18 @@ test "a feed that can't be read exits with 2, and the others are still checked" 
 
         """,
     }
+  })
+}
+
+test "a file that's there but can't be read exits with 2, even if it's optional" with scenarios {
+  file = each(gtfs.File.all)
+  var sample = clean_feed()
+  sample.row(file, "")
+  with_feeds([("north", sample)], () => {
+    main_host().edit_disk((edit disk) => disk.denied.push("north/{file.file_name()}"))
+    result = run_command("north")
+    expect result.exit_code == 2 and result.stdout.is_empty()
+    expect result.stderr.starts_with("buscheck: north/{file.file_name()}: ")
   })
 }
 

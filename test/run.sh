@@ -30,6 +30,11 @@ END
 expect_exit 0 "$PROGRAM" north
 expect_text out 'north: no findings in 1 trip'
 
+# A link that leads nowhere isn't taken for a file that the feed doesn't have.
+ln -s gone north/vehicle_assignments.txt
+expect_exit 2 "$PROGRAM" north
+expect_text err 'vehicle_assignments.txt is a link to a missing file'
+
 # The example in README.md.
 project=$(dirname "$0")/..
 cp -R "$project/example" example
