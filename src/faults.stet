@@ -30,6 +30,7 @@ pub type Evidence =
   | time_goes_back(from: Time, to: Time)
   | off_line(meters: Int)      // The farthest of the stops is this far from the line.
   | out_of_order(meters: Int)  // The first stop is this far beyond the second.
+  | out_of_order_on_every_pass
   | drawn_backwards
   | short_turnaround(Turnaround)
 
@@ -39,6 +40,7 @@ type Kind =
   | time_goes_back
   | off_line
   | out_of_order
+  | out_of_order_on_every_pass
   | drawn_backwards
   | short_turnaround
 
@@ -49,6 +51,7 @@ fn Evidence.kind(self) -> Kind {
     :time_goes_back(_, _) => :time_goes_back
     :off_line(_) => :off_line
     :out_of_order(_) => :out_of_order
+    :out_of_order_on_every_pass => :out_of_order_on_every_pass
     :drawn_backwards => :drawn_backwards
     :short_turnaround(_) => :short_turnaround
   }
@@ -60,7 +63,7 @@ fn Evidence.severity(self) -> Int {
     :too_fast(run) => run.needed_speed()
     :time_goes_back(from, to) => from - to
     :off_line(meters) | :out_of_order(meters) => meters
-    :too_fast_on_every_pass | :drawn_backwards => 0
+    :too_fast_on_every_pass | :out_of_order_on_every_pass | :drawn_backwards => 0
     :short_turnaround(turnaround) => -turnaround.seconds
   }
 }

@@ -2,6 +2,7 @@
 //
 // Throughout, `passes` has a list for each stop, of the distances along the line at which the line
 // comes by. Taking each stop's nearest pass would go wrong wherever a loop meets itself.
+import ./spans { Span }
 
 // Two bays of one station may be surveyed the wrong way round, so a stop can be this many meters
 // behind an earlier one.
@@ -131,6 +132,23 @@ pub fn most_stops(passes: [List<Size>]) -> List<Place?> {
   var places = List<Place?>.filled(passes.size, none)
   for index, stop in kept { places[stop] = kept_places[index] }
   places
+}
+
+// Returns a run of stops around the one `at` that can't be put in order even by themselves, so any
+// stop that's to blame is among them. It's none if all the stops can be put in order.
+pub fn clash_around(passes: [List<Size>], at: Int) -> Span? {
+  require 0 <= at < passes.size
+
+  claim if result is some(span) { 0 <= span.from <= at <= span.to < passes.size }
+  claim if result is some(span) {
+    every places: List<Size> { not is_fit(passes[span.from..span.to + 1], places) }
+  }
+
+  claim if result is none { earliest(passes) is not none }
+
+  Span { from: at, to: at }.widened(passes.size, span => {
+    earliest(passes[span.from..span.to + 1]) is none
+  })
 }
 
 // The last stop of a chain of stops that are in order. `before` is the position of another Link.

@@ -3,7 +3,8 @@
 // both.
 import ./feed { Times }
 import ./fit
-import ./speed { Kmh, Span }
+import ./spans { Span }
+import ./speed { Kmh }
 
 // `passes` has the distances along the line at which the stop may be, in rising order.
 pub data Candidate { passes: List<Size>, times: Times? } where not passes.is_empty()

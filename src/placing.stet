@@ -90,29 +90,33 @@ fn off_line(stops: [StopId], offsets: [Size], max_offset: Size) -> List<Misfit> 
   misfits
 }
 
-// Pairs each stop that was left out with the neighbor that it's on the wrong side of. Either one
-// may be the misplaced stop, so the misfit has both.
+// Names each stop that was left out, along with the placed ones that it can't be in order with. Any
+// of them may be the misplaced stop. That's usually just a neighbor, but where the line passes the
+// stops twice, it can take several to rule out every choice of passes.
 fn out_of_order(stops: [StopId], passes: [List<Size>], places: [Place?]) -> List<Misfit> {
   var misfits = List<Misfit>()
   for index, found in places {
     if found is not none { continue }
 
-    // Each clash has the earlier stop, the later one, and how far the earlier is beyond the later.
-    var clashes = List<(Int, Int, Int)>()
-    if places[..index].find_last_where(other => other is not none) is some(before)
-        and places[before] is some(neighbor) {
-      for pass in passes[index] { clashes.push((before, index, neighbor.earliest - pass)) }
+    tried = List.filled_by(places.size, i => i).filter(i => i == index or places[i] is not none)
+    at = tried.count(i => i < index)
+    span = fit.clash_around(tried.map(i => copy passes[i]), at)
+      else panic("a stop that fits among the others isn't left out")
+    clashing = tried[span.from..span.to + 1]
+    evidence: Evidence = match clashing {
+      [first, second] => :out_of_order(meters_beyond(passes[first], passes[second]))
+      else => :out_of_order_on_every_pass
     }
 
-    if places[index..].find_where(other => other is not none) is some(gap)
-        and places[index + gap] is some(neighbor) {
-      for pass in passes[index] { clashes.push((index, index + gap, pass - neighbor.latest)) }
-    }
-
-    (first, second, meters) = clashes.filter(clash => clash.2 > 0).min_by(clash => clash.2)
-      else panic("a stop that's between its neighbors isn't left out")
-    misfits.push(Misfit { stops: [stops[first], stops[second]], evidence: :out_of_order(meters) })
+    misfits.push(Misfit { stops: clashing.map(i => stops[i]), evidence })
   }
 
   misfits
+}
+
+// How far one stop is beyond another at the least, given their passes.
+fn meters_beyond(first: [Size], second: [Size]) -> Int {
+  (some(least), some(most)) =
+    (first.min(), second.max()) else panic("a stop that's near has a pass")
+  least - most
 }

@@ -79,6 +79,29 @@ test "a stop that's out of order is named with the neighbor that it's on the wro
   ]
 }
 
+test "where any of three stops may be out of order on a road that's used both ways, all are named" {
+  var sample = Sample.new()
+  sample.shape("S", [(0, 0), (6000, 0), (0, 0)])
+  for n in 0..=12 {
+    sample.stop("s{n}", if n == 8 { 5527 } else { min(n, 12 - n) * 1000 })
+  }
+
+  calls = List.filled_by(13, n => "s{n}@8:{(n * 2).zero_pad(2)}")
+  sample.trip("t", calls.join(" "), shape: "S")
+  expect sample.report() == [
+    "Around s6, s7, s8: 1 trip",
+    "Out of order: s6, s7, s8 can't come in that order along shape S",
+    "trip t, on route 1",
+  ]
+}
+
+test "a stop that's too far behind an earlier one is named with that one, and not just its neighbor" {
+  var sample = with_road()
+  for (id, east) in [("X", 500), ("Y", 480), ("Z", 460)] { sample.stop(id, east) }
+  sample.trip("t", "A@8:00 X Y Z B@8:10", shape: "S")
+  expect faults_of(sample) == ["Out of order: X, Y, Z can't come in that order along shape S"]
+}
+
 test "a line that's drawn backwards is one fault, and speeds are still judged along it" {
   var sample = with_road()
   sample.trip("t", "E@8:00 D@8:10 B@8:10 A@8:30", shape: "S")
@@ -133,6 +156,8 @@ test "one misplaced stop appears once" (
 
   report = sample.report()
   expect report.count(line => line.starts_with("Around")) <= 1
+  expect sample.findings().stretches
+    .all(stretch => { stretch.likeliest_stops().any(stop => Int(stop) == moved) })
   if wrong == spots[moved] { expect report.is_empty() }
   if wrong.0 < -100 or wrong.1 > 1100 { expect report.any(line => line.contains("s{moved}")) }
 }

@@ -102,6 +102,10 @@ fn fault_lines(schedule: Feed, fault: Fault) -> List<Text> {
       distance = "{meters.with_commas()} m beyond it on {shapes_text(schedule, fault)}"
       "Out of order: {first} is served before {last}, but lies {distance}"
     }
+    :out_of_order_on_every_pass => {
+      stops = fault.stops.map(stop => stop_label(schedule, stop)).join(", ")
+      "Out of order: {stops} can't come in that order along {shapes_text(schedule, fault)}"
+    }
     :drawn_backwards => "Drawn backwards {place}: {shapes_text(schedule, fault)}"
     :short_turnaround(turnaround) => "Short turnaround {place}: {turnaround_text(turnaround)}"
   }

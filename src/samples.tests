@@ -79,6 +79,8 @@ pub fn Sample.read(self) -> Feed {
 // At 60 km/h, a bus covers a kilometer in each minute.
 pub const limits = check.Limits { max_speed: 60, max_offset: 100 }
 
+pub fn Sample.findings(self) -> check.Findings { check.findings(@read(), limits) }
+
 // Returns the report's lines, without its first line, its notes, its blank lines and its indents.
 pub fn Sample.report(self) -> List<Text> {
   schedule = @read()

@@ -1,5 +1,6 @@
 // Decides whether a bus could keep to its times, on their most generous reading.
 import ./clock { Time }
+import ./spans { Span }
 
 pub type Kmh = u16 where it > 0
 
@@ -45,9 +46,6 @@ fn lead(visit: Visit, limit: Kmh) -> Int { visit.latest * 18 - Int(limit) * 5 * 
 spec fn exact_lead(visit: Visit, limit: Kmh) -> Int {
   visit.latest * 18 - Int(limit) * 5 * visit.departure
 }
-
-// The positions of two visits in a trip.
-pub data Span { from: Int, to: Int }
 
 pub spec fn touches(spans: [Span], from: Int, to: Int) -> Bool {
   any span in spans { span.from < to and from < span.to }
