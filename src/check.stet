@@ -27,7 +27,9 @@ pub fn findings(schedule: Feed, limits: Limits) -> Findings {
     })
 
     for misfit in placement.misfits { found.add(misfit.stops, id, misfit.evidence) }
-    running.check(id, trip.calls, placement, limits.max_speed, edit found)
+    for fault in running.check(trip.calls, placement, limits.max_speed) {
+      found.add(pattern.stops[fault.span.from..fault.span.to + 1], id, fault.evidence)
+    }
   }
 
   standing = Int(limits.min_turnaround_minutes) * 60

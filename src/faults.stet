@@ -75,12 +75,11 @@ pub data Fault {
   evidence: Evidence,  // This is the worst trip's.
 }
 
-pub type Faults { by_place: Map<(Kind, List<StopId>), Fault>, pub readonly times_added: Int = 0 }
+pub type Faults { by_place: Map<(Kind, List<StopId>), Fault> }
 
 pub fn Faults.new() -> Faults { Faults { by_place: Map() } }
 
 pub fn Faults.add(edit self, stops: [StopId], trip: TripId, evidence: Evidence) {
-  @times_added += 1
   edit fault = @by_place.get_or_insert_by((evidence.kind(), copy stops), () => {
     Fault { stops: copy stops, trips: Set(), worst_trip: trip, evidence }
   })

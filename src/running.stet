@@ -1,26 +1,74 @@
 // Tests a trip's running times, given where its stops are along its route.
-import ./faults { Faults, Run }
-import ./feed { Call, StopId, Times, TripId }
+import ./faults { Evidence, Run }
+import ./feed { Call, Times }
 import ./fit { Place }
+import ./legs
 import ./loops
 import ./placing { Placement }
-import ./speed { Kmh, Visit }
+import ./spans { Span }
+import ./speed { Kmh }
 
-// Visits whose times are in order, and the position of each among the trip's calls.
-data Leg { visits: List<Visit> = [], call_indexes: List<Int> = [] }
+// What's wrong with the calls in `span`.
+pub data TripFault { span: Span, evidence: Evidence }
 
 // A stop that has no place is passed over in judging speeds.
-pub fn check(trip: TripId, calls: [Call], placement: Placement, limit: Kmh, edit found: Faults) {
-  count_before = found.times_added
-  check_times(trip, calls, placement.places, limit, edit found)
+pub fn check(calls: [Call], placement: Placement, limit: Kmh) -> List<TripFault> {
+  require placement.places.size == calls.size
+
+  // The figures that are shown for a run are over the limit, even with the extra minute.
+  claim every fault in result {
+    if fault.evidence is :too_fast(run) {
+      speed.exceeds(run.meters, run.arrives - run.leaves + 60, limit)
+    }
+  }
+
+  // Wherever the trip is too fast between two stops, a fault has some of the road between them.
+  claim every to in 0..calls.size {
+    every from in 0..to {
+      if legs.is_too_fast(calls, placement.places, from, to, limit) {
+        any fault in result { fault.span.from < to and from < fault.span.to }
+      }
+    }
+  }
+
+  verdict = legs.judge(calls, placement.places, limit)
+  found = verdict.steps_back.map(span => step_back(calls, span))
+    + verdict.too_fast.map(span => too_fast(calls, placement.places, span))
 
   // A fault that's already found would rule out every pass, and be reported twice.
-  if found.times_added == count_before {
-    check_passes(trip, calls, placement.passes, limit, edit found)
-  }
+  if not found.is_empty() { return found }
+  span = impossible_on_every_pass(calls, placement.passes, limit) else return []
+  [TripFault { span, evidence: :too_fast_on_every_pass }]
 }
 
-fn check_passes(trip: TripId, calls: [Call], passes: [List<Size>], limit: Kmh, edit found: Faults) {
+fn times_of(call: Call) -> Times {
+  call.times else panic("a span ends at stops that have times")
+}
+
+fn step_back(calls: [Call], span: Span) -> TripFault {
+  (left, reached) = (times_of(calls[span.from]), times_of(calls[span.to]))
+  evidence: Evidence = if span.from == span.to {
+    :time_goes_back(left.arrival, left.departure)
+  } else {
+    :time_goes_back(left.departure, reached.arrival)
+  }
+
+  TripFault { span, evidence }
+}
+
+fn too_fast(calls: [Call], places: [Place?], span: Span) -> TripFault {
+  (some(start), some(end)) =
+    (places[span.from], places[span.to]) else panic("a run is between stops that have places")
+  run = Run {
+    meters: end.earliest - start.latest,
+    leaves: times_of(calls[span.from]).departure,
+    arrives: times_of(calls[span.to]).arrival,
+  }
+
+  TripFault { span, evidence: :too_fast(run) }
+}
+
+fn impossible_on_every_pass(calls: [Call], passes: [List<Size>], limit: Kmh) -> Span? {
   var candidates = List<loops.Candidate>(), call_indexes = List<Int>()
   for index, choices in passes {
     if choices.is_empty() { continue }
@@ -28,58 +76,6 @@ fn check_passes(trip: TripId, calls: [Call], passes: [List<Size>], limit: Kmh, e
     call_indexes.push(index)
   }
 
-  span = loops.impossible_span(candidates, limit) else return
-  found.add(
-    stops_of(calls, call_indexes[span.from], call_indexes[span.to]),
-    trip,
-    :too_fast_on_every_pass,
-  )
-}
-
-fn check_times(trip: TripId, calls: [Call], places: [Place?], limit: Kmh, edit found: Faults) {
-  require places.size == calls.size
-
-  // A time that goes back is a fault of its own, so no speed is measured across it.
-  var leg = Leg {}, previous: (Int, Times)? = none
-  for index, call in calls {
-    times = call.times else continue
-    if previous is some((before, left)) and times.arrival < left.departure {
-      found.add(
-        stops_of(calls, before, index),
-        trip,
-        :time_goes_back(left.departure, times.arrival),
-      )
-      check_leg(trip, calls, replace(edit leg, Leg {}), limit, edit found)
-    }
-
-    leg.add(index, places[index], times)
-    if times.departure < times.arrival {
-      found.add([call.stop], trip, :time_goes_back(times.arrival, times.departure))
-      check_leg(trip, calls, replace(edit leg, Leg {}), limit, edit found)
-      leg.add(index, places[index], times)
-    }
-
-    previous = (index, times)
-  }
-
-  check_leg(trip, calls, leg, limit, edit found)
-}
-
-fn Leg.add(edit self, call_index: Int, place: Place?, times: Times) {
-  Place { earliest, latest } = place else return
-  @visits.push(Visit { earliest, latest, arrival: times.arrival, departure: times.departure })
-  @call_indexes.push(call_index)
-}
-
-fn check_leg(trip: TripId, calls: [Call], leg: Leg, limit: Kmh, edit found: Faults) {
-  for span in speed.too_fast_spans(leg.visits, limit) {
-    (from, to) = (leg.visits[span.from], leg.visits[span.to])
-    run = Run { meters: from.meters_to(to), leaves: from.departure, arrives: to.arrival }
-    stops = stops_of(calls, leg.call_indexes[span.from], leg.call_indexes[span.to])
-    found.add(stops, trip, :too_fast(run))
-  }
-}
-
-fn stops_of(calls: [Call], first: Int, last: Int) -> List<StopId> {
-  calls[first..last + 1].map(call => call.stop)
+  span = try loops.impossible_span(candidates, limit)
+  Span { from: call_indexes[span.from], to: call_indexes[span.to] }
 }

@@ -41,3 +41,14 @@ test "trips that share a fault are counted, and the worst is shown" {
     "trip fast and 1 more trip, on route 1",
   ]
 }
+
+test "a stop that doesn't fit its line still has its times checked" {
+  var sample = main_street()
+  sample.shape("S", [(0, 0), (4000, 0)])
+  sample.stop("X", 1000, 500)
+  sample.trip("t", "A@8:00 X@7:50 B@8:05 E@8:06", shape: "S")
+  expect sample.report().filter(line => line.starts_with("T")) == [
+    "Time goes back from A to X: 08:00, then 07:50",
+    "Too fast from B to E: 3,000 m from 08:05 to 08:06 needs at least 90 km/h",
+  ]
+}
