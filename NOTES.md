@@ -30,6 +30,8 @@
 - A stop can be up to 30 m behind an earlier one and still be in order.
 - A stop that's out of order is named with the stops that it can't be in order with on any of the
   line's passes, since any of them may be the misplaced one.
+- If a run is too fast only because of the passes that other stops force on it, the fault takes in
+  those stops, and shows no figures.
 - A stop that's off its line or out of order is left out of the speeds, and its neighbors are compared.
 - A shape is drawn backwards if two or more stops are out of order along it, and none is from its far end.
 - A shape with a bad row isn't used, and calls at a stop with a bad row are left out.

@@ -13,11 +13,14 @@ pub fn Pattern.of(trip: Trip) -> Pattern {
 
 pub data Misfit { stops: List<StopId>, evidence: Evidence }
 
-// `places` has an item for each stop, which is none if the stop doesn't fit. If the line passes any
-// stop more than once within its place, `passes` has each stop's passes, and otherwise it's empty.
+// `places` has an item for each stop, which is none if the stop doesn't fit.
+//
+// `passes` has every pass of each stop that fits, and `open_passes` has those within its place, in
+// rising order. Each of the two is empty if it would have no more than one pass for any stop.
 pub data Placement {
   places: List<Place?>,
   passes: List<List<Size>> = [],
+  open_passes: List<List<Size>> = [],
   misfits: List<Misfit> = [],
 }
 
@@ -61,16 +64,25 @@ fn along_line(line: geo.Line, stops: [StopId], points: [geo.Point], max_offset: 
   misfits += out_of_order(near.map(index => stops[index]), passes, fitted)
 
   var places = List<Place?>.filled(stops.size, none)
+  var all_passes = List.filled(stops.size, List<Size>())
   var open_passes = List.filled(stops.size, List<Size>())
   for rank, index in near {
     found = fitted[rank] else continue
     places[index] = found
-    open_passes[index] =
-      passes[rank].filter(pass => found.earliest <= pass <= found.latest).sorted()
+    all_passes[index] = passes[rank].sorted()
+    open_passes[index] = all_passes[index].filter(pass => found.earliest <= pass <= found.latest)
   }
 
-  if open_passes.all(choices => choices.size <= 1) { open_passes.clear() }
-  Placement { places, passes: open_passes, misfits }
+  Placement {
+    places,
+    passes: if_repeated(all_passes),
+    open_passes: if_repeated(open_passes),
+    misfits,
+  }
+}
+
+fn if_repeated(take passes: List<List<Size>>) -> List<List<Size>> {
+  if passes.any(choices => choices.size > 1) { passes } else { [] }
 }
 
 // Stops in a row that are all off the line are one misfit, since the line probably lacks a detour.

@@ -47,6 +47,22 @@ test "a time that's too early for one pass and too late for the other is reporte
   expect faults_of(sample) == ["Too fast from A to Z, on any of the passes of shape S"]
 }
 
+test "a stop that pushes others onto the wrong pass is in the fault that they seem to have" {
+  // The line goes straight from B to C, loops back to B, and then takes 5 km to reach C again.
+  // X belongs between A and B, but it's on the loop.
+  var sample = main_street()
+  loop_back = [(0, 0), (2000, 0), (2000, -1000), (1000, -1000), (1000, 0)]
+  sample.shape("S", loop_back + [(1000, 2000), (2000, 2000), (2000, 0)])
+  sample.stop("X", 1500, -1000)
+  sample.trip("t", "A@7:00 X B@8:01 C@8:02", shape: "S")
+  sample.trip("undrawn", "A@8:00 X@8:00")
+  expect sample.report().filter(line => not line.starts_with("trip ")) == [
+    "Around X: 2 trips",
+    "Too fast from X to C, on any of the passes of shape S",
+    "Too fast from A to X: 1,803 m from 08:00 to 08:00 needs at least 109 km/h",
+  ]
+}
+
 test "a circular route starts and ends at one stop" {
   var sample = main_street()
   sample.shape("S", [(0, 0), (2000, 0), (2000, 500), (0, 500), (0, 0)])

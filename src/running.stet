@@ -1,7 +1,6 @@
 // Tests a trip's running times, given where its stops are along its route.
 import ./faults { Evidence, Run }
 import ./feed { Call, Times }
-import ./fit { Place }
 import ./legs
 import ./loops
 import ./placing { Placement }
@@ -33,12 +32,18 @@ pub fn check(calls: [Call], placement: Placement, limit: Kmh) -> List<TripFault>
 
   verdict = legs.judge(calls, placement.places, limit)
   found = verdict.steps_back.map(span => step_back(calls, span))
-    + verdict.too_fast.map(span => too_fast(calls, placement.places, span))
+    + verdict.too_fast.map(span => too_fast(calls, placement, span, limit))
 
   // A fault that's already found would rule out every pass, and be reported twice.
-  if not found.is_empty() { return found }
-  span = impossible_on_every_pass(calls, placement.passes, limit) else return []
-  [TripFault { span, evidence: :too_fast_on_every_pass }]
+  if not found.is_empty() or placement.open_passes.is_empty() { return found }
+  whole = Span { from: 0, to: calls.size - 1 }
+  span = impossible_part(calls, placement.open_passes, whole, limit, _ => true) else return []
+  [
+    TripFault {
+      span: with_its_causes(calls, placement.passes, span, limit, _ => true),
+      evidence: :too_fast_on_every_pass,
+    },
+  ]
 }
 
 fn times_of(call: Call) -> Times {
@@ -56,9 +61,17 @@ fn step_back(calls: [Call], span: Span) -> TripFault {
   TripFault { span, evidence }
 }
 
-fn too_fast(calls: [Call], places: [Place?], span: Span) -> TripFault {
-  (some(start), some(end)) =
-    (places[span.from], places[span.to]) else panic("a run is between stops that have places")
+fn too_fast(calls: [Call], placement: Placement, span: Span, limit: Kmh) -> TripFault {
+  if not placement.passes.is_empty() {
+    wider =
+      with_its_causes(calls, placement.passes, span, limit, i => i == span.from or i == span.to)
+    if wider != span {
+      return TripFault { span: wider, evidence: :too_fast_on_every_pass }
+    }
+  }
+
+  (some(start), some(end)) = (placement.places[span.from], placement.places[span.to])
+    else panic("a run is between stops that have places")
   run = Run {
     meters: end.earliest - start.latest,
     leaves: times_of(calls[span.from]).departure,
@@ -68,11 +81,35 @@ fn too_fast(calls: [Call], places: [Place?], span: Span) -> TripFault {
   TripFault { span, evidence: :too_fast(run) }
 }
 
-fn impossible_on_every_pass(calls: [Call], passes: [List<Size>], limit: Kmh) -> Span? {
+// A misplaced stop can push other stops onto the wrong pass of a loop, and make the road between
+// them look too fast. So this widens an impossible span until it's impossible by itself, wherever
+// the stops outside it may be.
+fn with_its_causes(
+  calls: [Call],
+  passes: [List<Size>],
+  span: Span,
+  limit: Kmh,
+  uses_time: fn(Int) -> Bool,
+) -> Span {
+  span.widened(
+    calls.size,
+    part => impossible_part(calls, passes, part, limit, uses_time) is not none,
+  ) else panic("a trip is impossible if a part of it is")
+}
+
+// Looks at the calls `within` a span, and at the times of those that `uses_time` picks.
+fn impossible_part(
+  calls: [Call],
+  passes: [List<Size>],
+  within: Span,
+  limit: Kmh,
+  uses_time: fn(Int) -> Bool,
+) -> Span? {
   var candidates = List<loops.Candidate>(), call_indexes = List<Int>()
-  for index, choices in passes {
-    if choices.is_empty() { continue }
-    candidates.push(loops.Candidate { passes: choices, times: calls[index].times })
+  for index in within.from..within.to + 1 {
+    if passes[index].is_empty() { continue }
+    times: Times? = if uses_time(index) { calls[index].times } else { none }
+    candidates.push(loops.Candidate { passes: passes[index], times })
     call_indexes.push(index)
   }
 
