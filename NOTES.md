@@ -48,4 +48,5 @@
 - A column whose name is unknown is ignored, and an empty file is taken to have no rows.
 - Without agency.txt, every day has 24 hours.
 - A row with too few cells, or that isn't UTF-8, is reported and still read. A cell can't span lines.
+- A finding names all the stops that are in the most of its faults, three of them in its heading.
 - Stretches that affect the most trips are listed first.

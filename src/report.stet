@@ -24,7 +24,8 @@ pub fn text(name: Str, schedule: Feed, findings: Findings) -> Text {
   }
 
   for stretch in findings.stretches {
-    lines += ["", heading(schedule, stretch)]
+    lines.push("")
+    lines += heading(schedule, stretch)
     for fault in stretch.faults { lines += fault_lines(schedule, fault) }
   }
 
@@ -72,11 +73,16 @@ fn stop_label(schedule: Feed, id: StopId) -> Text {
   if stop.name.is_empty() { stop.id } else { "{stop.name} ({stop.id})" }
 }
 
-fn heading(schedule: Feed, stretch: Stretch) -> Text {
-  stops = stretch.likeliest_stops()
-  named = stops.first_items(3).map(stop => stop_label(schedule, stop)).join(", ")
-  more = if stops.size > 3 { " and {(stops.size - 3).with_noun("more stop")}" } else { "" }
-  "Around {named}{more}: {stretch.trip_count().with_noun("trip")}"
+// Any of the likeliest stops may be the misplaced one, so those that don't fit are on a second
+// line.
+fn heading(schedule: Feed, stretch: Stretch) -> List<Text> {
+  stops = stretch.likeliest_stops().map(stop => stop_label(schedule, stop))
+  (named, trips) = (stops.first_items(3).join(", "), stretch.trip_count().with_noun("trip"))
+  if stops.size <= 3 { return ["Around {named}: {trips}"] }
+  [
+    "Around {named} and {(stops.size - 3).with_noun("more stop")}: {trips}",
+    "  Also around {stops[3..].join(", ")}",
+  ]
 }
 
 fn run_text(run: Run) -> Text {

@@ -98,11 +98,11 @@ fn check_moved_stop(route: Route, move: Move) {
   expect stretches.size <= 1
   for stretch in stretches {
     expect stretch.faults.all(fault => fault.stops.any(stop => Int(stop) == moved))
-    expect stretch.likeliest_stops().any(stop => Int(stop) == moved)
+    expect sample.names("s{moved}")
   }
 }
 
-test "a misplaced stop is in every fault, so it makes one finding, which is around it" (
+test "a misplaced stop is in every fault, so it makes one finding, which names it" (
   route: Route,
   move: Move,
 ) {

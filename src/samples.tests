@@ -90,6 +90,11 @@ pub fn Sample.report(self) -> List<Text> {
     .map(line => "{line.trim()}")
 }
 
+// Whether the report has this id as a word of its own, so that s1 isn't found in s10.
+pub fn Sample.names(self, stop: Str) -> Bool {
+  @report().any(line => line.words().any(word => word.trim_suffix(",").trim_suffix(":") == stop))
+}
+
 // Five stops, A to E, that are a kilometer apart on a straight road.
 pub fn main_street() -> Sample {
   var sample = Sample.new()

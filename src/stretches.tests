@@ -11,6 +11,13 @@ test "a stop that's far away is one finding, whichever way the trips go" {
     == ["Around X: 3 trips", "Around D, E: 1 trip"]
 }
 
+test "each stop of a long run that's too fast is named, since any may be the misplaced one" {
+  var sample = main_street()
+  sample.trip("t", "A@8:00 B C D E@8:01")
+  expect sample.report().first_items(2)
+    == ["Around A, B, C and 2 more stops: 1 trip", "Also around D, E"]
+}
+
 // Whether a chain of faults leads from one to the other, found in a slow and obvious way.
 fn are_linked(all: [Fault], from: Int, to: Int) -> Bool {
   var reached = Set.of([from])
