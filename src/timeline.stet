@@ -14,6 +14,10 @@ pub data Pair { earlier: Int, later: Int }
 
 pub data Pairs { overlaps: List<Pair> = [], turnarounds: List<Pair> = [] }
 
+pub spec fn is_in(pairs: [Pair], position: Int) -> Bool {
+  any pair in pairs { pair.earlier == position or pair.later == position }
+}
+
 // Sorts the bookings, and pairs each with the earlier one that ends last. Listing every two that
 // overlap would swamp the report for a feed that puts all its trips in one block.
 pub fn pair_up(edit bookings: List<Booking>) -> Pairs {
@@ -25,12 +29,24 @@ pub fn pair_up(edit bookings: List<Booking>) -> Pairs {
       and overlap(bookings[pair.earlier], bookings[pair.later])
   }
 
+  // The earlier one is the booking that ends last.
+  claim every pair in result.overlaps {
+    every i in 0..pair.later { bookings[i].end <= bookings[pair.earlier].end }
+  }
+
   // Each booking that overlaps an earlier one is reported.
   claim every j in 0..bookings.size {
     every i in 0..j {
       if overlap(bookings[i], bookings[j]) {
         any pair in result.overlaps { pair.later == j }
       }
+    }
+  }
+
+  // So is the earlier one, though perhaps with another booking.
+  claim every j in 0..bookings.size {
+    every i in 0..j {
+      if overlap(bookings[i], bookings[j]) { is_in(result.overlaps, i) }
     }
   }
 
@@ -41,6 +57,20 @@ pub fn pair_up(edit bookings: List<Booking>) -> Pairs {
     }
   }
 
+  // The bookings are left in order, and each one that finds the vehicle free has its turnaround.
+  claim every j in 0..bookings.size {
+    every i in 0..j { bookings[i].start <= bookings[j].start }
+  }
+
+  claim every j in 1..bookings.size {
+    if every i in 0..j { bookings[i].end <= bookings[j].start } {
+      any pair in result.turnarounds { pair.later == j }
+    }
+  }
+
+  // No booking is in two pairs as the later one.
+  claim result.overlaps.size + result.turnarounds.size == max(bookings.size - 1, 0)
+
   bookings.sort_by(booking => (booking.start, booking.end))
   var pairs = Pairs {}, earlier = 0
   if bookings.is_empty() { return pairs }
@@ -48,6 +78,12 @@ pub fn pair_up(edit bookings: List<Booking>) -> Pairs {
   for later in 1..bookings.size {
     invariant 0 <= earlier < later
     invariant every i in 0..later { bookings[i].end <= bookings[earlier].end }
+    invariant pairs.overlaps.size + pairs.turnarounds.size == later - 1
+    invariant every i in 0..later {
+      is_in(pairs.overlaps, i)
+        or (i == earlier and i == later - 1)
+        or (every j in i + 1..bookings.size { not overlap(bookings[i], bookings[j]) })
+    }
 
     if bookings[later].start < bookings[earlier].end {
       pairs.overlaps.push(Pair { earlier, later })
