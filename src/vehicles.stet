@@ -133,10 +133,52 @@ fn check_turnaround(
   found.add(stops, arriving.trip, :short_turnaround(turnaround))
 }
 
+spec fn is_between(overlap: Overlap, a: TripId, b: TripId) -> Bool {
+  (overlap.earlier.trip == a and overlap.later.trip == b)
+    or (overlap.earlier.trip == b and overlap.later.trip == a)
+}
+
 // Two trips usually overlap on many dates, and only the first is kept.
 fn first_overlaps(bookings: [Booking], pairs: [timeline.Pair]) -> List<Overlap> {
+  // Each overlap that's kept is the first of the pairs that have its two trips.
+  claim every overlap in result {
+    any at in 0..pairs.size {
+      bookings.get(pairs[at].earlier) == overlap.earlier
+        and bookings.get(pairs[at].later) == overlap.later
+        and every pair in pairs[..at] { not is_pair_of(bookings, pair, overlap) }
+    }
+  }
+
+  // No two trips are lost, and none are listed twice.
+  claim every pair in pairs {
+    any overlap in result { is_pair_of(bookings, pair, overlap) }
+  }
+
+  claim every j in 0..result.size {
+    every i in 0..j {
+      not is_between(result[i], result[j].earlier.trip, result[j].later.trip)
+    }
+  }
+
   var seen = Set<(TripId, TripId)>(), overlaps = List<Overlap>()
-  for pair in pairs {
+  for index, pair in pairs {
+    invariant every (a, b) in seen {
+      a <= b and any overlap in overlaps { is_between(overlap, a, b) }
+    }
+
+    invariant every overlap in overlaps {
+      seen.has(
+        (
+          min(overlap.earlier.trip, overlap.later.trip),
+          max(overlap.earlier.trip, overlap.later.trip),
+        )
+      )
+    }
+
+    invariant every done in pairs[..index] {
+      any overlap in overlaps { is_pair_of(bookings, done, overlap) }
+    }
+
     (earlier, later) = (bookings[pair.earlier], bookings[pair.later])
     if seen.add((min(earlier.trip, later.trip), max(earlier.trip, later.trip))) {
       overlaps.push(Overlap { earlier, later })
@@ -144,6 +186,12 @@ fn first_overlaps(bookings: [Booking], pairs: [timeline.Pair]) -> List<Overlap> 
   }
 
   overlaps
+}
+
+spec fn is_pair_of(bookings: [Booking], pair: timeline.Pair, overlap: Overlap) -> Bool {
+  bookings.get(pair.earlier) is some(earlier)
+    and bookings.get(pair.later) is some(later)
+    and is_between(overlap, earlier.trip, later.trip)
 }
 
 // Whether the trip can be checked for conflicts on any date.
