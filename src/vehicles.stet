@@ -1,6 +1,6 @@
 // Follows each vehicle from trip to trip, through the dates on which its trips run.
 import ./calendar { Day, ServiceDay }
-import ./clock
+import ./duties
 import ./faults { Faults, Turnaround }
 import ./feed { Feed, Journey, StopId, Trip, TripId, VehicleId }
 import ./geo
@@ -14,94 +14,265 @@ pub data Conflict { vehicle: VehicleId, overlaps: List<Overlap> }
 // `standing` is the least time in seconds that a vehicle has to stand between trips.
 pub data Limits { max_speed: Kmh, standing: Size }
 
+// The vehicle has trip `s` on service day `a`, and trip `t` on `b`, and the two overlap.
+pub spec fn clash(
+  schedule: Feed,
+  vehicle: VehicleId,
+  s: TripId,
+  a: ServiceDay,
+  t: TripId,
+  b: ServiceDay,
+) -> Bool {
+  (s != t or a.day != b.day)
+    and schedule.trips.get(Int(s)) is some(first)
+    and schedule.trips.get(Int(t)) is some(second)
+    and duties.is_run_by(schedule, first, a.day, vehicle)
+    and duties.is_run_by(schedule, second, b.day, vehicle)
+    and first.journey() is some(one)
+    and second.journey() is some(other)
+    and a.start + one.leaves < b.start + other.arrives
+    and b.start + other.leaves < a.start + one.arrives
+}
+
+// From `a` on to `b`, the clocks don't go forward by more than a day.
+pub spec fn keeps_pace(a: ServiceDay, b: ServiceDay) -> Bool {
+  a.day <= b.day and b.start - a.start >= (b.day - a.day - 1) * 86_400
+}
+
+pub spec fn names(overlaps: [Overlap], trip: TripId) -> Bool {
+  any overlap in overlaps { overlap.earlier.trip == trip or overlap.later.trip == trip }
+}
+
+pub spec fn reports(conflicts: [Conflict], vehicle: VehicleId, s: TripId, t: TripId) -> Bool {
+  any conflict in conflicts {
+    conflict.vehicle == vehicle and names(conflict.overlaps, s) and names(conflict.overlaps, t)
+  }
+}
+
 // Returns the overlaps. A turnaround that's too short may be down to a misplaced stop, so it's
 // added to the faults of the road.
 pub fn check(schedule: Feed, limits: Limits, edit found: Faults) -> List<Conflict> {
-  dates = Dates.of(schedule)
+  // Each overlap is real, on the dates that it gives.
+  claim every conflict in result {
+    every overlap in conflict.overlaps {
+      (earlier, later) = (overlap.earlier, overlap.later)
+      a = ServiceDay.of(earlier.day, schedule.clocks)
+      b = ServiceDay.of(later.day, schedule.clocks)
+      duties.is_booked(schedule, conflict.vehicle, a, earlier)
+        and duties.is_booked(schedule, conflict.vehicle, b, later)
+        and timeline.overlap(earlier, later)
+    }
+  }
+
+  // If two trips need a vehicle at once on any dates at all, both are named in its conflict.
+  claim every vehicle: VehicleId, _ in schedule.vehicles {
+    every s: TripId {
+      every t: TripId {
+        every first: Day {
+          every second: Day {
+            a = ServiceDay.of(first, schedule.clocks)
+            b = ServiceDay.of(second, schedule.clocks)
+            if clash(schedule, vehicle, s, a, t, b) and keeps_pace(a, b) {
+              reports(result, vehicle, s, t)
+            }
+          }
+        }
+      }
+    }
+  }
+
+  (special, latest) = duties.special_days_and_latest(schedule)
+  days = calendar.telling_days(schedule.services, schedule.clocks, special, latest)
+  prove every vehicle: VehicleId {
+    every s: TripId {
+      every t: TripId {
+        every first: Day {
+          every second: Day {
+            if clash(
+              schedule,
+              vehicle,
+              s,
+              ServiceDay.of(first, schedule.clocks),
+              t,
+              ServiceDay.of(second, schedule.clocks),
+            )
+                and keeps_pace(
+                  ServiceDay.of(first, schedule.clocks),
+                  ServiceDay.of(second, schedule.clocks),
+                ) {
+              clash_within(schedule, days, vehicle, s, t)
+            }
+          }
+        }
+      }
+    }
+  } by {
+    a = ServiceDay.of(first, schedule.clocks)
+    b = ServiceDay.of(second, schedule.clocks)
+    prove calendar.is_served(schedule.services, first)
+      and calendar.is_served(schedule.services, second)
+    prove second - first <= latest / 86_400 + 1
+    clash_has_stand_ins(schedule, days, special, vehicle, s, a, t, b)
+  }
+
+  check_days(schedule, days, limits, edit found)
+}
+
+spec fn clash_within(
+  schedule: Feed,
+  days: [ServiceDay],
+  vehicle: VehicleId,
+  s: TripId,
+  t: TripId,
+) -> Bool {
+  any c in days {
+    any d in days { clash(schedule, vehicle, s, c, t, d) }
+  }
+}
+
+proof fn clash_has_stand_ins(
+  schedule: Feed,
+  days: [ServiceDay],
+  special: Set<Day>,
+  vehicle: VehicleId,
+  s: TripId,
+  a: ServiceDay,
+  t: TripId,
+  b: ServiceDay,
+) {
+  require clash(schedule, vehicle, s, a, t, b)
+  require calendar.have_stand_ins(days, schedule.services, special, a, b)
+  require every trip in schedule.trips {
+    every day, _ in trip.vehicle_by_day { special.has(day) }
+  }
+
+  claim clash_within(schedule, days, vehicle, s, t)
+}
+
+// Looks at just the service days that are given.
+fn check_days(
+  schedule: Feed,
+  days: [ServiceDay],
+  limits: Limits,
+  edit found: Faults,
+) -> List<Conflict> {
+  proved require every j in 0..days.size {
+    every i in 0..j { days[i].day < days[j].day }
+  }
+
+  claim every conflict in result {
+    are_real(schedule, days, conflict.vehicle, conflict.overlaps)
+  }
+
+  claim every vehicle: VehicleId, _ in schedule.vehicles {
+    every s: TripId {
+      every t: TripId {
+        if clash_within(schedule, days, vehicle, s, t) { reports(result, vehicle, s, t) }
+      }
+    }
+  }
+
+  dates = duties.Dates.of(schedule, days)
   var conflicts = List<Conflict>()
-  for index, duties in duties_by_vehicle(schedule).items {
-    vehicle = VehicleId.at(schedule.vehicles, index)
-    var bookings = bookings_of(schedule, duties, dates)
-    pairs = timeline.pair_up(edit bookings)
-    for pair in pairs.turnarounds {
-      (arriving, leaving) = (bookings[pair.earlier], bookings[pair.later])
-      check_turnaround(schedule, vehicle, arriving, leaving, limits, edit found)
+  for index, work in duties.by_vehicle(schedule).items {
+    invariant every conflict in conflicts {
+      are_real(schedule, days, conflict.vehicle, conflict.overlaps)
     }
 
-    if not pairs.overlaps.is_empty() {
-      conflicts.push(Conflict { vehicle, overlaps: first_overlaps(bookings, pairs.overlaps) })
+    invariant every done: VehicleId {
+      every s: TripId {
+        every t: TripId {
+          if Int(done) < index and clash_within(schedule, days, done, s, t) {
+            reports(conflicts, done, s, t)
+          }
+        }
+      }
     }
+
+    vehicle = VehicleId.at(schedule.vehicles, index)
+    bookings = duties.bookings_of(schedule, work, dates, proof_only(vehicle), proof_only(days))
+    spec booked = bookings
+    overlaps = follow(schedule, vehicle, bookings, limits, edit found)
+    prove are_real(schedule, days, vehicle, overlaps)
+    prove every s: TripId {
+      every t: TripId {
+        every c in days {
+          every d in days {
+            if clash(schedule, vehicle, s, c, t, d) { names(overlaps, s) and names(overlaps, t) }
+          }
+        }
+      }
+    } by {
+      prove duties.has_booking(booked, s, c.day) and duties.has_booking(booked, t, d.day)
+      prove every one in booked {
+        if one.day == c.day { duties.is_booked(schedule, vehicle, c, one) }
+      }
+
+      prove every other in booked {
+        if other.day == d.day { duties.is_booked(schedule, vehicle, d, other) }
+      }
+    }
+
+    if not overlaps.is_empty() { conflicts.push(Conflict { vehicle, overlaps }) }
   }
 
   conflicts
 }
 
-// The service days to look at: when each starts, and which of them each service runs on.
-data Dates { by_day: Map<Day, ServiceDay>, by_service: List<List<ServiceDay>> }
-
-fn Dates.of(schedule: Feed) -> Dates {
-  var assigned = Set<Day>(), latest: clock.Time = 0
-  for trip in schedule.trips {
-    assigned.extend(trip.vehicle_by_day.keys())
-    if trip.journey() is some(journey) { latest = max(latest, journey.arrives) }
-  }
-
-  days = calendar.telling_days(schedule.services, schedule.clocks, assigned, latest)
-  Dates {
-    by_day: Map.of(days, each => (each.day, each)),
-    by_service: schedule.services.map(service => days.filter(each => service.runs_on(each.day))),
+spec fn are_real(
+  schedule: Feed,
+  days: [ServiceDay],
+  vehicle: VehicleId,
+  overlaps: [Overlap],
+) -> Bool {
+  every overlap in overlaps {
+    (any on in days { duties.is_booked(schedule, vehicle, on, overlap.earlier) })
+      and (any on in days { duties.is_booked(schedule, vehicle, on, overlap.later) })
+      and timeline.overlap(overlap.earlier, overlap.later)
   }
 }
 
-// A trip that a vehicle runs on one day, or else on all the days when it has no other vehicle.
-data Duty { trip: TripId, journey: Journey, only_on: Day? }
-
-fn duties_by_vehicle(schedule: Feed) -> SideTable<VehicleId, List<Duty>> {
-  var duties = SideTable<VehicleId, List<Duty>>.filled(schedule.vehicles, [])
-  for id: TripId, trip in schedule.trips {
-    journey = trip.journey() else continue
-    if trip.vehicle is some(usual) {
-      duties[usual].push(Duty { trip: id, journey, only_on: none })
-    }
-
-    for day, vehicle in trip.vehicle_by_day {
-      duties[vehicle].push(Duty { trip: id, journey, only_on: day })
-    }
+// Returns the overlaps in one vehicle's work, and checks its turnarounds.
+fn follow(
+  schedule: Feed,
+  vehicle: VehicleId,
+  take bookings: List<Booking>,
+  limits: Limits,
+  edit found: Faults,
+) -> List<Overlap> {
+  claim every overlap in result {
+    (old bookings).has(overlap.earlier)
+      and (old bookings).has(overlap.later)
+      and timeline.overlap(overlap.earlier, overlap.later)
   }
 
-  duties
-}
-
-fn bookings_of(schedule: Feed, duties: [Duty], dates: Dates) -> List<Booking> {
-  var bookings = List<Booking>()
-  for duty in duties {
-    trip = schedule.trips[duty.trip]
-    if duty.only_on is some(day) {
-      bookings.push(
-        book(duty, dates.by_day.get(day) else panic("an assignment's date is looked at"))
-      )
-    } else if trip.service is some(service) {
-      for each in dates.by_service[Int(service)] {
-        if not trip.vehicle_by_day.has(each.day) { bookings.push(book(duty, each)) }
-      }
+  claim every one in old bookings {
+    every other in old bookings {
+      if one != other and timeline.overlap(one, other) { names(result, one.trip) }
     }
   }
 
-  bookings
-}
-
-// A time past 24:00 counts from the start of the trip's own service day, so it falls on the next
-// date.
-fn book(duty: Duty, on: ServiceDay) -> Booking {
-  Duty { trip, journey, .. } = duty
-  Booking {
-    start: on.start + journey.leaves,
-    end: on.start + journey.arrives,
-    trip,
-    day: on.day,
-    from: journey.from,
-    to: journey.to,
+  pairs = timeline.pair_up(edit bookings)
+  for pair in pairs.turnarounds {
+    (arriving, leaving) = (bookings[pair.earlier], bookings[pair.later])
+    check_turnaround(schedule, vehicle, arriving, leaving, limits, edit found)
   }
+
+  overlaps = first_overlaps(bookings, pairs.overlaps)
+  prove every i in 0..bookings.size {
+    if timeline.is_in(pairs.overlaps, i) { names(overlaps, bookings[i].trip) }
+  }
+
+  prove every i in 0..bookings.size {
+    every j in 0..bookings.size {
+      if i != j and timeline.overlap(bookings[i], bookings[j]) { timeline.is_in(pairs.overlaps, i) }
+    }
+  }
+
+  prove every booking in old bookings { bookings.has(booking) }
+  prove every booking in bookings { (old bookings).has(booking) }
+
+  overlaps
 }
 
 fn check_turnaround(
