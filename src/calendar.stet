@@ -60,6 +60,12 @@ pub spec fn are_alike(services: [Service], special: Set<Day>, a: Day, b: Day) ->
       and every service in services { runs(service, a) == runs(service, b) })
 }
 
+pub spec fn is_rising(days: [ServiceDay]) -> Bool {
+  every j in 0..days.size {
+    every i in 0..j { days[i].day < days[j].day }
+  }
+}
+
 pub spec fn is_served(services: [Service], day: Day) -> Bool {
   any service in services { runs(service, day) }
 }
@@ -95,9 +101,7 @@ pub fn telling_days(
   latest: clock.Time,
 ) -> List<ServiceDay> {
   claim every each in result { each == ServiceDay.of(each.day, clocks) }
-  claim every j in 0..result.size {
-    every i in 0..j { result[i].day < result[j].day }
-  }
+  claim is_rising(result)
 
   // Nothing is lost by leaving days out, for any two days that a trip could reach across.
   claim every a: Day {

@@ -40,7 +40,8 @@ pub spec fn are_dates_of(dates: Dates, schedule: Feed, days: [ServiceDay]) -> Bo
     and (every on in days { dates.by_day.get(on.day) == on })
     and dates.by_service.size == schedule.services.size
     and every s, service in schedule.services {
-      (every on in dates.by_service[s] { days.has(on) and calendar.runs(service, on.day) })
+      calendar.is_rising(dates.by_service[s])
+        and (every on in dates.by_service[s] { days.has(on) and calendar.runs(service, on.day) })
         and every on in days {
           if calendar.runs(service, on.day) { dates.by_service[s].has(on) }
         }
@@ -48,10 +49,7 @@ pub spec fn are_dates_of(dates: Dates, schedule: Feed, days: [ServiceDay]) -> Bo
 }
 
 pub fn Dates.of(schedule: Feed, days: [ServiceDay]) -> Dates {
-  proved require every j in 0..days.size {
-    every i in 0..j { days[i].day < days[j].day }
-  }
-
+  proved require calendar.is_rising(days)
   claim are_dates_of(result, schedule, days)
 
   Dates {
@@ -87,8 +85,24 @@ pub spec fn is_duty_of(schedule: Feed, vehicle: Int, duty: Duty) -> Bool {
     and Int(id) == vehicle
 }
 
+pub spec fn are_distinct(duties: [Duty]) -> Bool {
+  every j in 0..duties.size {
+    every i in 0..j { duties[i] != duties[j] }
+  }
+}
+
+// No trip is booked twice for one day.
+pub spec fn are_booked_once(bookings: [Booking]) -> Bool {
+  every j in 0..bookings.size {
+    every i in 0..j {
+      bookings[i].trip != bookings[j].trip or bookings[i].day != bookings[j].day
+    }
+  }
+}
+
 pub fn by_vehicle(schedule: Feed) -> SideTable<VehicleId, List<Duty>> {
   claim result.items.size == schedule.vehicles.size
+  claim every duties in result.items { are_distinct(duties) }
   claim every vehicle, duties in result.items {
     every duty: Duty { duties.has(duty) == is_duty_of(schedule, vehicle, duty) }
   }
@@ -96,6 +110,7 @@ pub fn by_vehicle(schedule: Feed) -> SideTable<VehicleId, List<Duty>> {
   var duties = SideTable<VehicleId, List<Duty>>.filled(schedule.vehicles, [])
   for id: TripId, trip in schedule.trips {
     invariant duties.items.size == schedule.vehicles.size
+    invariant every work in duties.items { are_distinct(work) }
     invariant every vehicle, work in duties.items {
       every duty: Duty {
         work.has(duty) == (is_duty_of(schedule, vehicle, duty) and Int(duty.trip) < Int(id))
@@ -109,6 +124,7 @@ pub fn by_vehicle(schedule: Feed) -> SideTable<VehicleId, List<Duty>> {
 
     for day, vehicle in trip.vehicle_by_day {
       invariant duties.items.size == schedule.vehicles.size
+      invariant every work in duties.items { are_distinct(work) }
       invariant every index, work in duties.items {
         every duty: Duty {
           is_done = Int(duty.trip) < Int(id)
@@ -132,8 +148,9 @@ pub fn bookings_of(
   vehicle: ProofOnly<VehicleId>,
   days: ProofOnly<List<ServiceDay>>,
 ) -> List<Booking> {
-  proved require are_dates_of(dates, schedule, days)
+  proved require are_dates_of(dates, schedule, days) and are_distinct(duties)
   proved require every duty: Duty { duties.has(duty) == is_duty_of(schedule, Int(vehicle), duty) }
+  claim are_booked_once(result)
   claim every booking in result {
     any on in days { is_booked(schedule, vehicle, on, booking) }
   }
@@ -152,10 +169,21 @@ pub fn bookings_of(
       any on in days { is_booked(schedule, vehicle, on, booking) }
     }
 
+    invariant are_booked_once(bookings)
+    invariant every booking in bookings {
+      any i in 0..index {
+        duties[i].trip == booking.trip and is_due(schedule, duties[i], booking.day)
+      }
+    }
+
     invariant every done in duties[..index] {
       every on in days {
         if is_due(schedule, done, on.day) { has_booking(bookings, done.trip, on.day) }
       }
+    }
+
+    prove every booking in bookings {
+      booking.trip != duty.trip or not is_due(schedule, duty, booking.day)
     }
 
     trip = schedule.trips[duty.trip]
@@ -170,6 +198,15 @@ pub fn bookings_of(
       spec before = bookings
       for at, each in dates.by_service[Int(service)] {
         invariant every booking in before { bookings.has(booking) }
+        invariant are_booked_once(bookings)
+        invariant every booking in bookings {
+          before.has(booking)
+            or (booking.trip == duty.trip
+              and is_due(schedule, duty, booking.day)
+              and at > 0
+              and booking.day <= dates.by_service[Int(service)][at - 1].day)
+        }
+
         invariant every on in dates.by_service[Int(service)][..at] {
           trip.vehicle_by_day.has(on.day) or has_booking(bookings, duty.trip, on.day)
         }

@@ -60,7 +60,7 @@ pub fn check(schedule: Feed, limits: Limits, edit found: Faults) -> List<Conflic
       b = ServiceDay.of(later.day, schedule.clocks)
       duties.is_booked(schedule, conflict.vehicle, a, earlier)
         and duties.is_booked(schedule, conflict.vehicle, b, later)
-        and timeline.overlap(earlier, later)
+        and clash(schedule, conflict.vehicle, earlier.trip, a, later.trip, b)
     }
   }
 
@@ -156,10 +156,7 @@ fn check_days(
   limits: Limits,
   edit found: Faults,
 ) -> List<Conflict> {
-  proved require every j in 0..days.size {
-    every i in 0..j { days[i].day < days[j].day }
-  }
-
+  proved require calendar.is_rising(days)
   claim every conflict in result {
     are_real(schedule, days, conflict.vehicle, conflict.overlaps)
   }
@@ -219,6 +216,12 @@ fn check_days(
   conflicts
 }
 
+// The bookings do overlap, and aren't one trip on one day.
+spec fn is_genuine(overlap: Overlap) -> Bool {
+  (a, b) = (overlap.earlier, overlap.later)
+  timeline.overlap(a, b) and (a.trip != b.trip or a.day != b.day)
+}
+
 spec fn are_real(
   schedule: Feed,
   days: [ServiceDay],
@@ -228,7 +231,7 @@ spec fn are_real(
   every overlap in overlaps {
     (any on in days { duties.is_booked(schedule, vehicle, on, overlap.earlier) })
       and (any on in days { duties.is_booked(schedule, vehicle, on, overlap.later) })
-      and timeline.overlap(overlap.earlier, overlap.later)
+      and is_genuine(overlap)
   }
 }
 
@@ -240,10 +243,11 @@ fn follow(
   limits: Limits,
   edit found: Faults,
 ) -> List<Overlap> {
+  proved require duties.are_booked_once(bookings)
   claim every overlap in result {
     (old bookings).has(overlap.earlier)
       and (old bookings).has(overlap.later)
-      and timeline.overlap(overlap.earlier, overlap.later)
+      and is_genuine(overlap)
   }
 
   claim every one in old bookings {
@@ -253,6 +257,8 @@ fn follow(
   }
 
   pairs = timeline.pair_up(edit bookings)
+  proof permutation_distinct(bookings, old bookings, booking => (booking.trip, booking.day))
+  prove duties.are_booked_once(bookings)
   for pair in pairs.turnarounds {
     (arriving, leaving) = (bookings[pair.earlier], bookings[pair.later])
     check_turnaround(schedule, vehicle, arriving, leaving, limits, edit found)
