@@ -239,6 +239,38 @@ spec fn is_due(schedule: Feed, duty: Duty, day: Day) -> Bool {
     and if trip.vehicle_by_day.has(day) { duty.only_on == day } else { duty.only_on is none }
 }
 
+// Whether the vehicle has a trip between two bookings, on a day that was skipped as a repeat. If
+// so, they only seem to follow each other. No trip ends after `latest` on its service day.
+pub fn has_skipped_work(
+  schedule: Feed,
+  duties: [Duty],
+  dates: Dates,
+  latest: clock.Time,
+  arriving: Booking,
+  leaving: Booking,
+) -> Bool {
+  reach = latest / clock.day + 1
+  for number in arriving.day - reach..=leaving.day + reach {
+    day = Day.of(number) else continue
+    if dates.by_day.has(day) { continue }
+
+    // A day with an assignment of its own is never skipped.
+    on = ServiceDay.of(day, schedule.clocks)
+    for duty in duties {
+      booking = book(duty, on)
+      is_between = arriving.end < booking.end and booking.start < leaving.start
+      if is_between
+          and duty.only_on is none
+          and schedule.trips[duty.trip].service is some(service)
+          and schedule.services[service].runs_on(day) {
+        return true
+      }
+    }
+  }
+
+  false
+}
+
 // A time past 24:00 counts from the start of the trip's own service day, so it falls on the next
 // date.
 fn book(duty: Duty, on: ServiceDay) -> Booking {

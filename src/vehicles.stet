@@ -1,5 +1,6 @@
 // Follows each vehicle from trip to trip, through the dates on which its trips run.
 import ./calendar { Day, ServiceDay }
+import ./clock
 import ./duties
 import ./faults { Faults, Turnaround }
 import ./feed { Feed, Journey, StopId, Trip, TripId, VehicleId }
@@ -115,7 +116,7 @@ pub fn check(schedule: Feed, limits: Limits, edit found: Faults) -> List<Conflic
     clash_has_stand_ins(schedule, days, special, vehicle, s, a, t, b)
   }
 
-  check_days(schedule, days, limits, edit found)
+  check_days(schedule, days, latest, limits, edit found)
 }
 
 spec fn clash_within(
@@ -153,6 +154,7 @@ proof fn clash_has_stand_ins(
 fn check_days(
   schedule: Feed,
   days: [ServiceDay],
+  latest: clock.Time,
   limits: Limits,
   edit found: Faults,
 ) -> List<Conflict> {
@@ -189,7 +191,14 @@ fn check_days(
     vehicle = VehicleId.at(schedule.vehicles, index)
     bookings = duties.bookings_of(schedule, work, dates, proof_only(vehicle), proof_only(days))
     spec booked = bookings
-    overlaps = follow(schedule, vehicle, bookings, limits, edit found)
+    overlaps = follow(bookings, (arriving, leaving) => {
+      turnaround = short_turnaround(schedule, vehicle, arriving, leaving, limits) else return
+      if duties.has_skipped_work(schedule, work, dates, latest, arriving, leaving) { return }
+      (from, to) = (arriving.to, leaving.from)
+      stops: List<StopId> = if from == to { [from] } else { [from, to] }
+      found.add(stops, arriving.trip, :short_turnaround(turnaround))
+    })
+
     prove are_real(schedule, days, vehicle, overlaps)
     prove every s: TripId {
       every t: TripId {
@@ -235,14 +244,8 @@ spec fn are_real(
   }
 }
 
-// Returns the overlaps in one vehicle's work, and checks its turnarounds.
-fn follow(
-  schedule: Feed,
-  vehicle: VehicleId,
-  take bookings: List<Booking>,
-  limits: Limits,
-  edit found: Faults,
-) -> List<Overlap> {
+// Returns the overlaps in one vehicle's work, and passes on the two bookings of each turnaround.
+fn follow(take bookings: List<Booking>, check_turnaround: fn(Booking, Booking)) -> List<Overlap> {
   proved require duties.are_booked_once(bookings)
   claim every overlap in result {
     (old bookings).has(overlap.earlier)
@@ -260,8 +263,7 @@ fn follow(
   proof permutation_distinct(bookings, old bookings, booking => (booking.trip, booking.day))
   prove duties.are_booked_once(bookings)
   for pair in pairs.turnarounds {
-    (arriving, leaving) = (bookings[pair.earlier], bookings[pair.later])
-    check_turnaround(schedule, vehicle, arriving, leaving, limits, edit found)
+    check_turnaround(bookings[pair.earlier], bookings[pair.later])
   }
 
   overlaps = first_overlaps(bookings, pairs.overlaps)
@@ -281,33 +283,32 @@ fn follow(
   overlaps
 }
 
-fn check_turnaround(
+fn short_turnaround(
   schedule: Feed,
   vehicle: VehicleId,
   arriving: Booking,
   leaving: Booking,
   limits: Limits,
-  edit found: Faults,
-) {
-  (from, to) = (arriving.to, leaving.from)
-  meters = geo.whole_meters(schedule.stops[from].position.meters_to(schedule.stops[to].position))
+) -> Turnaround? {
+  // The vehicle has to stand for the whole minimum, and gets the extra minute only for driving.
+  claim {
+    spare = leaving.start - arriving.end - limits.standing
+    meters = meters_between(schedule, arriving.to, leaving.from)
+    (result is not none) == (spare < 0 or speed.exceeds(meters, spare + 60, limits.max_speed))
+  }
+
+  meters = meters_between(schedule, arriving.to, leaving.from)
   seconds = leaving.start - arriving.end
   standing = limits.standing
   if seconds >= standing and not speed.is_impossible(meters, seconds - standing, limits.max_speed) {
-    return
+    return none
   }
 
-  stops: List<StopId> = if from == to { [from] } else { [from, to] }
-  turnaround = Turnaround {
-    vehicle,
-    next: leaving.trip,
-    day: arriving.day,
-    meters,
-    seconds,
-    standing,
-  }
+  Turnaround { vehicle, next: leaving.trip, day: arriving.day, meters, seconds, standing }
+}
 
-  found.add(stops, arriving.trip, :short_turnaround(turnaround))
+fn meters_between(schedule: Feed, from: StopId, to: StopId) -> Size {
+  geo.whole_meters(schedule.stops[from].position.meters_to(schedule.stops[to].position))
 }
 
 spec fn is_between(overlap: Overlap, a: TripId, b: TripId) -> Bool {

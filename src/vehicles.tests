@@ -85,6 +85,19 @@ test "a turnaround is only between trips that follow each other on some date" {
   expect sample.report()[3] == "block 7 goes from trip a of Fri 2027-01-08 to trip b"
 }
 
+test "a turnaround isn't made up where the trip in between is on a day that's skipped as a repeat" {
+  // Each night, the bus just manages to go from a to the day before's night trip, and on to b. It
+  // couldn't go straight from a to b, since it would get only one extra minute.
+  var sample = main_street()
+  sample.service("later", "1111111", first: "20270105")
+  sample.service("once", "0001000", first: "20270121", last: "20270121")
+  sample.trip("a", "B@0:00 A@0:30", service: "later", block: "7")
+  sample.trip("night", "B@24:30 D@24:31", block: "7")
+  sample.trip("b", "E@0:31 B@1:00", service: "later", block: "7")
+  sample.trip("elsewhere", "A@8:00 B@8:10", service: "once", block: "8")
+  expect sample.report().is_empty()
+}
+
 test "a misplaced terminus is one finding, with the turnarounds that it spoils" {
   var sample = main_street()
   sample.stop("X", 4000, 50_000)

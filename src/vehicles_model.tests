@@ -36,7 +36,7 @@ fn block_of(trip: ModelTrip) -> Str {
   if trip.is_in_first_block { "x" } else { "y" }
 }
 
-fn sample_of(services: [ModelService], trips: [ModelTrip]) -> Sample {
+fn with_calendars(services: [ModelService]) -> Sample {
   var sample = main_street()
   sample.row(:agency, "agency_timezone\nEurope/Berlin")
   for id, service in services {
@@ -52,6 +52,11 @@ fn sample_of(services: [ModelService], trips: [ModelTrip]) -> Sample {
     }
   }
 
+  sample
+}
+
+fn sample_of(services: [ModelService], trips: [ModelTrip]) -> Sample {
+  var sample = with_calendars(services)
   for id, trip in trips {
     calls = "A@{trip.hour}:00 A@{trip.hour + trip.length}:00"
     sample.trip("{id}", calls, service: "{trip.service}", block: block_of(trip))
@@ -105,4 +110,89 @@ test "the trips in conflict are just those that overlap on some date" (
   }
 
   expect named == expected
+}
+
+// Trip n has stop n to itself, so a fault's stops say which two trips it's between. It runs at n
+// minutes past the hour, so that no two times are tied. All the trips are in one block.
+fn reported_turnarounds(
+  services: [ModelService],
+  trips: [ModelTrip],
+  hours: Int,
+) -> Set<(Int, Int)> {
+  var sample = with_calendars(services)
+  for id, trip in trips {
+    sample.stop("{id}", 0)
+    calls = "{id}@{trip.hour}:0{id} {id}@{trip.hour + trip.length}:0{id}"
+    sample.trip("{id}", calls, service: "{trip.service}", block: "x")
+    if trip.lent is some(day) {
+      sample.row(:vehicle_assignments, "spare{id},,{id},,{date(day)}")
+    }
+  }
+
+  schedule = sample.read()
+  limits = check.Limits { ..samples.limits, min_turnaround_minutes: u16(hours * 60) }
+  var pairs = Set<(Int, Int)>()
+  for stretch in check.findings(schedule, limits).stretches {
+    for fault in stretch.faults {
+      :short_turnaround(turnaround) = fault.evidence else panic("the trips themselves are fine")
+      pairs.add((Int(fault.worst_trip), Int(turnaround.next)))
+    }
+  }
+
+  pairs
+}
+
+// Finds each time that the vehicle is free for less than `hours`, and the trips on either side.
+fn short_turnarounds(services: [ModelService], trips: [ModelTrip], hours: Int) -> Set<(Int, Int)> {
+  var runs_made = List<ModelRun>(), pairs = Set<(Int, Int)>()
+  for id, trip in trips {
+    for day in 0..42 {
+      if not runs(services[trip.service], day) or trip.lent == day { continue }
+      start = (day * 24 - Int(day >= 27) + trip.hour) * 60 + id
+      runs_made.push(ModelRun { trip: id, start, end: start + trip.length * 60 })
+    }
+  }
+
+  for next in runs_made {
+    last = runs_made.filter(run => run.start < next.start).max_by(run => run.end) else continue
+    if 0 <= next.start - last.end < hours * 60 { pairs.add((last.trip, next.trip)) }
+  }
+
+  pairs
+}
+
+data ModelRun { trip: Int, start: Int, end: Int }
+type UnderADay = Int where 0 <= it <= 22
+type UnderAWeek = Int where 0 <= it < 7 * 24
+
+test "the short turnarounds are just those between trips that follow each other on some date" (
+  services: [ModelService; 3],
+  trips: ModelTrips,
+  hours: UnderADay,
+) {
+  expect reported_turnarounds(services, trips, hours) == short_turnarounds(services, trips, hours)
+}
+
+test "no turnaround is made up, even if the minimum is several days" (
+  services: [ModelService; 3],
+  trips: ModelTrips,
+  hours: UnderAWeek,
+) {
+  real = short_turnarounds(services, trips, hours)
+  expect real.has_all(reported_turnarounds(services, trips, hours))
+}
+
+test "a long turnaround isn't made up across days that are skipped" {
+  mondays_and_thursdays = [true, false, false, true, false, false, false]
+  tuesdays = [false, true, false, false, false, false, false]
+  services = [
+    ModelService { weekdays: mondays_and_thursdays, from: 0, to: 31, flipped: [] },
+    ModelService { weekdays: tuesdays, from: 0, to: 29, flipped: [] },
+  ]
+
+  trips = [(0, 0, 0), (1, 14, 1), (0, 30, 8)].map(((service, hour, length)) => {
+    ModelTrip { service, is_in_first_block: true, hour, length, lent: none }
+  })
+
+  expect reported_turnarounds(services, trips, 34) == short_turnarounds(services, trips, 34)
 }
