@@ -29,6 +29,39 @@ test "midnight can pass between stops, or while the bus waits" {
   expect first_trip(sample) == "A@23:50-23:50 B@23:58-24:02 C D@24:10-24:10"
 }
 
+// The minutes that a bus takes to reach a stop and waits there, and how the stop's row is written.
+type Minutes = Int where 0 <= it <= 55
+type Spelling = past_24 | from_0 | no_time | unknown_stop
+type NightCalls = List<(Minutes, Minutes, Spelling)> where it.size <= 6
+type MinuteOfDay = Int where 0 <= it < 24 * 60
+
+test "however its times past midnight are written, a trip is on the day when it began" (
+  before_midnight: MinuteOfDay,
+  calls: NightCalls,
+) {
+  var minute = 24 * 60 - 1 - before_midnight
+  var written = "A@{clock.show(minute * 60)}", expected = "{written}-{clock.show(minute * 60)}"
+  for (drive, wait, spelling) in calls {
+    (arrival, departure) = ((minute + drive) * 60, (minute + drive + wait) * 60)
+    minute += drive + wait
+    as_run = "{clock.show(arrival)}-{clock.show(departure)}"
+    by_the_clock = "{clock.show(arrival % 86_400)}-{clock.show(departure % 86_400)}"
+    (row, call) = match spelling {
+      :past_24 => (" B@{as_run}", " B@{as_run}")
+      :from_0 => (" B@{by_the_clock}", " B@{as_run}")
+      :no_time => (" B", " B")
+      :unknown_stop => (" Z@{by_the_clock}", "")
+    }
+
+    written.add(row)
+    expected.add(call)
+  }
+
+  var sample = main_street()
+  sample.trip("t", written)
+  expect first_trip(sample) == expected
+}
+
 test "a stop with a bad position is reported once, and still counts toward midnight" {
   var sample = main_street()
   latitude = each("91", "north", "NaN", "inf")
