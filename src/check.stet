@@ -19,6 +19,9 @@ pub data Findings {
 pub fn Findings.count(self) -> Int { @problems.size + @stretches.size + @conflicts.size }
 
 pub fn findings(schedule: Feed, limits: Limits) -> Findings {
+  // Each row that couldn't be read is a finding.
+  claim result.problems == schedule.problems and result.count() >= schedule.problems.size
+
   var found = Faults.new(), placements = Map<Pattern, Placement>()
   for id: TripId, trip in schedule.trips {
     pattern = Pattern.of(trip)

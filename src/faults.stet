@@ -76,10 +76,24 @@ pub data Fault {
 }
 
 pub type Faults { by_place: Map<(Kind, List<StopId>), Fault> }
+  claim every key, fault in @by_place { fault.stops == key.1 }
 
 pub fn Faults.new() -> Faults { Faults { by_place: Map() } }
 
+// One fault has just these stops, and lists this trip.
+pub spec fn Faults.has(self, stops: [StopId], trip: TripId) -> Bool {
+  any _, fault in @by_place { fault.stops == stops and fault.trips.has(trip) }
+}
+
 pub fn Faults.add(edit self, stops: [StopId], trip: TripId, evidence: Evidence) {
+  // Keeping a fault once loses no trip, neither this one nor an earlier one.
+  claim @has(stops, trip)
+  claim every key, fault in (old self).by_place {
+    @by_place.get(key) is some(kept)
+      and kept.stops == fault.stops
+      and kept.trips.has_all(fault.trips)
+  }
+
   edit fault = @by_place.get_or_insert_by((evidence.kind(), copy stops), () => {
     Fault { stops: copy stops, trips: Set(), worst_trip: trip, evidence }
   })

@@ -106,6 +106,8 @@ fn off_line(stops: [StopId], offsets: [Size], max_offset: Size) -> List<Misfit> 
 // of them may be the misplaced stop. That's usually just a neighbor, but where the line passes the
 // stops twice, it can take several to rule out every choice of passes.
 fn out_of_order(stops: [StopId], passes: [List<Size>], places: [Place?]) -> List<Misfit> {
+  claim result.size == places.count(found => found is none)
+
   var misfits = List<Misfit>()
   for index, found in places {
     if found is not none { continue }

@@ -25,7 +25,7 @@ pub fn needed(meters: Int, seconds: Size) -> Int {
 
 // A timed stop, in meters from the start of the route. Where the route passes the stop more than
 // once, and the order of the stops doesn't say which pass is meant, `earliest` and `latest` differ.
-pub data Visit { earliest: Int, latest: Int, arrival: Time, departure: Time }
+pub data Visit { earliest: Size, latest: Size, arrival: Time, departure: Time }
 
 // The least distance that the bus can have covered.
 pub fn Visit.meters_to(self, later: Visit) -> Int { later.earliest - @latest }
