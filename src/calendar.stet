@@ -128,7 +128,6 @@ pub fn telling_days(
     days[i].day == first + i and are_alike(services, special, days[i].day, kinds[i])
   }
 
-  prove every i in indexes { telling.has(days[i]) }
   prove every a in 0..days.size {
     every b in a..min(a + run_length, days.size) {
       have_stand_ins(telling, services, special, days[a], days[b])
@@ -139,15 +138,8 @@ pub fn telling_days(
         have_stand_ins(telling, services, special, days[a], days[b])
       }
     } by {
-      prove telling.has(days[c]) and telling.has(days[c + b - a])
       prove are_alike(services, special, days[a].day, days[c].day)
       prove are_alike(services, special, days[b].day, days[c + b - a].day)
-    }
-  }
-
-  prove every day: Day {
-    if is_served(services, day) {
-      first <= day < first + days.size and days[day - first] == ServiceDay.of(day, clocks)
     }
   }
 

@@ -47,7 +47,6 @@ pub fn earliest(passes: [List<Size>]) -> List<Size>? {
 
   var places = List<Size>(), reach: Size = 0
   for at, choices in passes {
-    invariant places.size == at
     invariant every i in 0..at { passes[i].has(places[i]) and places[i] <= reach }
 
     invariant every other: List<Size> {

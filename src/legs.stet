@@ -100,7 +100,6 @@ fn steps_back(calls: [Call]) -> List<Span> {
 
   var steps = List<Span>(), previous: (Int, Times)? = none
   for index, call in calls {
-    invariant every step in steps { goes_back(calls, step.from, step.to) }
     invariant match previous {
       none => steps.is_empty() and every i in 0..index { calls[i].times is none }
       some((before, left)) => 0 <= before < index

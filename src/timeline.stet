@@ -78,7 +78,8 @@ pub fn pair_up(edit bookings: List<Booking>) -> Pairs {
   for later in 1..bookings.size {
     invariant 0 <= earlier < later
     invariant every i in 0..later { bookings[i].end <= bookings[earlier].end }
-    invariant pairs.overlaps.size + pairs.turnarounds.size == later - 1
+
+    // A booking that isn't in an overlap yet is the last one, or else overlaps nothing after it.
     invariant every i in 0..later {
       is_in(pairs.overlaps, i)
         or (i == earlier and i == later - 1)

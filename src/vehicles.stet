@@ -112,6 +112,8 @@ pub fn check(schedule: Feed, limits: Limits, edit found: Faults) -> List<Conflic
     b = ServiceDay.of(second, schedule.clocks)
     prove calendar.is_served(schedule.services, first)
       and calendar.is_served(schedule.services, second)
+
+    // No trip lasts long enough to reach a day that's further off than the stand-ins cover.
     prove second - first <= latest / 86_400 + 1
     clash_has_stand_ins(schedule, days, special, vehicle, s, a, t, b)
   }
@@ -174,10 +176,6 @@ fn check_days(
   dates = duties.Dates.of(schedule, days)
   var conflicts = List<Conflict>()
   for index, work in duties.by_vehicle(schedule).items {
-    invariant every conflict in conflicts {
-      are_real(schedule, days, conflict.vehicle, conflict.overlaps)
-    }
-
     invariant every done: VehicleId {
       every s: TripId {
         every t: TripId {
@@ -199,7 +197,6 @@ fn check_days(
       found.add(stops, arriving.trip, :short_turnaround(turnaround))
     })
 
-    prove are_real(schedule, days, vehicle, overlaps)
     prove every s: TripId {
       every t: TripId {
         every c in days {
@@ -210,13 +207,6 @@ fn check_days(
       }
     } by {
       prove duties.has_booking(booked, s, c.day) and duties.has_booking(booked, t, d.day)
-      prove every one in booked {
-        if one.day == c.day { duties.is_booked(schedule, vehicle, c, one) }
-      }
-
-      prove every other in booked {
-        if other.day == d.day { duties.is_booked(schedule, vehicle, d, other) }
-      }
     }
 
     if not overlaps.is_empty() { conflicts.push(Conflict { vehicle, overlaps }) }
@@ -261,7 +251,6 @@ fn follow(take bookings: List<Booking>, check_turnaround: fn(Booking, Booking)) 
 
   pairs = timeline.pair_up(edit bookings)
   proof permutation_distinct(bookings, old bookings, booking => (booking.trip, booking.day))
-  prove duties.are_booked_once(bookings)
   for pair in pairs.turnarounds {
     check_turnaround(bookings[pair.earlier], bookings[pair.later])
   }
@@ -277,7 +266,6 @@ fn follow(take bookings: List<Booking>, check_turnaround: fn(Booking, Booking)) 
     }
   }
 
-  prove every booking in old bookings { bookings.has(booking) }
   prove every booking in bookings { (old bookings).has(booking) }
 
   overlaps
