@@ -14,10 +14,11 @@ pub data TripFault { span: Span, evidence: Evidence }
 pub fn check(calls: [Call], placement: Placement, limit: Kmh) -> List<TripFault> {
   require placement.places.size == calls.size
 
-  // The figures that are shown for a run are over the limit, even with the extra minute.
+  // A run, and the figures that are shown for it, are over the limit, even with the extra minute.
   claim every fault in result {
     if fault.evidence is :too_fast(run) {
-      speed.exceeds(run.meters, run.arrives - run.leaves + 60, limit)
+      legs.is_too_fast(calls, placement.places, fault.span.from, fault.span.to, limit)
+        and speed.exceeds(run.meters, run.arrives - run.leaves + 60, limit)
     }
   }
 

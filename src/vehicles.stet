@@ -84,23 +84,16 @@ pub fn check(schedule: Feed, limits: Limits, edit found: Faults) -> List<Conflic
 
   (special, latest) = duties.special_days_and_latest(schedule)
   days = calendar.telling_days(schedule.services, schedule.clocks, special, latest)
+
+  // Whatever clashes on some dates also clashes on the days that are looked at.
+  spec tz = schedule.clocks
   prove every vehicle: VehicleId {
     every s: TripId {
       every t: TripId {
         every first: Day {
           every second: Day {
-            if clash(
-              schedule,
-              vehicle,
-              s,
-              ServiceDay.of(first, schedule.clocks),
-              t,
-              ServiceDay.of(second, schedule.clocks),
-            )
-                and keeps_pace(
-                  ServiceDay.of(first, schedule.clocks),
-                  ServiceDay.of(second, schedule.clocks),
-                ) {
+            if clash(schedule, vehicle, s, ServiceDay.of(first, tz), t, ServiceDay.of(second, tz))
+                and keeps_pace(ServiceDay.of(first, tz), ServiceDay.of(second, tz)) {
               clash_within(schedule, days, vehicle, s, t)
             }
           }
@@ -108,8 +101,7 @@ pub fn check(schedule: Feed, limits: Limits, edit found: Faults) -> List<Conflic
       }
     }
   } by {
-    a = ServiceDay.of(first, schedule.clocks)
-    b = ServiceDay.of(second, schedule.clocks)
+    (a, b) = (ServiceDay.of(first, tz), ServiceDay.of(second, tz))
     prove calendar.is_served(schedule.services, first)
       and calendar.is_served(schedule.services, second)
 
