@@ -8,6 +8,8 @@
 - **Does a time with seconds count as rounded?** It's taken to, since such times are often worked
   out from rounded ones. Every running time gets the same extra minute.
 - **Do operators share stops or vehicles?** They're taken not to. Each folder is checked by itself.
+- **Is an empty file, or a column with an unknown name, a sign of damage?** It's taken not to be, so
+  a failed copy of vehicle_assignments.txt, or a misspelled `block_id`, isn't a finding.
 - **What's impossible?** SPEC.md gives no figures. The defaults are 120 km/h, 100 m from the line,
   and no minimum turnaround, and each has an option.
 
@@ -27,6 +29,8 @@
   the time that it follows. Any other time that goes back is a fault, and no speed is measured across it.
 - The extra minute is given once to a run, however many stops it passes. Slow running isn't a fault.
 - Every trip is judged as a bus, whatever its route's type. `shape_dist_traveled` isn't used.
+- A trip that has a run too fast, or a time that goes back, isn't also checked for a time that suits
+  none of a loop's passes.
 - A stop can be up to 30 m behind an earlier one and still be in order.
 - A stop that's out of order is named with the stops that it can't be in order with on any of the
   line's passes, since any of them may be the misplaced one.
@@ -46,7 +50,6 @@
 - A required column that's repeated makes the feed unreadable. Any other is reported, and the first is
   read. A cell in a column with no name is reported too.
 - A link to a missing file makes the feed unreadable, even if that file is optional.
-- A column whose name is unknown is ignored, and an empty file is taken to have no rows.
 - Without agency.txt, every day has 24 hours.
 - A row with too few cells, or that isn't UTF-8, is reported and still read. A cell can't span lines.
 - A finding names all the stops that are in the most of its faults, three of them in its heading.
