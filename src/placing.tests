@@ -127,6 +127,18 @@ test "a line that's drawn backwards is one fault, and speeds are still judged al
   ]
 }
 
+test "a misplaced stop that's called at on each of two laps isn't blamed on the line" {
+  // X belongs at C, but it's on the way back from T.
+  var sample = main_street()
+  lap: List<(Int, Int)> = [(0, 0), (2000, 0), (2000, 2000)]
+  sample.shape("S", lap + lap + [(0, 0)])
+  sample.stop("T", 2000, 2000)
+  sample.stop("X", 1000, 1000)
+  sample.trip("t", "A@8:00 X T A X T A@9:00", shape: "S")
+  expect faults_of(sample).all(line => line.starts_with("Out of order"))
+  expect sample.names("X")
+}
+
 type StopNumber = Int where 0 <= it < 9
 type Hundreds = Int where -15 <= it <= 25
 
