@@ -117,3 +117,21 @@ test "so is one that's called at twice, on a street that the route goes up and d
     Move { stop: 8, block: 0, share: 0, aside: none },
   )
 }
+
+// Random routes hardly ever repeat a lap, and a stop that's misplaced on one is wrong on each.
+test "so is any stop on a route that goes round and round, whichever stops its trips pass by" {
+  lap: List<Heading> = [:east, :north, :west, :south]
+  (laps, passed) = (each(2, 3), each(0..16))
+  blocks = List.filled_by(laps * 4, index => Block {
+    heading: lap[index % 4],
+    delay: 0,
+    service: [:timed, if (passed >> (index % 4)) % 2 == 1 { :passed } else { :timed }],
+  })
+
+  for stop in 0..4 {
+    for block in 0..4 {
+      move = Move { stop: u8(stop), block: u8(block), share: 50, aside: none }
+      check_moved_stop(Route { blocks, shift: 0, shares_stops: true }, move)
+    }
+  }
+}
