@@ -37,7 +37,8 @@
 - If a run is too fast only because of the passes that other stops force on it, the fault takes in
   those stops, and shows no figures.
 - A stop that's off its line or out of order is left out of the speeds, and its neighbors are compared.
-- A shape is drawn backwards if two or more stops are out of order along it, and none is from its far end.
+- A shape is drawn backwards if its stops are in order from its far end, and no one misplaced stop
+  could explain why they aren't from its start.
 - A shape with a bad row isn't used, and calls at a stop with a bad row are left out.
 - A trip has its vehicle from its first departure to its last arrival. Overlaps get no extra minute,
   and one trip may leave at the time that another arrives.

@@ -54,14 +54,17 @@ fn along_line(line: geo.Line, stops: [StopId], points: [geo.Point], max_offset: 
   }
 
   var misfits = off_line(stops, offsets, max_offset), fitted = fit.most_stops(passes)
+  near_stops = near.map(index => stops[index])
   mirrored = passes.map(choices => choices.map(along => Size(line.length() - along)))
-  if fitted.count(found => found is none) >= 2 and fit.all_stops(mirrored) is some(places) {
+  if fitted.any(found => found is none)
+      and fit.all_stops(mirrored) is some(places)
+      and not may_be_one_misplaced_stop(near_stops, passes) {
     passes = mirrored
     fitted = places.map(found => some(found))
     misfits.push(Misfit { stops: [stops[0], stops[stops.size - 1]], evidence: :drawn_backwards })
   }
 
-  misfits += out_of_order(near.map(index => stops[index]), passes, fitted)
+  misfits += out_of_order(near_stops, passes, fitted)
 
   var places = List<Place?>.filled(stops.size, none)
   var all_passes = List.filled(stops.size, List<Size>())
@@ -79,6 +82,14 @@ fn along_line(line: geo.Line, stops: [StopId], points: [geo.Point], max_offset: 
     open_passes: if_repeated(open_passes),
     misfits,
   }
+}
+
+// Whether there's a stop without which the others are in order, however often it's called at.
+fn may_be_one_misplaced_stop(stops: [StopId], passes: [List<Size>]) -> Bool {
+  Set.of(stops).any(suspect => {
+    others = List.filled_by(stops.size, i => i).filter(i => stops[i] != suspect)
+    fit.earliest(others.map(i => copy passes[i])) is not none
+  })
 }
 
 fn if_repeated(take passes: List<List<Size>>) -> List<List<Size>> {
