@@ -18,6 +18,14 @@ test "each stop of a long run that's too fast is named, since any may be the mis
     == ["Around A, B, C and 2 more stops: 1 trip", "Also around D, E"]
 }
 
+test "a misplaced stop is named even when another fault is next to it" {
+  var sample = main_street()
+  sample.stop("X", 1500, 30_000)
+  sample.trip("t", "A@8:00 X B@8:05")
+  sample.trip("u", "B@9:00 C@8:59")
+  expect sample.names("X")
+}
+
 // Whether a chain of faults leads from one to the other, found in a slow and obvious way.
 fn are_linked(all: [Fault], from: Int, to: Int) -> Bool {
   var reached = Set.of([from])
