@@ -85,14 +85,19 @@ type Percent = Int where 0 <= it <= 100
 type Aside = Int where 0 <= it <= 150
 data Move { stop: u8, block: u8, share: Percent, aside: Aside? }
 
-fn check_moved_stop(route: Route, move: Move) {
-  var spots = route.corners()
-  moved = route.stop_at(Int(move.stop) % spots.size)
-  block = Int(move.block) % route.blocks.size
-  (start, heading) = (spots[block], route.blocks[block].heading)
+// Returns the number of the stop that was moved.
+fn Route.move_stop(self, edit spots: List<(Int, Int)>, move: Move) -> Int {
+  moved = @stop_at(Int(move.stop) % spots.size)
+  block = Int(move.block) % @blocks.size
+  (start, heading) = (@corners()[block], @blocks[block].heading)
   (along, aside) = (block_meters * move.share / 100, move.aside else 0)
   spots[moved] = (start.0 + heading.x * along + aside, start.1 + heading.y * along + aside)
+  moved
+}
 
+fn check_moved_stop(route: Route, move: Move) {
+  var spots = route.corners()
+  moved = route.move_stop(edit spots, move)
   sample = route.sample(spots)
   stretches = sample.findings().stretches
   expect stretches.size <= 1
@@ -133,5 +138,19 @@ test "so is any stop on a route that goes round and round, whichever stops its t
       move = Move { stop: u8(stop), block: u8(block), share: 50, aside: none }
       check_moved_stop(Route { blocks, shift: 0, shares_stops: true }, move)
     }
+  }
+}
+
+test "however many stops are misplaced, each stop that could be behind a fault is named" (
+  route: Route,
+  moves: [Move; 3],
+) {
+  var spots = route.corners()
+  for move in moves { _ = route.move_stop(edit spots, move) }
+
+  sample = route.sample(spots)
+  faults = sample.findings().stretches.flat_map(stretch => copy stretch.faults)
+  for stop in Set.of(faults.flat_map(fault => copy fault.stops)) {
+    expect sample.names("s{Int(stop)}")
   }
 }
