@@ -54,4 +54,5 @@
 - Without agency.txt, every day has 24 hours.
 - A row with too few cells, or that isn't UTF-8, is reported and still read. A cell can't span lines.
 - A finding names all the stops that are in the most of its faults, three of them in its heading.
+  A fault that passes any other stop lists the stops between its ends, after "by way of".
 - Stretches that affect the most trips are listed first.

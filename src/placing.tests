@@ -59,6 +59,7 @@ test "a stop that pushes others onto the wrong pass is in the fault that they se
   expect sample.report().filter(line => not line.starts_with("trip ")) == [
     "Around X: 2 trips",
     "Too fast from X to C, on any of the passes of shape S",
+    "by way of B",
     "Too fast from A to X: 1,803 m from 08:00 to 08:00 needs at least 109 km/h",
   ]
 }

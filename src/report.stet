@@ -26,7 +26,8 @@ pub fn text(name: Str, schedule: Feed, findings: Findings) -> Text {
   for stretch in findings.stretches {
     lines.push("")
     lines += heading(schedule, stretch)
-    for fault in stretch.faults { lines += fault_lines(schedule, fault) }
+    in_heading = Set.of(stretch.likeliest_stops())
+    for fault in stretch.faults { lines += fault_lines(schedule, fault, in_heading) }
   }
 
   for conflict in findings.conflicts {
@@ -73,6 +74,10 @@ fn stop_label(schedule: Feed, id: StopId) -> Text {
   if stop.name.is_empty() { stop.id } else { "{stop.name} ({stop.id})" }
 }
 
+fn stop_labels(schedule: Feed, ids: [StopId]) -> Text {
+  ids.map(id => stop_label(schedule, id)).join(", ")
+}
+
 // Any of the likeliest stops may be the misplaced one, so those that don't fit are on a second
 // line.
 fn heading(schedule: Feed, stretch: Stretch) -> List<Text> {
@@ -91,7 +96,7 @@ fn run_text(run: Run) -> Text {
 }
 
 // Says what's wrong, and then which trips it's wrong in.
-fn fault_lines(schedule: Feed, fault: Fault) -> List<Text> {
+fn fault_lines(schedule: Feed, fault: Fault, in_heading: Set<StopId>) -> List<Text> {
   first = stop_label(schedule, fault.stops[0])
   last = stop_label(schedule, fault.stops[fault.stops.size - 1])
   place = if fault.stops.size == 1 { "at {first}" } else { "from {first} to {last}" }
@@ -109,14 +114,24 @@ fn fault_lines(schedule: Feed, fault: Fault) -> List<Text> {
       "Out of order: {first} is served before {last}, but lies {distance}"
     }
     :out_of_order_on_every_pass => {
-      stops = fault.stops.map(stop => stop_label(schedule, stop)).join(", ")
+      stops = stop_labels(schedule, fault.stops)
       "Out of order: {stops} can't come in that order along {shapes_text(schedule, fault)}"
     }
     :drawn_backwards => "Drawn backwards {place}: {shapes_text(schedule, fault)}"
     :short_turnaround(turnaround) => "Short turnaround {place}: {turnaround_text(turnaround)}"
   }
 
-  var lines: List<Text> = ["  {what}", "    {trips_text(schedule, fault)}"]
+  // The misplaced stop may be between the two ends, and left out of a heading that other faults
+  // share.
+  var lines: List<Text> = ["  {what}"]
+  if fault.stops.size > 2 and fault.evidence is not :out_of_order_on_every_pass {
+    between = fault.stops[1..fault.stops.size - 1]
+    if between.any(stop => not in_heading.has(stop)) {
+      lines.push("    by way of {stop_labels(schedule, between)}")
+    }
+  }
+
+  lines.push("    {trips_text(schedule, fault)}")
   if fault.evidence is :short_turnaround(turnaround) {
     (arriving, leaving) = (schedule.trips[fault.worst_trip].id, schedule.trips[turnaround.next].id)
     vehicle = vehicle_label(schedule, turnaround.vehicle)

@@ -23,7 +23,12 @@ test "a misplaced stop is named even when another fault is next to it" {
   sample.stop("X", 1500, 30_000)
   sample.trip("t", "A@8:00 X B@8:05")
   sample.trip("u", "B@9:00 C@8:59")
-  expect sample.names("X")
+  expect sample.report().first_items(4) == [
+    "Around B: 2 trips",
+    "Too fast from A to B: 60,042 m from 08:00 to 08:05 needs at least 601 km/h",
+    "by way of X",
+    "trip t, on route 1",
+  ]
 }
 
 // Whether a chain of faults leads from one to the other, found in a slow and obvious way.
