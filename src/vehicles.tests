@@ -46,6 +46,20 @@ test "Friday's trip past midnight meets Saturday's early trip, and not Friday's"
   ]
 }
 
+test "a mistyped time doesn't move the rest of a night trip to the morning before" {
+  var sample = main_street()
+  sample.trip("night", "A@23:50 B@11:55 C@0:05 D@0:30", block: "7")
+  sample.trip("early", "E@0:10 A@0:40", block: "7")
+  expect sample.report() == [
+    "Around A, B: 1 trip",
+    "Time goes back from A to B: 23:50, then 11:55",
+    "trip night, on route 1",
+    "In two places at once: block 7",
+    "Trip night of Mon 2027-01-04, 23:50 to 24:30",
+    "overlaps trip early of Tue 2027-01-05, 00:10 to 00:40",
+  ]
+}
+
 test "waiting at the ends of a trip isn't part of it" {
   var sample = main_street()
   sample.trip("a", "A@8:00 B@8:30-8:40", block: "7")
