@@ -38,8 +38,9 @@ pub fn show_length(seconds: Int) -> Text {
 pub fn on_service_day(first: Time, previous: Time, written: Written) -> Time {
   claim result == written or result == written + day
 
-  // A trip that begins before midnight and goes on for less than 12 hours is read as it's run.
-  claim if first <= previous <= written + day < first + day / 2 { result == written + day }
+  // A trip that begins before midnight and goes on for less than 12 hours is read as it's run,
+  // even if the previous time was mistyped.
+  claim if first <= written + day < first + day / 2 { result == written + day }
 
   // A time that's in order, or a little out of order, is never moved to another day.
   claim if written >= previous - day / 2 { result == written }
