@@ -26,7 +26,8 @@
 
 ## Other rules
 - A time is read as past midnight if it's before the trip's first time, and more than 12 hours before
-  the time that it follows. Any other time that goes back is a fault, and no speed is measured across it.
+  that or the time that it follows. Any other time that goes back is a fault, and no speed is measured
+  across it.
 - The extra minute is given once to a run, however many stops it passes. Slow running isn't a fault.
 - Every trip is judged as a bus, whatever its route's type. `shape_dist_traveled` isn't used.
 - A trip that has a run too fast, or a time that goes back, isn't also checked for a time that suits

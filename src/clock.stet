@@ -34,7 +34,7 @@ pub fn show_length(seconds: Int) -> Text {
 }
 
 // Some operators write the time after 23:55 as 24:05, and others as 00:05. This reads both as
-// 24:05, given the trip's first time and its latest one.
+// 24:05, given the trip's first time and its previous one.
 pub fn on_service_day(first: Time, previous: Time, written: Written) -> Time {
   claim result == written or result == written + day
 
@@ -43,8 +43,8 @@ pub fn on_service_day(first: Time, previous: Time, written: Written) -> Time {
   claim if first <= written + day < first + day / 2 { result == written + day }
 
   // A time that's in order, or a little out of order, is never moved to another day.
-  claim if written >= previous - day / 2 { result == written }
+  claim if written >= first or written >= max(first, previous) - day / 2 { result == written }
 
-  has_passed_midnight = written < first and written < previous - day / 2
+  has_passed_midnight = written < first and written < max(first, previous) - day / 2
   if has_passed_midnight { written + day } else { written }
 }
