@@ -76,6 +76,23 @@ test "a file that's there but can't be read exits with 2, even if it's optional"
   })
 }
 
+test "a file of assignments that arrived empty isn't called clean" with scenarios {
+  var sample = clean_feed()
+  sample.files[:vehicle_assignments] = ""
+  with_feeds([("north", sample)], () => {
+    expect run_command("north") == CommandResult {
+      exit_code: 1,
+      stdout: """
+        north: 1 finding in 1 trip
+
+        In the files
+          vehicle_assignments.txt line 1: the file is empty, without even a header
+
+        """,
+    }
+  })
+}
+
 test "--max-speed sets the limit" with scenarios {
   with_feeds([("north", clean_feed())], () => {
     expect run_command("north --max-speed 18").exit_code == 0
