@@ -31,6 +31,7 @@ type Damage =
   | repeated_column
   | lost_column_name
   | lost_header
+  | emptied  // Nothing is left, or just a byte-order mark or blank lines.
 
 // The numbers are taken modulo what the file has.
 data Hit { damage: Damage, row: u16, column: u16 }
@@ -75,6 +76,7 @@ fn damaged(file: File, text: Str, hit: Hit) -> List<u8> {
       rows[0][used[Int(hit.column) % used.size]] = ""
     }
     :lost_header => _ = rows.remove(0)
+    :emptied => return copy ["", "\u{feff}", "\r\n", " ,\n\n"][(hit.row +% hit.column) % 4].bytes
   }
 
   rows.map(cells => "{cells.join(",")}\n").join("").bytes.map(b => if b == '~' { 0xe9 } else { b })
