@@ -8,8 +8,9 @@
 - **Does a time with seconds count as rounded?** It's taken to, since such times are often worked
   out from rounded ones. Every running time gets the same extra minute.
 - **Do operators share stops or vehicles?** They're taken not to. Each folder is checked by itself.
-- **Is an empty file, or a column with an unknown name, a sign of damage?** It's taken not to be, so
-  a failed copy of vehicle_assignments.txt, or a misspelled `block_id`, isn't a finding.
+- **Is a column with an unknown name a sign of damage?** It's taken not to be, since operators add
+  their own. A misspelled `block_id` or `shape_id` only gets the note on trips that lack one, and an
+  assignment under a misspelled `date` is read as being for every date. Such columns could be listed.
 - **What's impossible?** SPEC.md gives no figures. The defaults are 120 km/h, 100 m from the line,
   and no minimum turnaround, and each has an option.
 
@@ -51,6 +52,7 @@
   a trip and a block is for the trip. Of two rows that disagree, the first is used.
 - A required column that's repeated makes the feed unreadable. Any other is reported, and the first is
   read. A cell in a column with no name is reported too.
+- A file without a header is a finding, even if it's optional. One with just a header isn't.
 - A link to a missing file makes the feed unreadable, even if that file is optional.
 - Without agency.txt, every day has 24 hours.
 - A row with too few cells, or that isn't UTF-8, is reported and still read. A cell can't span lines.

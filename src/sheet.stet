@@ -146,4 +146,8 @@ pub fn each_row(
     for message in row.complaints { problems.add(file, row.line(), message) }
     row.complaints.clear()
   }
+
+  if row.columns.is_empty() {
+    problems.add(file, 1, "the file is empty, without even a header")
+  }
 }

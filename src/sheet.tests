@@ -10,7 +10,11 @@ fn read(contents: [u8]) -> List<Text> {
 
 test "columns are found by name, however a spreadsheet saved them" {
   expect read("\u{feff}N, id ,other\r\n1, a ,\r\n\r\n,,\r\n2,\"b,c\",x") == ["a=1", "b,c=2"]
-  expect read("").is_empty()
+}
+
+test "a file can have no rows, but has to have a header" {
+  expect read("id,n\n").is_empty()
+  expect read("") == ["line 1 x1: the file is empty, without even a header"]
 }
 
 test "a bad row is reported, and the rest are read" {
