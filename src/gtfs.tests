@@ -140,6 +140,19 @@ test "a shape that can't be trusted is reported once, and isn't used" {
   expect sample.read().trips.all(trip => trip.shape is none)
 }
 
+test "a stray comma in a shape's row doesn't cut the corner, or in a stop's row make it unknown" {
+  var sample = main_street()
+  sample.stop("L", 1000, 1000)
+  sample.row(:stops, "X,Main St, North,0,0")
+  for row in ["S,0,0,0", "S,1,0,009,0.009", "S,2,0,0.018"] { sample.row(:shapes, row) }
+  sample.trip("t", "A@8:00 L X C@8:10", shape: "S")
+  expect sample.report() == [
+    "In the files",
+    "shapes.txt line 3: the row has more cells than the header",
+    "stops.txt line 8: the row has more cells than the header",
+  ]
+}
+
 // The days of January 2027 on which the first trip runs.
 fn january_days(sample: Sample) -> List<Int> {
   schedule = sample.read()
