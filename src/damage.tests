@@ -82,12 +82,16 @@ fn damaged(file: File, text: Str, hit: Hit) -> List<u8> {
   rows.map(cells => "{cells.join(",")}\n").join("").bytes.map(b => if b == '~' { 0xe9 } else { b })
 }
 
-fn is_called_clean(hits: [(File, Hit)]) -> Bool {
+fn findings_after(hits: [(File, Hit)]) -> check.Findings {
   sample = whole_feed()
   var files = Map.of_pairs(sample.files.map((file, text) => (file, copy text.bytes)))
   for (file, hit) in hits { files[file] = damaged(file, sample.files[file], hit) }
-  schedule = gtfs.read(files) catch sheet.Unreadable { .. } { return false }
-  check.findings(schedule, samples.limits).count() == 0
+  check.findings(gtfs.read(files), samples.limits)
+}
+
+fn is_called_clean(hits: [(File, Hit)]) -> Bool {
+  findings = findings_after(hits) catch sheet.Unreadable { .. } { return false }
+  findings.count() == 0
 }
 
 test "the feed that's damaged has every file, and is clean before" {
@@ -108,4 +112,18 @@ type Hits = List<(File, Hit)> where 1 <= it.size <= 3
 
 test "a feed that's damaged at random isn't called clean" (hits: Hits) {
   expect not is_called_clean(hits)
+}
+
+test "damage to a stop's or a shape's row is all that's reported, so long as its id is left" {
+  file = each(File.stops, File.shapes)
+  damage =
+    each(Damage.gibberish, :not_utf8, :open_quote, :lone_cr, :extra_cell, :lost_cell, :joined_rows)
+  lines = whole_feed().files[file].lines().map(line => "{line}")
+  for row in 1..lines.size {
+    for column in 1..lines[0].split(',').count() {
+      findings = findings_after([(file, Hit { damage, row: u16(row), column: u16(column) })])
+      in_file = findings.problems.count(problem => problem.file == file.file_name())
+      expect in_file > 0 and findings.count() == in_file
+    }
+  }
 }
