@@ -41,7 +41,9 @@
 - A stop that's off its line or out of order is left out of the speeds, and its neighbors are compared.
 - A shape is drawn backwards if its stops are in order from its far end, and no one misplaced stop
   could explain why they aren't from its start.
-- A shape with a bad row isn't used, and calls at a stop with a bad row are left out.
+- A shape with a bad row isn't used, and calls at a stop with a bad row are left out. If the row can't
+  be split into cells, its id is found by counting commas. Such a row in another file is lost, so rows
+  that refer to it are reported too.
 - A trip has its vehicle from its first departure to its last arrival. Overlaps get no extra minute,
   and one trip may leave at the time that another arrives.
 - A trip that overlaps several earlier ones is listed with the one that ends last.

@@ -10,6 +10,7 @@ import ./feed {
 import ./geo
 import ./sheet { BadRow, Problems, Row }
 
+// `columns` has the required ones, with a stop's or a shape's id first.
 pub table File        | is_required: Bool | columns: Str {
   stops               | true              | "stop_id stop_lat stop_lon"
   trips               | true              | "route_id service_id trip_id"
@@ -114,6 +115,10 @@ fn read_stops(files: Files, edit schedule: Feed, edit problems: Problems) -> Sto
     ids[id] = StopId.at(schedule.stops, schedule.stops.size - 1)
   })
 
+  for id in problems.garbled_ids(File.stops.file_name()) {
+    if not ids.has(id) { ids[id] = none }
+  }
+
   ids
 }
 
@@ -131,6 +136,11 @@ fn read_shapes(files: Files, edit schedule: Feed, edit problems: Problems) -> Sh
       fail e
     }
   })
+
+  for id in problems.garbled_ids(File.shapes.file_name()) {
+    ids[id] = none
+    damaged.add(id)
+  }
 
   for id, edit points in rows {
     ids[id] = none

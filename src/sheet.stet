@@ -4,9 +4,9 @@ import system
 
 // `rows` counts the rows with the same mistake, and `line` is the first of them.
 pub data Problem { file: Text, line: Int, message: Text, rows: Int = 1 }
-pub type Problems { by_message: Map<(Text, Text), Problem> }
+pub type Problems { by_message: Map<(Text, Text), Problem>, garbled: Map<Text, Set<Text>> }
 
-pub fn Problems.new() -> Problems { Problems { by_message: Map() } }
+pub fn Problems.new() -> Problems { Problems { by_message: Map(), garbled: Map() } }
 
 pub fn Problems.add(edit self, file: Str, line: Int, message: Str) {
   first = Problem { file, line, message, rows: 0 }
@@ -18,6 +18,9 @@ pub fn Problems.add(edit self, file: Str, line: Int, message: Str) {
 pub fn Problems.list(self) -> List<Problem> {
   @by_message.values().sorted_by(problem => (problem.file[..], problem.line))
 }
+
+// The likely ids of a file's rows that couldn't be split into their cells.
+pub fn Problems.garbled_ids(self, file: Str) -> Set<Text> { @garbled.get(file) else Set() }
 
 // The failure for a feed that can't be checked at all.
 pub data Unreadable { message: Text }
@@ -77,6 +80,12 @@ fn Row.load(edit self, line: [u8]) -> Bool {
   }
 }
 
+// Reads a cell of a line that's garbled, by counting its commas.
+fn Row.guess(self, line: [u8], column: Str) -> Text? {
+  cell = try line.split(',').get(try @columns.find_where(name => name == column))
+  cell.trim().trim_chars("\"").utf8_lossy()
+}
+
 fn Row.check_width(edit self) {
   cells = @reader.row.size
   if cells < @columns.size {
@@ -91,6 +100,14 @@ fn Row.check_unnamed_columns(edit self) {
   if @unnamed.any(position => @reader.row.get(position) is some(cell) and not cell.is_blank()) {
     @complain(BadRow { message: "the row has a cell in a column with no name" })
   }
+}
+
+// Loads a line below the header, and fails if its cells can't be matched with the columns.
+fn Row.load_cells(edit self, line: [u8]) -> Bool {
+  if not @load(line) { return false }
+  @check_width()
+  @check_unnamed_columns()
+  true
 }
 
 fn Row.use_as_header(edit self, file: Str, required_columns: [Str]) {
@@ -114,6 +131,7 @@ fn Row.use_as_header(edit self, file: Str, required_columns: [Str]) {
 }
 
 // Calls `handle` for each row. A row that's damaged, or that it refuses, is added to the problems.
+// The first of the `required_columns` has a row's id.
 pub fn each_row(
   file: Str,
   contents: [u8],
@@ -132,14 +150,17 @@ pub fn each_row(
       is_filled = row.load(line) catch e { fail Unreadable { message: "{file}: {e.message}" } }
       if is_filled { row.use_as_header(file, required_columns) }
     } else {
-      {
-        if row.load(line) {
-          row.check_width()
-          row.check_unnamed_columns()
-          handle(edit row)
-        }
-      } catch e {
+      is_usable = row.load_cells(line) catch e {
         row.complain(e)
+        if row.guess(line, required_columns[0]) is some(id) {
+          problems.garbled.get_or_insert(file, Set()).add(id)
+        }
+
+        false
+      }
+
+      if is_usable {
+        handle(edit row) catch e { row.complain(e) }
       }
     }
 

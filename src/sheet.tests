@@ -34,6 +34,13 @@ test "a row that's short or isn't UTF-8 is reported, and still read" {
     == ["a\u{fffd}=1", "line 2 x1: the row isn't UTF-8"]
 }
 
+test "a garbled row's id is guessed, wherever its column is" {
+  var problems = Problems.new()
+  contents = "n,id,x\n1,a,\n2,\"b\",3,4\n3, c ,\"\r\n\"4\n"
+  each_row("a.txt", contents, ["id"], edit problems, (edit _) => {})
+  expect problems.garbled_ids("a.txt") == Set.of(["b", "c"])
+}
+
 test "a mistake that's repeated is listed once" {
   expect read("id,n\n\na,x\nb,x\nc,x\n") == ["line 3 x3: n \"x\" isn't a whole number"]
 }
