@@ -112,6 +112,18 @@ test "a turnaround isn't made up where the trip in between is on a day that's sk
   expect sample.report().is_empty()
 }
 
+test "a coach that can't reach its next trip is reported, even if that's two days later" {
+  var sample = main_street()
+  for (id, east) in [("P", 3_300_000), ("Q", 3_301_000)] { sample.stop(id, east) }
+  for row in ["x,20270104,1", "y,20270110,1", "x,20270120,1", "y,20270122,1"] {
+    sample.row(:calendar_dates, row)
+  }
+
+  sample.trip("a", "A@22:00 B@23:00", service: "x", block: "7")
+  sample.trip("b", "P@0:30 Q@1:00", service: "y", block: "7")
+  expect sample.report().last() == "block 7 goes from trip a of Wed 2027-01-20 to trip b"
+}
+
 test "a misplaced terminus is one finding, with the turnarounds that it spoils" {
   var sample = main_street()
   sample.stop("X", 4000, 50_000)
