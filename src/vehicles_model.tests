@@ -112,16 +112,20 @@ test "the trips in conflict are just those that overlap on some date" (
   expect named == expected
 }
 
+// A bus has to stand for `standing` hours between trips. It takes `apart` hours at the limit to get
+// from the stops with even numbers to those with odd ones.
+data Needs { standing: UnderAWeek, apart: UnderAWeek = 0 }
+
 // Trip n has stop n to itself, so a fault's stops say which two trips it's between. It runs at n
 // minutes past the hour, so that no two times are tied. All the trips are in one block.
 fn reported_turnarounds(
   services: [ModelService],
   trips: [ModelTrip],
-  hours: Int,
+  needs: Needs,
 ) -> Set<(Int, Int)> {
   var sample = with_calendars(services)
   for id, trip in trips {
-    sample.stop("{id}", 0)
+    sample.stop("{id}", id % 2 * needs.apart * 60_000)
     calls = "{id}@{trip.hour}:0{id} {id}@{trip.hour + trip.length}:0{id}"
     sample.trip("{id}", calls, service: "{trip.service}", block: "x")
     if trip.lent is some(day) {
@@ -130,7 +134,7 @@ fn reported_turnarounds(
   }
 
   schedule = sample.read()
-  limits = check.Limits { ..samples.limits, min_turnaround_minutes: u16(hours * 60) }
+  limits = check.Limits { ..samples.limits, min_turnaround_minutes: u16(needs.standing * 60) }
   var pairs = Set<(Int, Int)>()
   for stretch in check.findings(schedule, limits).stretches {
     for fault in stretch.faults {
@@ -142,8 +146,12 @@ fn reported_turnarounds(
   pairs
 }
 
-// Finds each time that the vehicle is free for less than `hours`, and the trips on either side.
-fn short_turnarounds(services: [ModelService], trips: [ModelTrip], hours: Int) -> Set<(Int, Int)> {
+// Finds each time that the vehicle is free for less than it needs, and the trips on either side.
+fn short_turnarounds(
+  services: [ModelService],
+  trips: [ModelTrip],
+  needs: Needs,
+) -> Set<(Int, Int)> {
   var runs_made = List<ModelRun>(), pairs = Set<(Int, Int)>()
   for id, trip in trips {
     for day in 0..42 {
@@ -155,7 +163,10 @@ fn short_turnarounds(services: [ModelService], trips: [ModelTrip], hours: Int) -
 
   for next in runs_made {
     last = runs_made.filter(run => run.start < next.start).max_by(run => run.end) else continue
-    if 0 <= next.start - last.end < hours * 60 { pairs.add((last.trip, next.trip)) }
+    driving = if last.trip % 2 == next.trip % 2 { 0 } else { max(needs.apart * 60 - 1, 0) }
+    if 0 <= next.start - last.end < needs.standing * 60 + driving {
+      pairs.add((last.trip, next.trip))
+    }
   }
 
   pairs
@@ -170,16 +181,16 @@ test "the short turnarounds are just those between trips that follow each other 
   trips: ModelTrips,
   hours: UnderADay,
 ) {
-  expect reported_turnarounds(services, trips, hours) == short_turnarounds(services, trips, hours)
+  needs = Needs { standing: hours }
+  expect reported_turnarounds(services, trips, needs) == short_turnarounds(services, trips, needs)
 }
 
-test "no turnaround is made up, even if the minimum is several days" (
+test "none is missed or made up, even if the standing or the driving takes several days" (
   services: [ModelService; 3],
   trips: ModelTrips,
-  hours: UnderAWeek,
+  needs: Needs,
 ) {
-  real = short_turnarounds(services, trips, hours)
-  expect real.has_all(reported_turnarounds(services, trips, hours))
+  expect reported_turnarounds(services, trips, needs) == short_turnarounds(services, trips, needs)
 }
 
 test "a long turnaround isn't made up across days that are skipped" {
@@ -194,5 +205,6 @@ test "a long turnaround isn't made up across days that are skipped" {
     ModelTrip { service, is_in_first_block: true, hour, length, lent: none }
   })
 
-  expect reported_turnarounds(services, trips, 34) == short_turnarounds(services, trips, 34)
+  needs = Needs { standing: 34 }
+  expect reported_turnarounds(services, trips, needs) == short_turnarounds(services, trips, needs)
 }
