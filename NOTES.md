@@ -49,7 +49,6 @@
 - A trip that overlaps several earlier ones is listed with the one that ends last.
 - A turnaround has to cover the minimum as published, and then, with the extra minute, the straight
   line to the next trip at the speed limit. It's grouped with the faults at its stops.
-- A turnaround that lasts about a day or more, and is still too short, may be missed.
 - An assignment with a date overrides one without. The date is the service day. A row that names both
   a trip and a block is for the trip. Of two rows that disagree, the first is used.
 - A required column that's repeated makes the feed unreadable. Any other is reported, and the first is

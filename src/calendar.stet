@@ -93,12 +93,13 @@ pub spec fn have_stand_ins(
 // calendar may run to the year 9999, but it repeats, so a run of days is left out if an earlier run
 // had the same services and the same lengths.
 //
-// No trip ends after `latest` on its service day. A day in `special` is like no other.
+// No trip, nor a turnaround after it that could be too short, ends after `reach` on its service
+// day. A day in `special` is like no other.
 pub fn telling_days(
   services: [Service],
   clocks: Zone,
   special: Set<Day>,
-  latest: clock.Time,
+  reach: Size,
 ) -> List<ServiceDay> {
   claim every each in result { each == ServiceDay.of(each.day, clocks) }
   claim is_rising(result)
@@ -106,7 +107,7 @@ pub fn telling_days(
   // Nothing is lost by leaving days out, for any two days that a trip could reach across.
   claim every a: Day {
     every b: Day {
-      if is_served(services, a) and is_served(services, b) and 0 <= b - a <= latest / 86_400 + 1 {
+      if is_served(services, a) and is_served(services, b) and 0 <= b - a <= reach / 86_400 + 1 {
         have_stand_ins(
           result,
           services,
@@ -118,8 +119,8 @@ pub fn telling_days(
     }
   }
 
-  // A run has each day that its first day's trips reach into, and the next, for their turnarounds.
-  run_length = latest / clock.day + 2
+  // A run has each day that its first day's trips reach into, and one more, since clocks change.
+  run_length = reach / clock.day + 2
   (first, kinds) = day_kinds(services, special)
   days = List.filled_by(kinds.size, index => ServiceDay.of(first + index, clocks))
   indexes = first_runs(days, kinds, run_length)

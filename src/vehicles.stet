@@ -83,7 +83,8 @@ pub fn check(schedule: Feed, limits: Limits, edit found: Faults) -> List<Conflic
   }
 
   (special, latest) = duties.special_days_and_latest(schedule)
-  days = calendar.telling_days(schedule.services, schedule.clocks, special, latest)
+  reach = Size(latest + longest_need(schedule, limits))
+  days = calendar.telling_days(schedule.services, schedule.clocks, special, reach)
 
   // Whatever clashes on some dates also clashes on the days that are looked at.
   spec tz = schedule.clocks
@@ -106,7 +107,7 @@ pub fn check(schedule: Feed, limits: Limits, edit found: Faults) -> List<Conflic
       and calendar.is_served(schedule.services, second)
 
     // No trip lasts long enough to reach a day that's further off than the stand-ins cover.
-    prove second - first <= latest / 86_400 + 1
+    prove second - first <= reach / 86_400 + 1
     clash_has_stand_ins(schedule, days, special, vehicle, s, a, t, b)
   }
 
@@ -285,6 +286,17 @@ fn short_turnaround(
   }
 
   Turnaround { vehicle, next: leaving.trip, day: arriving.day, meters, seconds, standing }
+}
+
+// A turnaround of this many seconds is enough between any two trips.
+fn longest_need(schedule: Feed, limits: Limits) -> Size {
+  ends =
+    Set.of(schedule.trips.filter_map(trip => trip.journey()).flat_map(each => [each.from, each.to]))
+  hub = ends.keys().first() else return 0
+
+  // No two stops are further apart than they'd be by way of a third.
+  farthest = ends.map(stop => meters_between(schedule, hub, stop)).max() else panic("hub is one")
+  limits.standing + (2 * farthest * 18).ceil_div(5 * Int(limits.max_speed))
 }
 
 fn meters_between(schedule: Feed, from: StopId, to: StopId) -> Size {
