@@ -47,6 +47,13 @@ test "a time that's too early for one pass and too late for the other is reporte
   expect faults_of(sample) == ["Too fast from A to Z, on any of the passes of shape S"]
 }
 
+test "it's still reported when the trip has another fault further on" {
+  var sample = with_lasso()
+  sample.stop("Y", 1000, -1050)
+  sample.trip("t", "A@8:00 B@8:02 Z@8:05 Y@8:04", shape: "S")
+  expect faults_of(sample).has("Too fast from A to Z, on any of the passes of shape S")
+}
+
 test "a stop that pushes others onto the wrong pass is in the fault that they seem to have" {
   // The line goes straight from B to C, loops back to B, and then takes 5 km to reach C again.
   // X belongs between A and B, but it's on the loop.
