@@ -1,4 +1,4 @@
-import ./samples { main_street }
+import ./samples { Sample, main_street }
 
 fn report_of(calls: Str) -> List<Text> {
   var sample = main_street()
@@ -51,4 +51,39 @@ test "a stop that doesn't fit its line still has its times checked" {
     "Time goes back from A to X: 08:00, then 07:50",
     "Too fast from B to E: 3,000 m from 08:05 to 08:06 needs at least 90 km/h",
   ]
+}
+
+// The minutes that a bus takes from A to B, where a loop crosses itself, and from there to Z. Those
+// are 1 km and 5 km on the first pass, and the other way round on the second.
+type Minutes = Int where -1 <= it <= 4
+type Loop = (Minutes, Minutes)
+
+// Runs one trip round three loops that are an hour apart. It dawdles in those that aren't
+// `hurried`.
+fn faults_in(loops: [Loop; 3], hurried: [Int]) -> List<Text> {
+  var sample = Sample.new(), corners = List<(Int, Int)>(), calls = ""
+  for n, (to_b, to_z) in loops {
+    x = n * 10_000
+    corners += [(x, 0), (x + 2000, 0), (x + 2000, 1000), (x + 1000, 1000), (x + 1000, -1000)]
+    minutes = if hurried.has(n) { [20, 20 + to_b, 20 + to_b + to_z] } else { [20, 30, 40] }
+    for index, (name, east, north) in [("A", 0, 0), ("B", 1000, 0), ("Z", 1000, -1000)] {
+      sample.stop("{name}{n}", x + east, north)
+      calls.add(" {name}{n}@{n}:{minutes[index]}")
+    }
+  }
+
+  sample.shape("S", corners)
+  sample.trip("t", calls, shape: "S")
+  sample.report().filter(line => line.starts_with("T")).sorted()
+}
+
+test "each part of a trip has the same faults, whatever is wrong in the others" (loops: [Loop; 3]) {
+  alone = faults_in(loops, [0]) + faults_in(loops, [1]) + faults_in(loops, [2])
+  expect faults_in(loops, [0, 1, 2]) == alone.sorted()
+}
+
+test "a trip can be impossible on three loops" {
+  expect faults_in([(2, 3), (3, 2), (3, 3)], [0, 1, 2]) == List.filled_by(3, n => {
+    "Too fast from A{n} to Z{n}, on any of the passes of shape S"
+  })
 }
