@@ -31,8 +31,8 @@
   across it.
 - The extra minute is given once to a run, however many stops it passes. Slow running isn't a fault.
 - Every trip is judged as a bus, whatever its route's type. `shape_dist_traveled` isn't used.
-- A trip that has a run too fast, or a time that goes back, isn't also checked for a time that suits
-  none of a loop's passes.
+- A time that suits none of a loop's passes is looked for between a trip's other faults, and not across
+  them.
 - A stop can be up to 30 m behind an earlier one and still be in order.
 - A stop that's out of order is named with the stops that it can't be in order with on any of the
   line's passes, since any of them may be the misplaced one.

@@ -34,17 +34,30 @@ pub fn check(calls: [Call], placement: Placement, limit: Kmh) -> List<TripFault>
   verdict = legs.judge(calls, placement.places, limit)
   found = verdict.steps_back.map(span => step_back(calls, span))
     + verdict.too_fast.map(span => too_fast(calls, placement, span, limit))
+  found + on_every_pass(calls, placement, found.map(fault => fault.span), limit)
+}
 
-  // A fault that's already found would rule out every pass, and be reported twice.
-  if not found.is_empty() or placement.open_passes.is_empty() { return found }
-  whole = Span { from: 0, to: calls.size - 1 }
-  span = impossible_part(calls, placement.open_passes, whole, limit, _ => true) else return []
-  [
-    TripFault {
-      span: with_its_causes(calls, placement.passes, span, limit, _ => true),
-      evidence: :too_fast_on_every_pass,
-    },
-  ]
+// Looks for times that suit none of a loop's passes. It keeps out of the spans that are `reported`,
+// since a fault there would rule out every pass, and be reported twice.
+fn on_every_pass(
+  calls: [Call],
+  placement: Placement,
+  reported: [Span],
+  limit: Kmh,
+) -> List<TripFault> {
+  claim every fault in result { fault.evidence is :too_fast_on_every_pass }
+
+  if placement.open_passes.is_empty() { return [] }
+
+  var found = List<TripFault>(), parts = Span { from: 0, to: calls.size - 1 }.without(reported)
+  while parts.pop() is some(part) {
+    span = impossible_part(calls, placement.open_passes, part, limit, _ => true) else continue
+    wider = with_its_causes(calls, placement.passes, span, limit, i => part.from <= i <= part.to)
+    found.push(TripFault { span: wider, evidence: :too_fast_on_every_pass })
+    parts += part.without([wider])
+  }
+
+  found.sorted_by(fault => fault.span.from)
 }
 
 fn times_of(call: Call) -> Times {

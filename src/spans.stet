@@ -3,6 +3,18 @@
 // The positions of two stops in a trip.
 pub data Span { from: Int, to: Int }
 
+// Returns the parts that are left when the others are cut out. A part keeps the stops at its ends.
+pub fn Span.without(self, others: [Span]) -> List<Span> {
+  var parts = List<Span>(), from = @from
+  for other in others.sorted_by(span => span.from) {
+    parts.push(Span { from, to: min(other.from, @to) })
+    from = max(from, other.to)
+  }
+
+  parts.push(Span { from, to: @to })
+  parts.filter(part => part.from < part.to)
+}
+
 // Widens the span until it `is_enough`, and then drops the added stops that it can do without.
 // Returns none if even the whole trip, of `size` stops, isn't enough.
 pub fn Span.widened(self, size: Int, is_enough: fn(Span) -> Bool) -> Span? {
