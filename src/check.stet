@@ -22,6 +22,9 @@ pub fn findings(schedule: Feed, limits: Limits) -> Findings {
   // Each row that couldn't be read is a finding.
   claim result.problems == schedule.problems and result.count() >= schedule.problems.size
 
+  // So is each conflict.
+  claim any vehicles.check(_, _, _) returned conflicts { result.conflicts == conflicts }
+
   var found = Faults.new(), placements = Map<Pattern, Placement>()
   for id: TripId, trip in schedule.trips {
     pattern = Pattern.of(trip)

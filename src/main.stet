@@ -80,6 +80,13 @@ fn check_folder(folder: cli.File, options: Options, separator: Str) -> Outcome {
     any load(_) returned schedule { schedule.problems.is_empty() }
   }
 
+  // Nor is it if anything was found on its roads or for its vehicles.
+  claim if result is :clean and options.trip is none {
+    any check.findings(_, _) returned found {
+      found.stretches.is_empty() and found.conflicts.is_empty()
+    }
+  }
+
   name = "{folder}"
   schedule = load(folder.path()) catch e {
     return match e {
