@@ -5,6 +5,15 @@
   folder for each operator.
 - **Is a block the same vehicle from one day to the next?** It's taken to be, so Friday's 25:00 trip
   can conflict with Saturday's 01:00 trip in the same block.
+- **Does a vehicle that's assigned to one trip take the rest of its block?** It's taken not to, so
+  that trip no longer conflicts with the others in its block. It could be reported if it overlaps them.
+- **Should trips that run at a headway be checked for conflicts?** They aren't, even with a block or a
+  vehicle, since they usually take several buses. The report counts them in a note.
+- **Should a vehicle get the extra minute just once across several trips?** Each trip and each
+  turnaround gets its own, so two trips of 2 km, both from 08:00 to 08:00, pass on one bus, where one
+  trip of 4 km wouldn't. Following the bus from trip to trip would catch that.
+- **Is a run that takes many hours a fault?** It's taken not to be, so a last stop at 00:00 after one
+  at 14:05 is read as ten hours' drive. There could be a longest time between two stops.
 - **Does a time with seconds count as rounded?** It's taken to, since such times are often worked
   out from rounded ones. Every running time gets the same extra minute.
 - **Do operators share stops or vehicles?** They're taken not to. Each folder is checked by itself.
@@ -16,7 +25,7 @@
 
 ## Rules that must always hold
 1. A timetable that a bus could keep is never called too fast because its times were rounded, and
-   one that's too fast even with the rounding is always reported.
+   a trip that's too fast even with the rounding is always reported.
 2. A stop is never called out of order if there's a way to fit the stops to the line in travel
    order, however often the line passes the same corner.
 3. A time past midnight belongs to the service day on which its trip began.
