@@ -1,27 +1,11 @@
 # Notes
 
 ## Open questions
-- **Which files do operators send?** SPEC.md names no format. The checker reads GTFS, unzipped, one
-  folder for each operator.
-- **Is a block the same vehicle from one day to the next?** It's taken to be, so Friday's 25:00 trip
-  can conflict with Saturday's 01:00 trip in the same block.
-- **Does a vehicle that's assigned to one trip take the rest of its block?** It's taken not to, so
-  that trip no longer conflicts with the others in its block. It could be reported if it overlaps them.
-- **Should trips that run at a headway be checked for conflicts?** They aren't, even with a block or a
-  vehicle, since they usually take several buses. The report counts them in a note.
-- **Should a vehicle get the extra minute just once across several trips?** Each trip and each
-  turnaround gets its own, so two trips of 2 km, both from 08:00 to 08:00, pass on one bus, where one
-  trip of 4 km wouldn't. Following the bus from trip to trip would catch that.
 - **Is a run that takes many hours a fault?** It's taken not to be, so a last stop at 00:00 after one
   at 14:05 is read as ten hours' drive. There could be a longest time between two stops.
-- **Does a time with seconds count as rounded?** It's taken to, since such times are often worked
-  out from rounded ones. Every running time gets the same extra minute.
-- **Do operators share stops or vehicles?** They're taken not to. Each folder is checked by itself.
 - **Is a column with an unknown name a sign of damage?** It's taken not to be, since operators add
   their own. A misspelled `block_id` or `shape_id` only gets the note on trips that lack one, and an
   assignment under a misspelled `date` is read as being for every date. Such columns could be listed.
-- **What's impossible?** SPEC.md gives no figures. The defaults are 120 km/h, 100 m from the line,
-  and no minimum turnaround, and each has an option.
 
 ## Rules that must always hold
 1. A timetable that a bus could keep is never called too fast because its times were rounded, and
@@ -35,10 +19,15 @@
 6. A schedule is never called clean when part of it couldn't be read.
 
 ## Other rules
+- Operators send GTFS, unzipped, one folder each. They share no stops or vehicles, so each folder is
+  checked by itself.
+- What's impossible is set by the options, whose defaults are in README.md.
 - A time is read as past midnight if it's before the trip's first time, and more than 12 hours before
   that or the time that it follows. Any other time that goes back is a fault, and no speed is measured
   across it.
-- The extra minute is given once to a run, however many stops it passes. Slow running isn't a fault.
+- The extra minute is given once to a run, however many stops it passes, and even if its times have
+  seconds. Slow running isn't a fault.
+- Each trip and each turnaround has its own extra minute, even on one bus.
 - Every trip is judged as a bus, whatever its route's type. `shape_dist_traveled` isn't used.
 - A time that suits none of a loop's passes is looked for between a trip's other faults, and not across
   them.
@@ -55,6 +44,12 @@
   that refer to it are reported too.
 - A trip has its vehicle from its first departure to its last arrival. Overlaps get no extra minute,
   and one trip may leave at the time that another arrives.
+- A block is the same vehicle from one day to the next, so Friday's 25:00 trip can conflict with
+  Saturday's 01:00 trip.
+- A vehicle that's assigned to one trip doesn't take the rest of its block, so that trip no longer
+  conflicts with the others in the block.
+- Trips that run at a headway aren't checked for conflicts, even with a block or a vehicle. The report
+  counts them in a note.
 - A trip that overlaps several earlier ones is listed with the one that ends last.
 - A turnaround has to cover the minimum as published, and then, with the extra minute, the straight
   line to the next trip at the speed limit. It's grouped with the faults at its stops.
