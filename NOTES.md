@@ -1,8 +1,9 @@
 # Notes
 
 ## Open questions
-- **Is a run that takes many hours a fault?** It's taken not to be, so a last stop at 00:00 after one
-  at 14:05 is read as ten hours' drive. There could be a longest time between two stops.
+- **Do the times of a call that's left out count toward gaps?** Such a call, at an unknown stop for
+  one, is never the end of a gap. But the gap between its neighbors is dropped if its times show that
+  no part of it is long, as in 08:00, 10:00 (left out), 12:00. It could be reported as four hours.
 - **Is a column with an unknown name a sign of damage?** It's taken not to be, since operators add
   their own. A misspelled `block_id` or `shape_id` only gets the note on trips that lack one, and an
   assignment under a misspelled `date` is read as being for every date. Such columns could be listed.
@@ -17,6 +18,7 @@
    in two places at once is always reported.
 5. One misplaced stop appears once, however many trips call there.
 6. A schedule is never called clean when part of it couldn't be read.
+7. Every gap over the limit is reported, and none that only rounding put over it.
 
 ## Other rules
 - Operators send GTFS, unzipped, one folder each. They share no stops or vehicles, so each folder is
@@ -26,8 +28,12 @@
   that or the time that it follows. Any other time that goes back is a fault, and no speed is measured
   across it.
 - The extra minute is given once to a run, however many stops it passes, and even if its times have
-  seconds. Slow running isn't a fault.
+  seconds. Slow running isn't a fault, unless it makes a long gap.
 - Each trip and each turnaround has its own extra minute, even on one bus.
+- A gap runs from a departure to the trip's next arrival that has a time, or from an arrival to the
+  departure at that stop, whether or not the stops fit their line. The wait between two trips is none.
+- A long gap is named and grouped like a time that goes back, and comes after its trip's other running
+  faults. It changes none of them, and no conflict or turnaround.
 - Every trip is judged as a bus, whatever its route's type. `shape_dist_traveled` isn't used.
 - A time that suits none of a loop's passes is looked for between a trip's other faults, and not across
   them.

@@ -1,6 +1,7 @@
 // Runs every check on one feed.
 import ./faults { Faults }
 import ./feed { Feed, TripId }
+import ./gaps
 import ./placing { Pattern, Placement }
 import ./running
 import ./sheet
@@ -8,7 +9,12 @@ import ./speed
 import ./stretches { Stretch }
 import ./vehicles { Conflict }
 
-pub data Limits { max_speed: speed.Kmh, max_offset: Size, min_turnaround_minutes: u16 = 0 }
+pub data Limits {
+  max_speed: speed.Kmh,
+  max_offset: Size,
+  max_gap_minutes: u16,
+  min_turnaround_minutes: u16 = 0,
+}
 
 pub data Findings {
   problems: List<sheet.Problem>,
@@ -35,6 +41,10 @@ pub fn findings(schedule: Feed, limits: Limits) -> Findings {
     for misfit in placement.misfits { found.add(misfit.stops, id, misfit.evidence) }
     for fault in running.check(trip.calls, placement, limits.max_speed) {
       found.add(pattern.stops[fault.span.from..fault.span.to + 1], id, fault.evidence)
+    }
+
+    for gap in gaps.long_gaps(trip, limits.max_gap_minutes) {
+      found.add(pattern.stops[gap.span.from..gap.span.to + 1], id, :long_gap(gap.start, gap.end))
     }
   }
 

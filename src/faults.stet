@@ -28,6 +28,7 @@ pub type Evidence =
   | too_fast(Run)
   | too_fast_on_every_pass
   | time_goes_back(from: Time, to: Time)
+  | long_gap(from: Time, to: Time)
   | off_line(meters: Int)      // The farthest of the stops is this far from the line.
   | out_of_order(meters: Int)  // The first stop is this far beyond the second.
   | out_of_order_on_every_pass
@@ -38,6 +39,7 @@ type Kind =
   | too_fast
   | too_fast_on_every_pass
   | time_goes_back
+  | long_gap
   | off_line
   | out_of_order
   | out_of_order_on_every_pass
@@ -49,6 +51,7 @@ fn Evidence.kind(self) -> Kind {
     :too_fast(_) => :too_fast
     :too_fast_on_every_pass => :too_fast_on_every_pass
     :time_goes_back(_, _) => :time_goes_back
+    :long_gap(_, _) => :long_gap
     :off_line(_) => :off_line
     :out_of_order(_) => :out_of_order
     :out_of_order_on_every_pass => :out_of_order_on_every_pass
@@ -62,6 +65,7 @@ fn Evidence.severity(self) -> Int {
   match self {
     :too_fast(run) => run.needed_speed()
     :time_goes_back(from, to) => from - to
+    :long_gap(from, to) => to - from
     :off_line(meters) | :out_of_order(meters) => meters
     :too_fast_on_every_pass | :out_of_order_on_every_pass | :drawn_backwards => 0
     :short_turnaround(turnaround) => -turnaround.seconds

@@ -1,1 +1,113 @@
 // Finds the long gaps in a trip's times, which are likelier to be slips than slow running.
+import ./clock { Time }
+import ./feed { Call, Times, Trip }
+import ./spans { Span }
+import ./speed
+
+// The calls at the two ends of `span` are the same one if the bus is waiting there.
+pub data Gap { span: Span, start: Time, end: Time }
+
+// It runs from a departure to the next arrival that has a time, or from an arrival to the departure
+// at that stop.
+spec fn is_gap(calls: [Call], gap: Gap) -> Bool {
+  (from, to) = (gap.span.from, gap.span.to)
+  0 <= from <= to < calls.size
+    and calls[from].times is some(left)
+    and calls[to].times is some(reached)
+    and if from == to {
+      gap.start == left.arrival and gap.end == left.departure
+    } else {
+      gap.start == left.departure
+        and gap.end == reached.arrival
+        and every i in from + 1..to { calls[i].times is none }
+    }
+}
+
+spec fn is_long_gap(calls: [Call], gap: Gap, limit: u16) -> Bool {
+  is_gap(calls, gap) and gap.end - gap.start - 60 > Int(limit) * 60
+}
+
+// No call that has times was left out of it.
+spec fn is_whole(trip: Trip, gap: Gap) -> Bool {
+  every call in trip.left_out { call.before <= gap.span.from or gap.span.to < call.before }
+}
+
+// Returns them in travel order. `limit` is in minutes.
+pub fn long_gaps(trip: Trip, limit: u16) -> List<Gap> {
+  // Each is one of the trip's gaps, and is over the limit even with a minute taken off.
+  claim every gap in result { is_long_gap(trip.calls, gap, limit) }
+
+  // Every such gap is found, unless the times of calls that were left out may fill it.
+  claim every gap: Gap {
+    if is_long_gap(trip.calls, gap, limit) and is_whole(trip, gap) { result.has(gap) }
+  }
+
+  // Rounding is never to blame. Whichever way it went, the real times are over the limit too.
+  claim every gap in result {
+    every shift in 0..60 {
+      every start: Size {
+        every end: Size {
+          if gap.start == (start + shift) / 60 * 60 and gap.end == (end + shift) / 60 * 60 {
+            end - start > Int(limit) * 60
+          }
+        }
+      }
+    }
+  }
+
+  var found = List<Gap>(), previous: (Int, Times)? = none
+  for index, call in trip.calls {
+    invariant match previous {
+      none => every i in 0..index { trip.calls[i].times is none }
+      some((before, left)) => 0 <= before < index
+        and trip.calls[before].times == left
+        and every i in before + 1..index { trip.calls[i].times is none }
+    }
+
+    invariant every gap in found { is_long_gap(trip.calls, gap, limit) }
+    invariant every gap: Gap {
+      if gap.span.to < index and is_long_gap(trip.calls, gap, limit) and is_whole(trip, gap) {
+        found.has(gap)
+      }
+    }
+
+    times = call.times else continue
+    if previous is some((before, left)) and is_long(left.departure, times.arrival, limit) {
+      gap = Gap {
+        span: Span { from: before, to: index },
+        start: left.departure,
+        end: times.arrival,
+      }
+
+      if not is_filled(trip, gap, limit) { found.push(gap) }
+    }
+
+    if is_long(times.arrival, times.departure, limit) {
+      span = Span { from: index, to: index }
+      found.push(Gap { span, start: times.arrival, end: times.departure })
+    }
+
+    previous = (index, times)
+  }
+
+  found
+}
+
+fn is_long(start: Time, end: Time, limit: u16) -> Bool {
+  end - start - speed.rounding_seconds > Int(limit) * 60
+}
+
+// Leaving a call out mustn't make up a gap, so this looks at the times that such calls had.
+fn is_filled(trip: Trip, gap: Gap, limit: u16) -> Bool {
+  claim if is_whole(trip, gap) { result == not is_long(gap.start, gap.end, limit) }
+
+  var latest = gap.start
+  for call in trip.left_out {
+    if not (gap.span.from < call.before <= gap.span.to) { continue }
+    Times { arrival, departure } = call.times
+    if is_long(latest, arrival, limit) or is_long(arrival, departure, limit) { return false }
+    latest = departure
+  }
+
+  not is_long(latest, gap.end, limit)
+}

@@ -14,6 +14,51 @@ test "a mistyped time doesn't pass as a very slow trip" {
     == ["Around A, B: 1 trip", "Long gap from A to B: 21:00, then 32:03", "trip t, on route 1"]
 }
 
+test "a gap passes over stops that have no time, and midnight makes none" {
+  expect report_of("A@23:50 B C@0:05 D@0:10").is_empty()
+  expect report_of("A@21:00 B C@8:06 D@8:09").first_items(2)
+    == ["Around A, B, C: 1 trip", "Long gap from A to C: 21:00, then 32:06"]
+}
+
+test "a gap comes after the trip's other running faults, on the same stretch" {
+  expect report_of("A@14:00 B@0:00 C@14:05 D@14:08") == [
+    "Around B: 1 trip",
+    "Time goes back from B to C: 24:00, then 14:05",
+    "trip t, on route 1",
+    "Long gap from A to B: 14:00, then 24:00",
+    "trip t, on route 1",
+  ]
+}
+
+test "trips that share a gap are counted, and the longest is shown" {
+  var sample = main_street()
+  sample.trip("t1", "A@8:00 B@11:01")
+  sample.trip("t2", "C@8:00 D@8:03-11:05 C@11:08")
+  sample.trip("t3", "C@9:00 D@9:03-19:03 C@19:06")
+  expect sample.report() == [
+    "Around D: 2 trips",
+    "Long gap at D: 09:03, then 19:03",
+    "trip t3 and 1 more trip, on route 1",
+  ]
+}
+
+test "the wait between two trips is no gap, and a trip with a gap still holds its vehicle" {
+  var sample = main_street()
+  sample.trip("a", "A@6:00 B@6:10", block: "7")
+  sample.trip("b", "B@18:00 A@18:10", block: "7")
+  expect sample.report().is_empty()
+
+  sample.trip("c", "B@8:00 B@18:05", block: "7")
+  expect sample.report().has("Long gap from B to B: 08:00, then 18:05")
+  expect sample.report().last() == "overlaps trip b of Mon 2027-01-04, 18:00 to 18:10"
+}
+
+test "a call that's left out doesn't make up a gap, or hide one between its neighbors" {
+  unknown: List<Text> = ["In the files", `stop_times.txt line 3: stop_id "X" isn't in stops.txt`]
+  expect report_of("A@8:00 X@10:00 C@12:00") == unknown
+  expect report_of("A@8:00 X@8:03 C@12:00").has("Long gap from A to C: 08:00, then 12:00")
+}
+
 // The seconds from one of a trip's times to the next.
 table Step      | seconds: Int {
   back          | -600

@@ -5,7 +5,8 @@ import tzdata
 import ./calendar
 import ./clock
 import ./feed {
-  Call, Feed, ServiceId, Shape, ShapeId, Stop, StopId, Times, Trip, TripId, Vehicle, VehicleId,
+  Call, Feed, LeftOutCall, ServiceId, Shape, ShapeId, Stop, StopId, Times, Trip, TripId, Vehicle,
+  VehicleId,
 }
 import ./geo
 import ./sheet { BadRow, Problems, Row }
@@ -63,7 +64,7 @@ pub fn read(files: Files) -> Feed {
       problems.add(File.trips.file_name(), trips.lines[index], "trip \"{trip.id}\" {what}")
     }
 
-    trip.calls = calls_of(trip.id, rows[index], edit problems)
+    add_calls(edit trip, rows[index], edit problems)
   }
 
   if schedule.trips.is_empty() {
@@ -245,11 +246,11 @@ fn incompleteness(rows: [CallRow]) -> Str? {
 }
 
 // Takes a trip's rows in order, and puts their times on its service day.
-fn calls_of(trip: Str, rows: [CallRow], edit problems: Problems) -> List<Call> {
-  var calls = List<Call>(), first: clock.Time? = none, previous: clock.Time = 0
+fn add_calls(edit trip: Trip, rows: [CallRow], edit problems: Problems) {
+  var first: clock.Time? = none, previous: clock.Time = 0
   for index, row in rows {
     if index > 0 and rows[index - 1].sequence == row.sequence {
-      message = "trip \"{trip}\" has stop_sequence {row.sequence} twice"
+      message = "trip \"{trip.id}\" has stop_sequence {row.sequence} twice"
       problems.add(File.stop_times.file_name(), row.line, message)
       continue
     }
@@ -262,8 +263,10 @@ fn calls_of(trip: Str, rows: [CallRow], edit problems: Problems) -> List<Call> {
       (first, previous, times) = (start, departure, Times { arrival, departure })
     }
 
-    if row.stop is some(stop) { calls.push(Call { stop, times }) }
+    if row.stop is some(stop) {
+      trip.calls.push(Call { stop, times })
+    } else if times is some(known) {
+      trip.left_out.push(LeftOutCall { before: trip.calls.size, times: known })
+    }
   }
-
-  calls
 }

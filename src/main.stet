@@ -19,6 +19,7 @@ data Options {
   folders: Folders,
   max_speed: speed.Kmh = 120,  // the fastest that a bus can go, in km/h
   max_offset: Size = 100,      // the farthest that a stop can be from its line, in meters
+  max_gap: u16 = 180,          // the longest from one of a trip's times to the next, in minutes
   min_turnaround: u16 = 0,     // the least time that a bus stands between trips, in minutes
   trip: Text?,                 // show where this trip's stops are placed, in place of the findings
 } where trip is none or folders.size == 1, "--trip takes just one FOLDER"
@@ -27,6 +28,7 @@ Options is cli.Cli {
   folders as "FOLDER",
   max_speed as "--max-speed KMH",
   max_offset as "--max-offset METERS",
+  max_gap as "--max-gap MINUTES",
   min_turnaround as "--min-turnaround MINUTES",
   trip as "--trip ID"
 }
@@ -35,6 +37,7 @@ fn Options.limits(self) -> check.Limits {
   check.Limits {
     max_speed: @max_speed,
     max_offset: @max_offset,
+    max_gap_minutes: @max_gap,
     min_turnaround_minutes: @min_turnaround,
   }
 }

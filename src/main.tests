@@ -112,6 +112,19 @@ test "--max-offset sets how far a stop can be from its line" with scenarios {
   })
 }
 
+test "--max-gap sets how long a trip can go between two times" with scenarios {
+  var fine = main_street(), slow = main_street()
+  fine.trip("t", "A@8:00 B@11:01")
+  slow.trip("t", "A@8:00 B@11:01:01")
+  with_feeds([("fine", fine), ("slow", slow)], () => {
+    expect run_command("fine").exit_code == 0 and run_command("slow").exit_code == 1
+    expect run_command("fine --max-gap 179").stdout.contains("from A to B: 08:00, then 11:01")
+    expect run_command("fine --max-gap 0").exit_code == 1
+    for fits in ["181", "65535"] { expect run_command("slow --max-gap {fits}").exit_code == 0 }
+    for wrong in ["-1", "65536"] { expect run_command("slow --max-gap {wrong}").exit_code == 2 }
+  })
+}
+
 test "--min-turnaround sets how long a bus stands between trips" with scenarios {
   var sample = main_street()
   sample.trip("a", "A@8:00 B@8:10", block: "7")

@@ -17,7 +17,7 @@ import ./vehicles
 pub fn text(name: Str, schedule: Feed, findings: Findings) -> Text {
   count = if findings.count() == 0 { "no findings" } else { findings.count().with_noun("finding") }
   var lines: List<Text> = ["{name}: {count} in {schedule.trips.size.with_noun("trip")}"]
-  lines += gaps(schedule)
+  lines += notes(schedule)
   if not findings.problems.is_empty() {
     lines += ["", "In the files"]
     for problem in findings.problems { lines.push("  {problem_line(problem)}") }
@@ -42,7 +42,7 @@ pub fn text(name: Str, schedule: Feed, findings: Findings) -> Text {
 }
 
 // Says what couldn't be checked, so that "no findings" isn't taken for more than it is.
-fn gaps(schedule: Feed) -> List<Text> {
+fn notes(schedule: Feed) -> List<Text> {
   var lines = List<Text>()
   undrawn = schedule.trips.count(trip => trip.shape is none)
   if undrawn > 0 {
@@ -105,6 +105,7 @@ fn fault_lines(schedule: Feed, fault: Fault, in_heading: Set<StopId>) -> List<Te
     :too_fast_on_every_pass =>
       "Too fast {place}, on any of the passes of {shapes_text(schedule, fault)}"
     :time_goes_back(from, to) => "Time goes back {place}: {clock.show(from)}, then {clock.show(to)}"
+    :long_gap(from, to) => "Long gap {place}: {clock.show(from)}, then {clock.show(to)}"
     :off_line(meters) => {
       distance = "{if fault.stops.size > 1 { "up to " } else { "" }}{meters.with_commas()} m"
       "Off the line {place}: {distance} from {shapes_text(schedule, fault)}"

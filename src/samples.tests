@@ -77,7 +77,7 @@ pub fn Sample.read(self) -> Feed {
 }
 
 // At 60 km/h, a bus covers a kilometer in each minute.
-pub const limits = check.Limits { max_speed: 60, max_offset: 100 }
+pub const limits = check.Limits { max_speed: 60, max_offset: 100, max_gap_minutes: 180 }
 
 pub fn Sample.findings(self) -> check.Findings { check.findings(@read(), limits) }
 

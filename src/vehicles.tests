@@ -51,8 +51,10 @@ test "a mistyped time doesn't move the rest of a night trip to the morning befor
   sample.trip("night", "A@23:50 B@11:55 C@0:05 D@0:30", block: "7")
   sample.trip("early", "E@0:10 A@0:40", block: "7")
   expect sample.report() == [
-    "Around A, B: 1 trip",
+    "Around B: 1 trip",
     "Time goes back from A to B: 23:50, then 11:55",
+    "trip night, on route 1",
+    "Long gap from B to C: 11:55, then 24:05",
     "trip night, on route 1",
     "In two places at once: block 7",
     "Trip night of Mon 2027-01-04, 23:50 to 24:30",

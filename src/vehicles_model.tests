@@ -134,7 +134,12 @@ fn reported_turnarounds(
   }
 
   schedule = sample.read()
-  limits = check.Limits { ..samples.limits, min_turnaround_minutes: u16(needs.standing * 60) }
+  limits = check.Limits {
+    ..samples.limits,
+    max_gap_minutes: 8 * 60,  // No trip's Length is more.
+    min_turnaround_minutes: u16(needs.standing * 60),
+  }
+
   var pairs = Set<(Int, Int)>()
   for stretch in check.findings(schedule, limits).stretches {
     for fault in stretch.faults {
