@@ -223,3 +223,38 @@ test "a feed has one time zone" {
     `agency.txt:5: agency_timezone "Europe/London" differs from the first agency's`,
   ]
 }
+
+// A column as a header has it, and its name in the note if it should be there.
+table Column  | written: Str    | noted: Str {
+  trip        | "trip_id"       | ""
+  block       | " Block_ID"     | ""
+  service     | "service_id"    | ""
+  date        | "DATE"          | ""
+  unnamed     | " "             | ""
+  misspelled  | "service_date"  | "service_date"
+  in_capitals | "Service_Date " | "service_date"
+  accented    | "dépôt"         | "dépôt"
+  shouted     | "DÉPÔT"         | "dépôt"
+  of_trips    | "route_id"      | "route_id"
+}
+
+test "each column of the assignments is read or else noted, once and in order" (
+  before: List<Column>,
+  after: List<Column>,
+) {
+  var sample = main_street(), unread = List<Text>()
+  sample.shape("S", [(0, 0), (4000, 0)])
+  sample.trip("t", "A@8:00 B@8:05", shape: "S", block: "7")
+  sample.row(:agency, "agency_timezone,depot\nEurope/London,North")  // This file gets no note.
+  header =
+    before.map(column => column.written) + ["vehicle_id"] + after.map(column => column.written)
+  sample.files[:vehicle_assignments] = header.join(",")
+  for column in before + after {
+    if not column.noted.is_empty() { unread.push_unique("{column.noted}") }
+  }
+
+  note = "Note: columns not read in vehicle_assignments.txt: {unread.join(", ")}"
+  expect sample.notes() == if unread.is_empty() { [] } else { [note] }
+  expect sample.findings().count() == problems_of(sample).size
+  expect problems_of(sample).all(problem => problem.contains("is repeated"))
+}

@@ -81,11 +81,19 @@ pub const limits = check.Limits { max_speed: 60, max_offset: 100, max_gap_minute
 
 pub fn Sample.findings(self) -> check.Findings { check.findings(@read(), limits) }
 
+fn Sample.whole_report(self) -> Text {
+  schedule = @read()
+  report.text("sample", schedule, check.findings(schedule, limits))
+}
+
+pub fn Sample.notes(self) -> List<Text> {
+  @whole_report().lines().filter(line => line.starts_with("Note:")).map(line => "{line}")
+}
+
 // Returns the report's lines, without its first line, its notes, its blank lines and its indents.
 pub fn Sample.report(self) -> List<Text> {
-  schedule = @read()
-  lines = report.text("sample", schedule, check.findings(schedule, limits)).lines()
-  lines[1..]
+  text = @whole_report()
+  text.lines()[1..]
     .filter(line => not line.is_empty() and not line.starts_with("Note:"))
     .map(line => "{line.trim()}")
 }
