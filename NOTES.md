@@ -4,9 +4,6 @@
 - **Do the times of a call that's left out count toward gaps?** Such a call, at an unknown stop for
   one, is never the end of a gap. But the gap between its neighbors is dropped if its times show that
   no part of it is long, as in 08:00, 10:00 (left out), 12:00. It could be reported as four hours.
-- **Is a column with an unknown name a sign of damage?** It's taken not to be, since operators add
-  their own. A misspelled `block_id` or `shape_id` only gets the note on trips that lack one, and an
-  assignment under a misspelled `date` is read as being for every date. Such columns could be listed.
 
 ## Rules that must always hold
 1. A timetable that a bus could keep is never called too fast because its times were rounded, and
@@ -63,6 +60,8 @@
   a trip and a block is for the trip. Of two rows that disagree, the first is used.
 - A required column that's repeated makes the feed unreadable. Any other is reported, and the first is
   read. A cell in a column with no name is reported too.
+- A column with an unknown name isn't read, and is no finding. Those of vehicle_assignments.txt alone
+  are listed in the last note, each once, in lower case and in the header's order.
 - A file without a header is a finding, even if it's optional. One with just a header isn't.
 - A link to a missing file makes the feed unreadable, even if that file is optional.
 - Without agency.txt, every day has 24 hours.

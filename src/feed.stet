@@ -59,4 +59,5 @@ pub data Feed {
   vehicles: List<Vehicle> = [],
   trips: List<Trip> = [],
   problems: List<sheet.Problem> = [],
+  unread_assignment_columns: List<Text> = [],
 }

@@ -2,6 +2,7 @@
 part gtfs_calendar, gtfs_vehicles
 
 import tzdata
+import unicode
 import ./calendar
 import ./clock
 import ./feed {
@@ -56,6 +57,7 @@ pub fn read(files: Files) -> Feed {
   trips = read_trips(files, shape_ids, service_ids, edit schedule, edit problems)
   read_frequencies(files, trips, edit schedule, edit problems)
   read_vehicles(files, trips, service_ids, edit schedule, edit problems)
+  schedule.unread_assignment_columns = unread_assignment_columns(files)
 
   var rows = read_call_rows(files, stop_ids, trips.by_id, edit problems)
   for index, edit trip in schedule.trips {

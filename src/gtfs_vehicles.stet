@@ -1,6 +1,15 @@
 // Reads which vehicle runs each trip.
 part of gtfs
 
+const assignment_columns: [Str; 5] = ["vehicle_id", "trip_id", "block_id", "service_id", "date"]
+
+// Any of these may be a misspelling, which would leave an assignment wider than it was meant to be.
+fn unread_assignment_columns(files: Files) -> List<Text> {
+  names = sheet.column_names(files.get(:vehicle_assignments) else return [])
+  unread = names.filter(name => not assignment_columns.has(name))
+  Set.of(unread.map(name => unicode.lower(name))).keys()
+}
+
 fn vehicle_id(
   take vehicle: Vehicle,
   edit ids: Map<Vehicle, VehicleId>,

@@ -56,6 +56,11 @@ fn notes(schedule: Feed) -> List<Text> {
     )
   }
 
+  unread = schedule.unread_assignment_columns
+  if not unread.is_empty() {
+    lines.push("Note: columns not read in vehicle_assignments.txt: {unread.join(", ")}")
+  }
+
   lines
 }
 

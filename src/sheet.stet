@@ -35,6 +35,15 @@ pub type Row {
   complaints: List<Text> = [],
 }
 
+fn Row.new() -> Row {
+  options = csv.Options {
+    leniency: csv.Leniency { quotes: :allow_stray, trim_around_quotes: true },
+    max_row_bytes: system.no_limit,
+  }
+
+  Row { reader: csv.line_reader_with(options) }
+}
+
 pub fn Row.line(self) -> Int { @reader.line }
 
 // A cell is blank if the file doesn't have its column.
@@ -110,8 +119,10 @@ fn Row.load_cells(edit self, line: [u8]) -> Bool {
   true
 }
 
+fn Row.as_names(self) -> List<Text> { @reader.row.map(name => name.trim().lower_ascii()) }
+
 fn Row.use_as_header(edit self, file: Str, required_columns: [Str]) {
-  @columns = @reader.row.map(name => name.trim().lower_ascii())
+  @columns = @as_names()
   for column in required_columns {
     count = @columns.count(name => name == column)
     if count == 0 { fail Unreadable { message: "{file} has no column {column}" } }
@@ -130,6 +141,17 @@ fn Row.use_as_header(edit self, file: Str, required_columns: [Str]) {
   }
 }
 
+// The names in a file's header. It has none if that can't be read, which `each_row` reports.
+pub fn column_names(contents: [u8]) -> List<Text> {
+  var row = Row.new()
+  for line in contents.split('\n') {
+    is_filled = row.load(line) catch BadRow { .. } { return [] }
+    if is_filled { return row.as_names().filter(name => not name.is_empty()) }
+  }
+
+  []
+}
+
 // Calls `handle` for each row. A row that's damaged, or that it refuses, is added to the problems.
 // The first of the `required_columns` has a row's id.
 pub fn each_row(
@@ -139,12 +161,7 @@ pub fn each_row(
   edit problems: Problems,
   handle: fn(edit Row) fails BadRow,
 ) {
-  options = csv.Options {
-    leniency: csv.Leniency { quotes: :allow_stray, trim_around_quotes: true },
-    max_row_bytes: system.no_limit,
-  }
-
-  var row = Row { reader: csv.line_reader_with(options) }
+  var row = Row.new()
   for line in contents.split('\n') {
     if row.columns.is_empty() {
       is_filled = row.load(line) catch e { fail Unreadable { message: "{file}: {e.message}" } }
