@@ -153,6 +153,23 @@ test "a stray comma in a shape's row doesn't cut the corner, or in a stop's row 
   ]
 }
 
+test "a stray comma in a trip's row or a service's isn't held against the rows that name them" {
+  var sample = main_street()
+  sample.service("sat", "0000010", last: "20270129,x")
+  sample.trip("t1", "A@8:00 D@8:30", block: "Mill Lane, north")
+  sample.trip("t2", "A@8:10 D@8:40", service: "sat", block: "b2")
+  sample.trip("t3", "A@8:20 D@8:50", block: "b3")
+  expect sample.report() == [
+    "In the files",
+    "calendar.txt line 3: the row has more cells than the header",
+    "trips.txt line 2: the row has more cells than the header",
+  ]
+  expect sample.notes() == [
+    "Note: 2 trips with no shape, measured in straight lines",
+    "Note: 1 trip with no vehicle or fixed times, not checked for conflicts",
+  ]
+}
+
 // The days of January 2027 on which the first trip runs.
 fn january_days(sample: Sample) -> List<Int> {
   schedule = sample.read()
