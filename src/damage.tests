@@ -127,3 +127,96 @@ test "damage to a stop's or a shape's row is all that's reported, so long as its
     }
   }
 }
+
+// Trips and services, each named in every way but by a block. The service `both` is in both
+// calendar files.
+fn linked_feed() -> Sample {
+  var sample = main_street()
+  for id in ["weekly", "both"] { sample.service(id, "1000000") }
+  for id in ["dated", "both"] { sample.row(:calendar_dates, "{id},20270105,1") }
+  runs = [("weekly", "20270104"), ("dated", "20270105"), ("both", "20270104"), ("both", "20270105")]
+  for n, (service, date) in runs {
+    sample.trip("t{n}", "A@{n}:00 A@{n}:10", service: service)
+    for narrowed in [",", "{service},", ",{date}", "{service},{date}"] {
+      sample.row(:vehicle_assignments, "bus,,t{n},{narrowed}")
+    }
+  }
+
+  sample.row(:frequencies, "trip_id\nt0")
+  sample.trip("whole", "A@9:00 A@9:10")
+  sample
+}
+
+// The rows of linked_feed that may be garbled, by their files and their lines.
+const linked_rows: List<(File, Int)> = [
+  (:trips, 2),
+  (:trips, 3),
+  (:trips, 4),
+  (:trips, 5),
+  (:calendar, 3),
+  (:calendar, 4),
+  (:calendar_dates, 2),
+  (:calendar_dates, 3),
+]
+
+table Garbling | suffix: Str {
+  extra_cell   | ",x"
+  open_quote   | ",\""
+  lone_cr      | ",\r x"
+}
+
+fn mistakes_in(sample: Sample) -> List<(Text, Text, Int)> {
+  sample.read().problems.map(problem => (problem.file, problem.message, problem.rows))
+}
+
+test "garbled trips and services are all that's reported, and hide no other row's mistake" (
+  garblings: [Garbling?; 8],
+) {
+  var sample = linked_feed(), garbled_rows = 0
+  for index, (file, line) in linked_rows {
+    garbling = garblings[index] else continue
+    var lines = sample.files[file].lines().map(text => "{text}\n")
+    lines[line - 1] = "{lines[line - 1].trim()}{garbling.suffix}\n"
+    sample.files[file] = lines.join("")
+    garbled_rows += 1
+  }
+
+  // These give no id, so they can't excuse a cell that's blank.
+  sample.row(:trips, "1,,,daily,,x")
+  sample.row(:calendar_dates, ",20270105,1,x")
+  garbled = mistakes_in(sample)
+  expect garbled.sum(mistake => mistake.2) == garbled_rows + 2
+  expect garbled.all(mistake => mistake.0 is "trips.txt" | "calendar.txt" | "calendar_dates.txt")
+  expect sample.findings().count() == garbled.size
+
+  for service in ["", "gone", "t0"] {
+    sample.trip("on {service}", "A@9:00 A@9:10", service: service)
+  }
+
+  for row in ["ghost,0,A,,", "weekly,0,A,,", ",0,A,,", "t1,9,Z,1:61,1:20"] {
+    sample.row(:stop_times, row)
+  }
+
+  sample.row(:frequencies, "ghost")
+  for row in ["ghost,,", "t2,gone,", "whole,weekly,", "whole,,20280101", "t3,,soon"] {
+    sample.row(:vehicle_assignments, "bus,,{row}")
+  }
+
+  others = mistakes_in(sample).filter(mistake => not garbled.has(mistake))
+  expect others.map(((file, message, rows)) => "{file} x{rows}: {message}") == [
+    `frequencies.txt x1: trip_id "ghost" isn't in trips.txt`,
+    `stop_times.txt x1: trip_id "ghost" isn't in trips.txt`,
+    `stop_times.txt x1: trip_id "weekly" isn't in trips.txt`,
+    `stop_times.txt x1: trip_id is blank`,
+    `stop_times.txt x1: stop_id "Z" isn't in stops.txt`,
+    `stop_times.txt x1: arrival_time "1:61" isn't a time`,
+    `trips.txt x1: service_id "" isn't in calendar.txt or calendar_dates.txt`,
+    `trips.txt x1: service_id "gone" isn't in calendar.txt or calendar_dates.txt`,
+    `trips.txt x1: service_id "t0" isn't in calendar.txt or calendar_dates.txt`,
+    `vehicle_assignments.txt x1: trip_id "ghost" isn't in trips.txt`,
+    `vehicle_assignments.txt x1: service_id "gone" has none of this row's trips`,
+    `vehicle_assignments.txt x1: service_id "weekly" has none of this row's trips`,
+    `vehicle_assignments.txt x1: date "20280101" has none of this row's trips`,
+    `vehicle_assignments.txt x1: date "soon" isn't a date like 20270131`,
+  ]
+}
