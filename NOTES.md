@@ -14,7 +14,8 @@
 4. Two trips conflict over a vehicle only if they overlap on a real date, and a vehicle that's due
    in two places at once is always reported.
 5. One misplaced stop appears once, however many trips call there.
-6. A schedule is never called clean when part of it couldn't be read.
+6. A schedule is never called clean when part of it couldn't be read, and an id that no row could have
+   given is always reported as missing.
 7. Every gap over the limit is reported, and none that only rounding put over it.
 
 ## Other rules
@@ -42,9 +43,12 @@
 - A stop that's off its line or out of order is left out of the speeds, and its neighbors are compared.
 - A shape is drawn backwards if its stops are in order from its far end, and no one misplaced stop
   could explain why they aren't from its start.
-- A shape with a bad row isn't used, and calls at a stop with a bad row are left out. If the row can't
-  be split into cells, its id is found by counting commas. Such a row in another file is lost, so rows
-  that refer to it are reported too.
+- A shape with a bad row isn't used, and calls at a stop with a bad row are left out.
+- If a row of stops, shapes, trips or either calendar can't be split into cells, its id is found by
+  counting commas, and no row is reported just for naming that id. Such a trip isn't counted or
+  checked, though each of its stop times is still read for mistakes of its own.
+- A service with such a row runs on just the dates that were read, but an assignment isn't reported
+  for giving its trips another date.
 - A trip has its vehicle from its first departure to its last arrival. Overlaps get no extra minute,
   and one trip may leave at the time that another arrives.
 - A block is the same vehicle from one day to the next, so Friday's 25:00 trip can conflict with

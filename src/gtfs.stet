@@ -12,17 +12,17 @@ import ./feed {
 import ./geo
 import ./sheet { BadRow, Problems, Row }
 
-// `columns` has the required ones, with a stop's or a shape's id first.
-pub table File        | is_required: Bool | columns: Str {
-  stops               | true              | "stop_id stop_lat stop_lon"
-  trips               | true              | "route_id service_id trip_id"
-  stop_times          | true              | "trip_id arrival_time departure_time stop_id stop_sequence"
-  shapes              | false             | "shape_id shape_pt_lat shape_pt_lon shape_pt_sequence"
-  calendar            | false             | "service_id start_date end_date"
-  calendar_dates      | false             | "service_id date exception_type"
-  vehicle_assignments | false             | "vehicle_id"
-  agency              | false             | "agency_timezone"
-  frequencies         | false             | "trip_id"
+// `columns` has the required ones. `id_column` is for the id by which other files name a row.
+pub table File        | is_required: Bool | id_column: Str? | columns: Str {
+  stops               | true              | "stop_id"       | "stop_id stop_lat stop_lon"
+  trips               | true              | "trip_id"       | "route_id service_id trip_id"
+  stop_times          | true              | none            | "trip_id arrival_time departure_time stop_id stop_sequence"
+  shapes              | false             | "shape_id"      | "shape_id shape_pt_lat shape_pt_lon shape_pt_sequence"
+  calendar            | false             | "service_id"    | "service_id start_date end_date"
+  calendar_dates      | false             | "service_id"    | "service_id date exception_type"
+  vehicle_assignments | false             | none            | "vehicle_id"
+  agency              | false             | none            | "agency_timezone"
+  frequencies         | false             | none            | "trip_id"
 }
 
 pub fn File.file_name(self) -> Text { "{@name}.txt" }
@@ -38,9 +38,10 @@ type StopIds = Map<Text, StopId?>
 type ShapeIds = Map<Text, ShapeId?>
 
 data TripIndex {
-  by_id: Map<Text, TripId> = Map(),
+  by_id: Map<Text, TripId?> = Map(),  // A trip whose row is garbled has no TripId.
   by_block: Map<Text, List<TripId>> = Map(),
-  lines: List<Int> = [],  // Each trip's line in trips.txt.
+  lines: List<Int> = [],                        // Each trip's line in trips.txt.
+  garbled_services: Map<TripId, Text> = Map(),  // These trips' services have a garbled row.
 }
 
 data ShapeRow { sequence: u64, line: Int, point: geo.Point }
@@ -53,13 +54,13 @@ pub fn read(files: Files) -> Feed {
   read_time_zone(files, edit schedule, edit problems)
   stop_ids = read_stops(files, edit schedule, edit problems)
   shape_ids = read_shapes(files, edit schedule, edit problems)
-  service_ids = read_services(files, edit schedule, edit problems)
-  trips = read_trips(files, shape_ids, service_ids, edit schedule, edit problems)
+  services = read_services(files, edit schedule, edit problems)
+  trips = read_trips(files, shape_ids, services, edit schedule, edit problems)
   read_frequencies(files, trips, edit schedule, edit problems)
-  read_vehicles(files, trips, service_ids, edit schedule, edit problems)
+  read_vehicles(files, trips, services, edit schedule, edit problems)
   schedule.unread_assignment_columns = unread_assignment_columns(files)
 
-  var rows = read_call_rows(files, stop_ids, trips.by_id, edit problems)
+  var rows = read_call_rows(files, stop_ids, trips, edit problems)
   for index, edit trip in schedule.trips {
     rows[index].sort_by(row => row.sequence)
     if incompleteness(rows[index]) is some(what) {
@@ -79,7 +80,8 @@ pub fn read(files: Files) -> Feed {
 
 fn each_row(files: Files, file: File, edit problems: Problems, handle: fn(edit Row) fails BadRow) {
   if files.get(file) is some(contents) {
-    sheet.each_row(file.file_name(), contents, file.columns.words().list(), edit problems, handle)
+    required = file.columns.words().list()
+    sheet.each_row(file.file_name(), contents, required, file.id_column, edit problems, handle)
   } else if file.is_required {
     fail sheet.Unreadable { message: "{file.file_name()} is missing" }
   }
@@ -184,7 +186,7 @@ fn shape_of(edit row: Row, shape_ids: ShapeIds) -> ShapeId? {
 fn read_trips(
   files: Files,
   shape_ids: ShapeIds,
-  service_ids: ServiceIds,
+  services: ServiceIndex,
   edit schedule: Feed,
   edit problems: Problems,
 ) -> TripIndex {
@@ -192,7 +194,7 @@ fn read_trips(
   each_row(files, :trips, edit problems, (edit row) => {
     id = new_id(row, "trip_id", trips.by_id)
     shape = shape_of(edit row, shape_ids)
-    service = service_of(edit row, service_ids)
+    service = service_of(edit row, services)
     schedule.trips.push(Trip { id, route: row.cell("route_id"), shape, service })
 
     trip = TripId.at(schedule.trips, schedule.trips.size - 1)
@@ -200,7 +202,13 @@ fn read_trips(
     trips.lines.push(row.line())
     block = row.cell("block_id")
     if not block.is_empty() { trips.by_block.get_or_insert(block, []).push(trip) }
+    service_id = row.cell("service_id")
+    if services.garbled.has(service_id) { trips.garbled_services[trip] = service_id }
   })
+
+  for id in problems.garbled_ids(File.trips.file_name()) {
+    if not trips.by_id.has(id) { trips.by_id[id] = none }
+  }
 
   trips
 }
@@ -216,12 +224,12 @@ fn time_in(edit row: Row, column: Str) -> clock.Written? {
 fn read_call_rows(
   files: Files,
   stop_ids: StopIds,
-  trip_ids: Map<Text, TripId>,
+  trips: TripIndex,
   edit problems: Problems,
 ) -> List<List<CallRow>> {
-  var rows = List.filled(trip_ids.size, List<CallRow>())
+  var rows = List.filled(trips.lines.size, List<CallRow>())
   each_row(files, :stop_times, edit problems, (edit row) => {
-    trip = look_up(row, "trip_id", trip_ids, :trips)
+    trip = look_up(row, "trip_id", trips.by_id, :trips)
     sequence = row.whole_number("stop_sequence")
     stop = look_up(row, "stop_id", stop_ids, :stops) catch e {
       row.complain(e)
@@ -234,7 +242,9 @@ fn read_call_rows(
       (none, none) => none
     }
 
-    rows[Int(trip)].push(CallRow { sequence, line: row.line(), stop, times })
+    if trip is some(id) {
+      rows[Int(id)].push(CallRow { sequence, line: row.line(), stop, times })
+    }
   })
 
   rows

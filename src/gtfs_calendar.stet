@@ -3,6 +3,12 @@ part of gtfs
 
 type ServiceIds = Map<Text, ServiceId>
 
+// A service with a `garbled` row may run on dates that weren't read. If it has no other row, it has
+// no ServiceId.
+data ServiceIndex { by_id: ServiceIds, garbled: Set<Text> }
+
+fn ServiceIndex.has(self, id: Str) -> Bool { @by_id.has(id) or @garbled.has(id) }
+
 const weekday_columns: [Str; 7] = [
   "monday", "tuesday", "wednesday", "thursday", "friday", "saturday", "sunday",
 ]
@@ -32,7 +38,7 @@ fn service_named(id: Str, edit ids: ServiceIds, edit schedule: Feed) -> ServiceI
   })
 }
 
-fn read_services(files: Files, edit schedule: Feed, edit problems: Problems) -> ServiceIds {
+fn read_services(files: Files, edit schedule: Feed, edit problems: Problems) -> ServiceIndex {
   // A service is known as soon as it's named, so that its trips don't repeat a bad row's mistake.
   var ids = ServiceIds()
   each_row(files, :calendar, edit problems, (edit row) => {
@@ -57,16 +63,17 @@ fn read_services(files: Files, edit schedule: Feed, edit problems: Problems) -> 
     }
   })
 
-  ids
+  in_calendar = problems.garbled_ids(File.calendar.file_name())
+  in_dates = problems.garbled_ids(File.calendar_dates.file_name())
+  ServiceIndex { by_id: ids, garbled: in_calendar.union(in_dates) }
 }
 
-fn service_of(edit row: Row, service_ids: ServiceIds) -> ServiceId? {
-  service = service_ids.get(row.cell("service_id"))
-  if service is none {
+fn service_of(edit row: Row, services: ServiceIndex) -> ServiceId? {
+  if not services.has(row.cell("service_id")) {
     row.complain(row.mistake("service_id", "isn't in calendar.txt or calendar_dates.txt"))
   }
 
-  service
+  services.by_id.get(row.cell("service_id"))
 }
 
 fn read_time_zone(files: Files, edit schedule: Feed, edit problems: Problems) {

@@ -24,7 +24,7 @@ fn vehicle_id(
 fn read_vehicles(
   files: Files,
   trips: TripIndex,
-  service_ids: ServiceIds,
+  services: ServiceIndex,
   edit schedule: Feed,
   edit problems: Problems,
 ) {
@@ -33,7 +33,7 @@ fn read_vehicles(
     vehicle = vehicle_id(:named(row.required("vehicle_id")), edit ids, edit schedule)
     day: calendar.Day? = if row.cell("date").is_empty() { none } else { day_in(row, "date") }
     var clash: TripId? = none
-    for trip in assigned_trips(row, day, trips, service_ids, schedule) {
+    for trip in assigned_trips(row, day, trips, services, schedule) {
       if not assign(edit schedule.trips[trip], day, vehicle) { clash = clash else trip }
     }
 
@@ -65,12 +65,17 @@ fn assigned_trips(
   row: Row,
   day: calendar.Day?,
   trips: TripIndex,
-  service_ids: ServiceIds,
+  services: ServiceIndex,
   schedule: Feed,
 ) -> List<TripId> {
+  service_id = row.cell("service_id")
   var named = List<TripId>()
   if not row.cell("trip_id").is_empty() {
-    named.push(look_up(row, "trip_id", trips.by_id, :trips))
+    match look_up(row, "trip_id", trips.by_id, :trips) {
+      some(trip) => named.push(trip)
+      // The trip's row is garbled, so it could be in any service that there is.
+      none => if service_id.is_empty() or services.has(service_id) { return [] }
+    }
   } else if not row.cell("block_id").is_empty() {
     named.extend(
       trips.by_block.get(row.cell("block_id"))
@@ -80,19 +85,24 @@ fn assigned_trips(
     fail BadRow { message: "the row has neither a trip_id nor a block_id" }
   }
 
-  if not row.cell("service_id").is_empty() {
-    service = service_ids.get(row.cell("service_id"))
-    named.retain(trip => service is not none and schedule.trips[trip].service == service)
+  if not service_id.is_empty() {
+    service = services.by_id.get(service_id)
+    named.retain(trip => match service {
+      some(id) => schedule.trips[trip].service == id
+      none => trips.garbled_services.get(trip) is some(id) and id == service_id
+    })
+
     if named.is_empty() {
       fail row.mistake("service_id", "has none of this row's trips")
     }
   }
 
   if day is some(date) {
+    may_run = named.any(trip => trips.garbled_services.has(trip))
     named.retain(
       trip => schedule.trips[trip].service is some(id) and schedule.services[id].runs_on(date)
     )
-    if named.is_empty() { fail row.mistake("date", "has none of this row's trips") }
+    if named.is_empty() and not may_run { fail row.mistake("date", "has none of this row's trips") }
   }
 
   named
@@ -100,6 +110,7 @@ fn assigned_trips(
 
 fn read_frequencies(files: Files, trips: TripIndex, edit schedule: Feed, edit problems: Problems) {
   each_row(files, :frequencies, edit problems, (edit row) => {
-    schedule.trips[look_up(row, "trip_id", trips.by_id, :trips)].is_repeated = true
+    trip = look_up(row, "trip_id", trips.by_id, :trips) else return
+    schedule.trips[trip].is_repeated = true
   })
 }

@@ -153,11 +153,11 @@ pub fn column_names(contents: [u8]) -> List<Text> {
 }
 
 // Calls `handle` for each row. A row that's damaged, or that it refuses, is added to the problems.
-// The first of the `required_columns` has a row's id.
 pub fn each_row(
   file: Str,
   contents: [u8],
   required_columns: [Str],
+  id_column: Str?,
   edit problems: Problems,
   handle: fn(edit Row) fails BadRow,
 ) {
@@ -169,7 +169,7 @@ pub fn each_row(
     } else {
       is_usable = row.load_cells(line) catch e {
         row.complain(e)
-        if row.guess(line, required_columns[0]) is some(id) {
+        if id_column is some(column) and row.guess(line, column) is some(id) and not id.is_empty() {
           problems.garbled.get_or_insert(file, Set()).add(id)
         }
 

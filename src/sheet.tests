@@ -1,7 +1,7 @@
 // Returns each row's id and number, and then each problem.
 fn read(contents: [u8]) -> List<Text> {
   var problems = Problems.new(), lines = List<Text>()
-  each_row("a.txt", contents, ["id"], edit problems, (edit row) => {
+  each_row("a.txt", contents, ["id"], "id", edit problems, (edit row) => {
     lines.push("{row.required("id")}={row.whole_number("n")}")
   })
 
@@ -37,7 +37,7 @@ test "a row that's short or isn't UTF-8 is reported, and still read" {
 test "a garbled row's id is guessed, wherever its column is" {
   var problems = Problems.new()
   contents = "n,id,x\n1,a,\n2,\"b\",3,4\n3, c ,\"\r\n\"4\n"
-  each_row("a.txt", contents, ["id"], edit problems, (edit _) => {})
+  each_row("a.txt", contents, ["id"], "id", edit problems, (edit _) => {})
   expect problems.garbled_ids("a.txt") == Set.of(["b", "c"])
 }
 
