@@ -105,6 +105,18 @@ test "a place inside a station needs no position" {
   expect problems_of(sample).is_empty()
 }
 
+test "a call at a place inside a station is reported as that, and left out" {
+  var sample = Sample.new()
+  sample.files[:stops] =
+    "stop_id,stop_lat,stop_lon,location_type\nA,52,0,\nB,52.01,0,3\nD,52.03,0,0\n"
+  sample.trip("t", "A@8:00 B@8:03 X@8:06 D@8:09")
+  expect problems_of(sample) == [
+    `stop_times.txt:3: stop_id "B" is a place inside a station, where no bus calls`,
+    `stop_times.txt:4: stop_id "X" isn't in stops.txt`,
+  ]
+  expect first_trip(sample) == "A@08:00-08:00 D@08:09-08:09"
+}
+
 test "a feed with no trips, or without one of its main files, isn't clean" {
   var sample = main_street()
   expect problems_of(sample) == ["trips.txt:1: there are no trips"]
