@@ -117,6 +117,41 @@ test "a call at a place inside a station is reported as that, and left out" {
   expect first_trip(sample) == "A@08:00-08:00 D@08:09-08:09"
 }
 
+type StopName = a | b | c
+type LocationType = Int where 0 <= it <= 4
+type StopState = whole | no_position | garbled
+type StopRows = List<(StopName, LocationType?, StopState)> where it.size <= 5
+
+test "a stop is said not to be in stops.txt only if no row has it" (rows: StopRows) {
+  var sample = Sample.new()
+  sample.files[:stops] = "stop_id,location_type,stop_lat,stop_lon\n"
+  for (name, location_type, state) in rows {
+    position = match state {
+      :whole => "0,0"
+      :no_position => ","
+      :garbled => "0,0,0"
+    }
+
+    sample.row(:stops, "{name},{location_type.map(n => "{n}") else ""},{position}")
+  }
+
+  sample.trip("t", "a@8:00 b@8:01 c@8:02")
+  expected = List.filled_by(3, n => n).filter_map(n => {
+    name = StopName.all[n]
+    own = rows.filter(row => row.0 == name)
+    start = "stop_times.txt:{n + 2}: stop_id \"{name}\""
+    if own.is_empty() { return some("{start} isn't in stops.txt") }
+    is_inside = own.all(row => (row.1 == 3 or row.1 == 4) and row.2 is not :garbled)
+    if is_inside {
+      some("{start} is a place inside a station, where no bus calls")
+    } else {
+      none
+    }
+  })
+
+  expect problems_of(sample).filter(problem => problem.starts_with("stop_times")) == expected
+}
+
 test "a feed with no trips, or without one of its main files, isn't clean" {
   var sample = main_street()
   expect problems_of(sample) == ["trips.txt:1: there are no trips"]
