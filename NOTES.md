@@ -44,6 +44,7 @@
 - A shape is drawn backwards if its stops are in order from its far end, and no one misplaced stop
   could explain why they aren't from its start.
 - A shape with a bad row isn't used, and calls at a stop with a bad row are left out.
+- A call at a place inside a station (`location_type` 3 or 4) is reported as that, and is left out.
 - If a row of stops, shapes, trips or either calendar can't be split into cells, its id is found by
   counting commas, and no row is reported just for naming that id. Such a trip isn't counted or
   checked, though each of its stop times is still read for mistakes of its own.

@@ -34,6 +34,8 @@ pub type Files = Map<File, List<u8>>
 // out.
 type StopIds = Map<Text, StopId?>
 
+data StopIndex { by_id: StopIds, inside_stations: Set<Text> }
+
 // Likewise, a trip whose shape can't be used is checked as if it had none.
 type ShapeIds = Map<Text, ShapeId?>
 
@@ -52,7 +54,7 @@ data CallRow { sequence: u64, line: Int, stop: StopId?, times: (clock.Written, c
 pub fn read(files: Files) -> Feed {
   var schedule = Feed {}, problems = Problems.new()
   read_time_zone(files, edit schedule, edit problems)
-  stop_ids = read_stops(files, edit schedule, edit problems)
+  stops = read_stops(files, edit schedule, edit problems)
   shape_ids = read_shapes(files, edit schedule, edit problems)
   services = read_services(files, edit schedule, edit problems)
   trips = read_trips(files, shape_ids, services, edit schedule, edit problems)
@@ -60,7 +62,7 @@ pub fn read(files: Files) -> Feed {
   read_vehicles(files, trips, services, edit schedule, edit problems)
   schedule.unread_assignment_columns = unread_assignment_columns(files)
 
-  var rows = read_call_rows(files, stop_ids, trips, edit problems)
+  var rows = read_call_rows(files, stops, trips, edit problems)
   for index, edit trip in schedule.trips {
     rows[index].sort_by(row => row.sequence)
     if incompleteness(rows[index]) is some(what) {
@@ -106,13 +108,16 @@ fn position(row: Row, latitude: Str, longitude: Str) -> geo.Point {
   geo.Point(degrees(row, latitude, 90.0), degrees(row, longitude, 180.0))
 }
 
-fn read_stops(files: Files, edit schedule: Feed, edit problems: Problems) -> StopIds {
-  var ids = StopIds()
+fn read_stops(files: Files, edit schedule: Feed, edit problems: Problems) -> StopIndex {
+  var ids = StopIds(), inside_stations = Set<Text>()
   each_row(files, :stops, edit problems, (edit row) => {
     id = new_id(row, "stop_id", ids)
 
     // A place inside a station needs no position, and no bus calls there.
-    if row.cell("location_type") is "3" | "4" { return }
+    if row.cell("location_type") is "3" | "4" {
+      inside_stations.add(id)
+      return
+    }
 
     ids[id] = none
     stop = Stop { id, name: row.cell("stop_name"), position: position(row, "stop_lat", "stop_lon") }
@@ -124,7 +129,19 @@ fn read_stops(files: Files, edit schedule: Feed, edit problems: Problems) -> Sto
     if not ids.has(id) { ids[id] = none }
   }
 
-  ids
+  StopIndex { by_id: ids, inside_stations }
+}
+
+fn stop_of(edit row: Row, stops: StopIndex) -> StopId? {
+  look_up(row, "stop_id", stops.by_id, :stops) catch e {
+    if stops.inside_stations.has(row.cell("stop_id")) {
+      row.complain(row.mistake("stop_id", "is a place inside a station, where no bus calls"))
+    } else {
+      row.complain(e)
+    }
+
+    none
+  }
 }
 
 fn read_shapes(files: Files, edit schedule: Feed, edit problems: Problems) -> ShapeIds {
@@ -223,7 +240,7 @@ fn time_in(edit row: Row, column: Str) -> clock.Written? {
 // Returns each trip's rows, as they come in the file.
 fn read_call_rows(
   files: Files,
-  stop_ids: StopIds,
+  stops: StopIndex,
   trips: TripIndex,
   edit problems: Problems,
 ) -> List<List<CallRow>> {
@@ -231,11 +248,7 @@ fn read_call_rows(
   each_row(files, :stop_times, edit problems, (edit row) => {
     trip = look_up(row, "trip_id", trips.by_id, :trips)
     sequence = row.whole_number("stop_sequence")
-    stop = look_up(row, "stop_id", stop_ids, :stops) catch e {
-      row.complain(e)
-      none
-    }
-
+    stop = stop_of(edit row, stops)
     times = match (time_in(edit row, "arrival_time"), time_in(edit row, "departure_time")) {
       (some(arrival), some(departure)) => some((arrival, departure))
       (some(only), none) | (none, some(only)) => some((only, only))
