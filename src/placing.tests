@@ -1,3 +1,4 @@
+import ./check
 import ./samples { Sample, main_street }
 
 fn faults_of(sample: Sample) -> List<Text> {
@@ -83,6 +84,15 @@ test "a stop that's off the line isn't also too fast" {
   sample.stop("X", 3900, 101)
   sample.trip("t", "A@8:00 X@8:01 C@8:02", shape: "S")
   expect faults_of(sample) == ["Off the line at X: 101 m from shape S"]
+}
+
+test "a stop that's exactly on a long straight step isn't off the line" {
+  var sample = Sample.new()
+  for row in ["A,,40,0", "B,,42,0", "C,,49,0"] { sample.row(:stops, row) }
+  for row in ["L,1,40,0", "L,2,49,0"] { sample.row(:shapes, row) }
+  sample.trip("t", "A@6:00 B@10:00 C@23:00", shape: "L")
+  limits = check.Limits { ..samples.limits, max_gap_minutes: 13 * 60 }
+  expect check.findings(sample.read(), limits).stretches == []
 }
 
 test "stops in a row that are off the line are one fault, which names each shape" {
