@@ -59,3 +59,36 @@ test "the nearest pass is as near as any spot on the line" (
   found = passes_of(corners, east, north).map(pass => pass.1).min() else panic("there's a pass")
   expect (F64(found) - nearest).abs() < 1.0
 }
+
+// Turns the whole Earth about each of its axes, which changes no distance.
+type Degrees = Int where 0 <= it < 360
+
+fn turned(point: Point, angles: [Degrees; 3]) -> Point {
+  var v = point.direction
+  for degrees in angles {
+    (sin, cos) = (F64(degrees).to_radians().sin(), F64(degrees).to_radians().cos())
+    v = Vec3 { x: v.z, y: v.x * cos - v.y * sin, z: v.x * sin + v.y * cos }
+  }
+
+  Point { direction: v }
+}
+
+// A step is from 1 m to 19,000 km long, and a point is up to 1,900 km to its side.
+type Digits = Int where 1 <= it <= 19
+type Zeros = Int where 0 <= it <= 6
+type Percent = Int where 0 <= it <= 100
+type Aside = Int where -19 <= it <= 19
+type AsideZeros = Int where 0 <= it <= 5
+
+test "a step of any length, anywhere, passes a point once, where it's level with it" (
+  length: (Digits, Zeros),
+  share: Percent,
+  aside: (Aside, AsideZeros),
+  angles: [Degrees; 3],
+) {
+  (meters, north) = (length.0 * Int(10).pow(length.1), aside.0 * Int(10).pow(aside.1))
+  east = meters * share / 100
+  ends = [turned(at(0, 0), angles), turned(at(meters, 0), angles)]
+  line = Line.through(ends) else panic("it's a line")
+  expect line.passes(turned(at(east, north), angles)) == [Pass { along: east, offset: north.abs() }]
+}
