@@ -35,6 +35,7 @@
 - Every trip is judged as a bus, whatever its route's type. `shape_dist_traveled` isn't used.
 - A time that suits none of a loop's passes is looked for between a trip's other faults, and not across
   them.
+- Each step of a shape takes the shortest way over the ground, however long it is.
 - A stop can be up to 30 m behind an earlier one and still be in order.
 - A stop that's out of order is named with the stops that it can't be in order with on any of the
   line's passes, since any of them may be the misplaced one.

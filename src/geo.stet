@@ -19,6 +19,13 @@ pub fn Point.meters_to(self, other: Point) -> F64 {
   earth_radius * @direction.cross(other.direction).length().atan2(@direction.dot(other.direction))
 }
 
+// Is above 0 if setting off along the ground for `goal` brings you closer to `point`. It's the dot
+// product of `point` and the level part of the step, written so that short steps keep their digits.
+fn Point.approach(self, goal: Point, point: Point) -> F64 {
+  (step, to_point) = (goal.direction - @direction, point.direction - @direction)
+  to_point.dot(step) - to_point.length_squared() * step.length_squared() / 4.0
+}
+
 pub fn whole_meters(meters: F64) -> Size {
   meters.round().to_int(0, Size.largest()) else panic("a distance on the Earth is finite")
 }
@@ -52,16 +59,18 @@ pub data Pass { along: Size, offset: Size }
 pub fn Line.passes(self, point: Point) -> List<Pass> {
   var passes = List<Pass>(), is_approaching = true
   for index in 0..@points.size - 1 {
-    start = @points[index].direction
-    step = @points[index + 1].direction - start
-    share = (point.direction - start).dot(step) / step.length_squared()
-    if share < 1.0 and (share > 0.0 or is_approaching) {
+    (start, end) = (@points[index], @points[index + 1])
+    (past_start, before_end) = (start.approach(end, point), end.approach(start, point))
+    if past_start <= 0.0 {
+      if is_approaching { passes.push(@pass_at(index, start, point)) }
+    } else if before_end > 0.0 {
       // A long step cuts under the ground, but only the direction of this vector matters.
-      nearest = Point { direction: start + step.scale(max(share, 0.0)) }
+      share = past_start / (past_start + before_end)
+      nearest = Point { direction: start.direction.mix(end.direction, share) }
       passes.push(@pass_at(index, nearest, point))
     }
 
-    is_approaching = share >= 1.0
+    is_approaching = before_end <= 0.0
   }
 
   last = @points.size - 1
