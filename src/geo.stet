@@ -19,13 +19,6 @@ pub fn Point.meters_to(self, other: Point) -> F64 {
   earth_radius * @direction.cross(other.direction).length().atan2(@direction.dot(other.direction))
 }
 
-// Is above 0 if setting off along the ground for `goal` brings you closer to `point`. It's the dot
-// product of `point` and the level part of the step, written so that short steps keep their digits.
-fn Point.approach(self, goal: Point, point: Point) -> F64 {
-  (step, to_point) = (goal.direction - @direction, point.direction - @direction)
-  to_point.dot(step) - to_point.length_squared() * step.length_squared() / 4.0
-}
-
 pub fn whole_meters(meters: F64) -> Size {
   meters.round().to_int(0, Size.largest()) else panic("a distance on the Earth is finite")
 }
@@ -60,7 +53,7 @@ pub fn Line.passes(self, point: Point) -> List<Pass> {
   var passes = List<Pass>(), is_approaching = true
   for index in 0..@points.size - 1 {
     (start, end) = (@points[index], @points[index + 1])
-    (past_start, before_end) = (start.approach(end, point), end.approach(start, point))
+    (past_start, before_end) = within_step(start, end, point)
     if past_start <= 0.0 {
       if is_approaching { passes.push(@pass_at(index, start, point)) }
     } else if before_end > 0.0 {
@@ -76,6 +69,21 @@ pub fn Line.passes(self, point: Point) -> List<Pass> {
   last = @points.size - 1
   if is_approaching { passes.push(@pass_at(last, @points[last], point)) }
   passes
+}
+
+// Weighs how far `point` is past a step's start, and before its end, along the ground. If either is
+// below 0, only the signs mean anything.
+fn within_step(start: Point, end: Point, point: Point) -> (F64, F64) {
+  (step, from_start) = (end.direction - start.direction, point.direction - start.direction)
+  (ahead, step_squared) = (from_start.dot(step), step.length_squared())
+  left = step_squared - ahead
+
+  // Those two are along the chord. What's beyond an end of it is beyond that end on the ground.
+  if ahead < 0.0 or left < 0.0 { return (ahead, left) }
+
+  // This takes off the part of each that comes from the chord's dip under the ground at that end.
+  (dip, from_end) = (step_squared / 4.0, point.direction - end.direction)
+  (ahead - dip * from_start.length_squared(), left - dip * from_end.length_squared())
 }
 
 fn Line.pass_at(self, index: Int, nearest: Point, point: Point) -> Pass {

@@ -76,11 +76,11 @@ fn turned(point: Point, angles: [Degrees; 3]) -> Point {
 // A step is from 1 m to 19,000 km long, and a point is up to 1,900 km to its side.
 type Digits = Int where 1 <= it <= 19
 type Zeros = Int where 0 <= it <= 6
-type Percent = Int where 0 <= it <= 100
+type Percent = Int where -5 <= it <= 105
 type Aside = Int where -19 <= it <= 19
 type AsideZeros = Int where 0 <= it <= 5
 
-test "a step of any length, anywhere, passes a point once, where it's level with it" (
+test "a step of any length, anywhere, passes a point once, level with it or at its nearer end" (
   length: (Digits, Zeros),
   share: Percent,
   aside: (Aside, AsideZeros),
@@ -90,5 +90,7 @@ test "a step of any length, anywhere, passes a point once, where it's level with
   east = meters * share / 100
   ends = [turned(at(0, 0), angles), turned(at(meters, 0), angles)]
   line = Line.through(ends) else panic("it's a line")
-  expect line.passes(turned(at(east, north), angles)) == [Pass { along: east, offset: north.abs() }]
+  point = turned(at(east, north), angles)
+  offset = if 0 <= east <= meters { north.abs() } else { distance(ends[Int(east > 0)], point) }
+  expect line.passes(point) == [Pass { along: east.clamp(0, meters), offset }]
 }
