@@ -18,10 +18,6 @@ pub data Times { arrival: Time, departure: Time }
 // A stop between two timing points may have no times.
 pub data Call { stop: StopId, times: Times? }
 
-// The times of a call whose stop can't be used. `before` is the position of the next call that's
-// kept.
-pub data LeftOutCall { before: Int, times: Times }
-
 // A block is one vehicle's work, so it stands for that vehicle wherever no other is named.
 pub type Vehicle = named(Text) | block(Text)
 
@@ -34,7 +30,9 @@ pub data Trip {
   vehicle_by_day: Map<calendar.Day, VehicleId> = Map(),  // On these service days, it has another.
   is_repeated: Bool = false,  // It runs every few minutes, so its times are only a pattern.
   calls: List<Call> = [],  // These are in travel order.
-  left_out: List<LeftOutCall> = [],  // So are these.
+
+  // The times of the calls whose stops can't be used, by the position of the next call that's kept.
+  left_out: Map<Int, List<Times>> = Map(),
 }
 
 // The time for which a trip needs its vehicle, and where that starts and ends.

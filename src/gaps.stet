@@ -29,7 +29,7 @@ spec fn is_long_gap(calls: [Call], gap: Gap, limit: u16) -> Bool {
 
 // No call that has times was left out of it.
 spec fn is_whole(trip: Trip, gap: Gap) -> Bool {
-  every call in trip.left_out { call.before <= gap.span.from or gap.span.to < call.before }
+  every i in gap.span.from..gap.span.to { not trip.left_out.has(i + 1) }
 }
 
 // Returns them in travel order. `limit` is in minutes.
@@ -102,11 +102,15 @@ fn is_filled(trip: Trip, gap: Gap, limit: u16) -> Bool {
   claim if is_whole(trip, gap) { result == not is_long(gap.start, gap.end, limit) }
 
   var latest = gap.start
-  for call in trip.left_out {
-    if not (gap.span.from < call.before <= gap.span.to) { continue }
-    Times { arrival, departure } = call.times
-    if is_long(latest, arrival, limit) or is_long(arrival, departure, limit) { return false }
-    latest = departure
+  for index in gap.span.from..gap.span.to {
+    skipped = trip.left_out.get(index + 1) else continue
+    for times in skipped {
+      if is_long(latest, times.arrival, limit) or is_long(times.arrival, times.departure, limit) {
+        return false
+      }
+
+      latest = times.departure
+    }
   }
 
   not is_long(latest, gap.end, limit)

@@ -6,8 +6,7 @@ import unicode
 import ./calendar
 import ./clock
 import ./feed {
-  Call, Feed, LeftOutCall, ServiceId, Shape, ShapeId, Stop, StopId, Times, Trip, TripId, Vehicle,
-  VehicleId,
+  Call, Feed, ServiceId, Shape, ShapeId, Stop, StopId, Times, Trip, TripId, Vehicle, VehicleId,
 }
 import ./geo
 import ./sheet { BadRow, Problems, Row }
@@ -291,7 +290,7 @@ fn add_calls(edit trip: Trip, rows: [CallRow], edit problems: Problems) {
     if row.stop is some(stop) {
       trip.calls.push(Call { stop, times })
     } else if times is some(known) {
-      trip.left_out.push(LeftOutCall { before: trip.calls.size, times: known })
+      trip.left_out.get_or_insert(trip.calls.size, []).push(known)
     }
   }
 }
