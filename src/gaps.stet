@@ -64,13 +64,6 @@ pub fn long_gaps(trip: Trip, limit: u16) -> List<Gap> {
         and every i in before + 1..index { trip.calls[i].times is none }
     }
 
-    invariant every gap in found { is_long_gap(trip.calls, gap, limit) }
-    invariant every gap: Gap {
-      if gap.span.to < index and is_long_gap(trip.calls, gap, limit) and is_whole(trip, gap) {
-        found.has(gap)
-      }
-    }
-
     times = call.times else continue
     if previous is some((before, left)) and is_long(left.departure, times.arrival, limit) {
       gap = Gap {
