@@ -1,13 +1,14 @@
 # Notes
 
 ## Open questions
-- **Do the times of a call that's left out count toward gaps?** Such a call, at an unknown stop for
-  one, is never the end of a gap. But the gap between its neighbors is dropped if its times show that
-  no part of it is long, as in 08:00, 10:00 (left out), 12:00. It could be reported as four hours.
+- **Should accepting a trip's fault also hide a lesser one of the same kind at the same stops?** A trip
+  has one row in a fault, with its worst figures, even if it waits at one stop twice, or turns around
+  too fast for different trips on different days. Accepting that row hides them all, so that accepting
+  a whole list leaves none of its faults. The next worst could be shown instead.
 
 ## Rules that must always hold
 1. A timetable that a bus could keep is never called too fast because its times were rounded, and
-   a trip that's too fast even with the rounding is always reported.
+   a trip that's too fast even with the rounding is always reported, unless that's accepted.
 2. A stop is never called out of order if there's a way to fit the stops to the line in travel
    order, however often the line passes the same corner.
 3. A time past midnight belongs to the service day on which its trip began.
@@ -16,7 +17,11 @@
 5. One misplaced stop appears once, however many trips call there.
 6. A schedule is never called clean when part of it couldn't be read, and an id that no row could have
    given is always reported as missing.
-7. Every gap over the limit is reported, and none that only rounding put over it.
+7. Every gap over the limit is reported, unless it's accepted, and none that only rounding put over it.
+8. The list has the same findings as the report, and every trip that the report counts in one has its
+   row.
+9. Accepting hides exactly what its rows match. It never hides a conflict or a row that couldn't be
+   read.
 
 ## Other rules
 - Operators send GTFS, unzipped, one folder each. They share no stops or vehicles, so each folder is
@@ -30,6 +35,8 @@
 - Each trip and each turnaround has its own extra minute, even on one bus.
 - A gap runs from a departure to the trip's next arrival that has a time, or from an arrival to the
   departure at that stop, whether or not the stops fit their line. The wait between two trips is none.
+- A call that's left out is never the end of a gap. The gap between its neighbors is dropped if its
+  times show that no part of it is long, as in 08:00, 10:00 (left out), 12:00.
 - A long gap is named and grouped like a time that goes back, and comes after its trip's other running
   faults. It changes none of them, and no conflict or turnaround.
 - Every trip is judged as a bus, whatever its route's type. `shape_dist_traveled` isn't used.
@@ -67,7 +74,7 @@
 - A required column that's repeated makes the feed unreadable. Any other is reported, and the first is
   read. A cell in a column with no name is reported too.
 - A column with an unknown name isn't read, and is no finding. Those of vehicle_assignments.txt alone
-  are listed in the last note, each once, in lower case and in the header's order.
+  are listed in a note, each once, in lower case and in the header's order.
 - A file without a header is a finding, even if it's optional. One with just a header isn't.
 - A link to a missing file makes the feed unreadable, even if that file is optional.
 - Without agency.txt, every day has 24 hours.
@@ -75,3 +82,13 @@
 - A finding names all the stops that are in the most of its faults, three of them in its heading.
   A fault that passes any other stop lists the stops between its ends, after "by way of".
 - Stretches that affect the most trips are listed first.
+- In the list, each line under "In the files" is a finding with its own number, and a turnaround's row
+  is for the trip that arrives.
+- A cell of the list counts as a formula if it starts with `=`, `+`, `-` or `@`, even if it's a number.
+- A cell of the accepted rows matches with or without that `'`, since some spreadsheets drop it. Spaces
+  around a cell don't count, but its case does. Apart from its last slashes, a folder has to be spelled
+  as it is on the command line.
+- Among the accepted rows, one with too few or too many cells, an open quote or bytes that aren't UTF-8
+  is damaged, whichever folder it's for. Other columns are ignored even if they're repeated or have no
+  name. A file with just a header accepts nothing, and one without a header is refused.
+- Two accepted rows may match the same fault. It's counted once, and neither is said to match nothing.
