@@ -72,14 +72,22 @@ fn Evidence.severity(self) -> Int {
   }
 }
 
+// A fault as one trip has it. A trip may have it more than once, and `evidence` is its worst.
+// `worst_found` says when that was found, in the order of all that was added to the Faults.
+pub data Case { trip: TripId, evidence: Evidence, worst_found: Int }
+
 pub data Fault {
-  stops: List<StopId>,  // These are in travel order.
-  trips: Set<TripId>,
-  worst_trip: TripId,
-  evidence: Evidence,  // This is the worst trip's.
+  stops: List<StopId>,       // These are in travel order.
+  trips: Map<TripId, Case>,  // These are in the order in which they were found.
 }
 
-pub type Faults { by_place: Map<(Kind, List<StopId>), Fault> }
+// Of the cases that are equally bad, this is the one that was found first.
+pub fn Fault.worst(self) -> Case {
+  @trips.values().min_by(case => (-case.evidence.severity(), case.worst_found))
+    else panic("a fault has a trip")
+}
+
+pub type Faults { by_place: Map<(Kind, List<StopId>), Fault>, added: Int = 0 }
   claim every key, fault in @by_place { fault.stops == key.1 }
 
 pub fn Faults.new() -> Faults { Faults { by_place: Map() } }
@@ -95,17 +103,17 @@ pub fn Faults.add(edit self, stops: [StopId], trip: TripId, evidence: Evidence) 
   claim every key, fault in (old self).by_place {
     @by_place.get(key) is some(kept)
       and kept.stops == fault.stops
-      and kept.trips.has_all(fault.trips)
+      and every earlier, _ in fault.trips { kept.trips.has(earlier) }
   }
 
+  @added += 1
+  found = Case { trip, evidence, worst_found: @added }
   edit fault = @by_place.get_or_insert_by((evidence.kind(), copy stops), () => {
-    Fault { stops: copy stops, trips: Set(), worst_trip: trip, evidence }
+    Fault { stops: copy stops, trips: Map() }
   })
 
-  fault.trips.add(trip)
-  if evidence.severity() > fault.evidence.severity() {
-    (fault.worst_trip, fault.evidence) = (trip, evidence)
-  }
+  edit case = fault.trips.get_or_insert(trip, found)
+  if evidence.severity() > case.evidence.severity() { case = found }
 }
 
 pub fn Faults.list(self) -> List<Fault> { @by_place.values() }

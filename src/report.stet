@@ -6,7 +6,7 @@ import zone
 import ./calendar
 import ./check { Findings }
 import ./clock
-import ./faults { Fault, Run, Turnaround }
+import ./faults { Case, Fault, Run, Turnaround }
 import ./feed { Feed, StopId, Trip, VehicleId }
 import ./fit { Place }
 import ./sheet
@@ -100,12 +100,12 @@ fn run_text(run: Run) -> Text {
   "{run.meters.with_commas()} m {times} needs at least {run.needed_speed().with_commas()} km/h"
 }
 
-// Says what's wrong, and then which trips it's wrong in.
-fn fault_lines(schedule: Feed, fault: Fault, in_heading: Set<StopId>) -> List<Text> {
+// Says what's wrong, with the figures of the trip that it's worst in.
+fn fault_text(schedule: Feed, fault: Fault) -> Text {
   first = stop_label(schedule, fault.stops[0])
   last = stop_label(schedule, fault.stops[fault.stops.size - 1])
   place = if fault.stops.size == 1 { "at {first}" } else { "from {first} to {last}" }
-  what = match fault.evidence {
+  match fault.worst().evidence {
     :too_fast(run) => "Too fast {place}: {run_text(run)}"
     :too_fast_on_every_pass =>
       "Too fast {place}, on any of the passes of {shapes_text(schedule, fault)}"
@@ -126,11 +126,16 @@ fn fault_lines(schedule: Feed, fault: Fault, in_heading: Set<StopId>) -> List<Te
     :drawn_backwards => "Drawn backwards {place}: {shapes_text(schedule, fault)}"
     :short_turnaround(turnaround) => "Short turnaround {place}: {turnaround_text(turnaround)}"
   }
+}
+
+// Says what's wrong, and then which trips it's wrong in.
+fn fault_lines(schedule: Feed, fault: Fault, in_heading: Set<StopId>) -> List<Text> {
+  worst = fault.worst()
+  var lines: List<Text> = ["  {fault_text(schedule, fault)}"]
 
   // The misplaced stop may be between the two ends, and left out of a heading that other faults
   // share.
-  var lines: List<Text> = ["  {what}"]
-  if fault.stops.size > 2 and fault.evidence is not :out_of_order_on_every_pass {
+  if fault.stops.size > 2 and worst.evidence is not :out_of_order_on_every_pass {
     between = fault.stops[1..fault.stops.size - 1]
     if between.any(stop => not in_heading.has(stop)) {
       lines.push("    by way of {stop_labels(schedule, between)}")
@@ -138,15 +143,17 @@ fn fault_lines(schedule: Feed, fault: Fault, in_heading: Set<StopId>) -> List<Te
   }
 
   lines.push("    {trips_text(schedule, fault)}")
-  if fault.evidence is :short_turnaround(turnaround) {
-    (arriving, leaving) = (schedule.trips[fault.worst_trip].id, schedule.trips[turnaround.next].id)
-    vehicle = vehicle_label(schedule, turnaround.vehicle)
-    lines.push(
-      "    {vehicle} goes from trip {arriving} of {day_text(turnaround.day)} to trip {leaving}"
-    )
-  }
+  if handover_text(schedule, worst) is some(handover) { lines.push("    {handover}") }
 
   lines
+}
+
+// Says which vehicle and trips a turnaround is between. Other faults have no such line.
+fn handover_text(schedule: Feed, case: Case) -> Text? {
+  :short_turnaround(turnaround) = case.evidence else return none
+  (arriving, leaving) = (schedule.trips[case.trip].id, schedule.trips[turnaround.next].id)
+  vehicle = vehicle_label(schedule, turnaround.vehicle)
+  "{vehicle} goes from trip {arriving} of {day_text(turnaround.day)} to trip {leaving}"
 }
 
 fn turnaround_text(turnaround: Turnaround) -> Text {
@@ -159,18 +166,18 @@ fn turnaround_text(turnaround: Turnaround) -> Text {
 // Names the worst trip's shape, and then any others that have the fault.
 fn shapes_text(schedule: Feed, fault: Fault) -> Text {
   shapes =
-    Set.of([fault.worst_trip] + fault.trips.keys()).filter_map(trip => schedule.trips[trip].shape)
+    Set.of([fault.worst().trip] + fault.trips.keys()).filter_map(trip => schedule.trips[trip].shape)
   ids = Set.of(shapes).map(shape => schedule.shapes[shape].id)
   if ids.size == 1 { "shape {ids[0]}" } else { "shape {ids[0]} (also {ids[1..].join(", ")})" }
 }
 
 fn trips_text(schedule: Feed, fault: Fault) -> Text {
-  var routes = fault.trips.map(trip => schedule.trips[trip].route).sorted()
+  var routes = fault.trips.map((trip, _) => schedule.trips[trip].route).sorted()
   routes.dedup()
   others = fault.trips.size - 1
   more = if others > 0 { " and {others.with_noun("more trip")}" } else { "" }
   noun = if routes.size == 1 { "route" } else { "routes" }
-  "trip {schedule.trips[fault.worst_trip].id}{more}, on {noun} {routes.join(", ")}"
+  "trip {schedule.trips[fault.worst().trip].id}{more}, on {noun} {routes.join(", ")}"
 }
 
 fn vehicle_label(schedule: Feed, vehicle: VehicleId) -> Text {

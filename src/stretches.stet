@@ -27,7 +27,7 @@ pub fn group(all: [Fault]) -> List<Stretch> {
 
 pub fn Stretch.trip_count(self) -> Int {
   var trips = Set<TripId>()
-  for fault in @faults { trips.add_all(fault.trips) }
+  for fault in @faults { trips.extend(fault.trips.keys()) }
   trips.size
 }
 

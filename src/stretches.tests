@@ -1,3 +1,4 @@
+import ./faults { Case }
 import ./samples { main_street }
 
 test "a stop that's far away is one finding, whichever way the trips go" {
@@ -55,9 +56,8 @@ test "each fault is on one stretch, along with just those that it's linked to" (
   trip = TripId.at(schedule.trips, 0)
   all = List.filled_by(pairs.size, index => Fault {
     stops: [StopId.at(schedule.stops, pairs[index].0), StopId.at(schedule.stops, pairs[index].1)],
-    trips: Set.of([trip]),
-    worst_trip: trip,
-    evidence: :time_goes_back(from: index, to: 0),  // This tells the faults apart.
+    // `worst_found` tells the faults apart.
+    trips: Map.of_pairs([(trip, Case { trip, evidence: :drawn_backwards, worst_found: index })]),
   })
 
   found = group(all)

@@ -143,8 +143,9 @@ fn reported_turnarounds(
   var pairs = Set<(Int, Int)>()
   for stretch in check.findings(schedule, limits).stretches {
     for fault in stretch.faults {
-      :short_turnaround(turnaround) = fault.evidence else panic("the trips themselves are fine")
-      pairs.add((Int(fault.worst_trip), Int(turnaround.next)))
+      :short_turnaround(turnaround) =
+        fault.worst().evidence else panic("the trips themselves are fine")
+      pairs.add((Int(fault.worst().trip), Int(turnaround.next)))
     }
   }
 
