@@ -35,18 +35,20 @@ pub type Evidence =
   | drawn_backwards
   | short_turnaround(Turnaround)
 
-type Kind =
-  | too_fast
-  | too_fast_on_every_pass
-  | time_goes_back
-  | long_gap
-  | off_line
-  | out_of_order
-  | out_of_order_on_every_pass
-  | drawn_backwards
-  | short_turnaround
+// `title` is what the list calls it.
+pub table Kind               | title: Str {
+  too_fast                   | "Too fast"
+  too_fast_on_every_pass     | "Too fast"
+  time_goes_back             | "Time goes back"
+  long_gap                   | "Long gap"
+  off_line                   | "Off the line"
+  out_of_order               | "Out of order"
+  out_of_order_on_every_pass | "Out of order"
+  drawn_backwards            | "Drawn backwards"
+  short_turnaround           | "Short turnaround"
+}
 
-fn Evidence.kind(self) -> Kind {
+pub fn Evidence.kind(self) -> Kind {
   match self {
     :too_fast(_) => :too_fast
     :too_fast_on_every_pass => :too_fast_on_every_pass

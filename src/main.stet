@@ -6,6 +6,7 @@ import system
 import ./check
 import ./feed { Feed }
 import ./gtfs
+import ./listing
 import ./placing
 import ./report
 import ./sheet
@@ -21,8 +22,11 @@ data Options {
   max_offset: Size = 100,      // the farthest that a stop can be from its line, in meters
   max_gap: u16 = 180,          // the longest from one of a trip's times to the next, in minutes
   min_turnaround: u16 = 0,     // the least time that a bus stands between trips, in minutes
+  list: Bool,                  // print CSV with a row for each faulty trip, in place of the reports
   trip: Text?,                 // show where this trip's stops are placed, in place of the findings
-} where trip is none or folders.size == 1, "--trip takes just one FOLDER"
+}
+  where trip is none or folders.size == 1, "--trip takes just one FOLDER",
+    trip is none or not list, "--trip can't be used with --list"
 
 Options is cli.Cli {
   folders as "FOLDER",
@@ -107,6 +111,10 @@ fn check_folder(folder: cli.File, options: Options, separator: Str) -> Outcome {
 
   findings = check.findings(schedule, options.limits())
   outcome: Outcome = if findings.count() == 0 { :clean } else { :findings }
+  if options.list {
+    return print(listing.text(name, schedule, findings), outcome)
+  }
+
   print(separator + report.text(name, schedule, findings), outcome)
 }
 
@@ -126,6 +134,10 @@ fn main() -> u8 {
   }
 
   options = cli.read<Options>("buscheck") catch e { return cli.report(e) }
+  if options.list and print(listing.header, :clean) is :output_lost {
+    return Outcome.output_lost.exit_code
+  }
+
   var exit_code = Outcome.clean.exit_code, has_printed = false
   for folder in options.folders {
     outcome = check_folder(folder, options, if has_printed { "\n" } else { "" })

@@ -33,8 +33,8 @@ pub fn text(name: Str, schedule: Feed, findings: Findings) -> Text {
   for conflict in findings.conflicts {
     lines += ["", "In two places at once: {vehicle_label(schedule, conflict.vehicle)}"]
     for overlap in conflict.overlaps {
-      lines.push("  Trip {booking_text(schedule, overlap.earlier)}")
-      lines.push("    overlaps trip {booking_text(schedule, overlap.later)}")
+      (first, second) = overlap_lines(schedule, overlap)
+      lines += ["  {first}", "    {second}"]
     }
   }
 
@@ -69,7 +69,7 @@ fn printable(lines: [Text]) -> Text {
   lines.map(line => "{printf.replace_control_chars(line)}\n").join("")
 }
 
-fn problem_line(problem: sheet.Problem) -> Text {
+pub fn problem_line(problem: sheet.Problem) -> Text {
   others = if problem.rows > 1 { " (and {(problem.rows - 1).with_noun("more row")})" } else { "" }
   "{problem.file} line {problem.line}: {problem.message}{others}"
 }
@@ -101,7 +101,7 @@ fn run_text(run: Run) -> Text {
 }
 
 // Says what's wrong, with the figures of the trip that it's worst in.
-fn fault_text(schedule: Feed, fault: Fault) -> Text {
+pub fn fault_text(schedule: Feed, fault: Fault) -> Text {
   first = stop_label(schedule, fault.stops[0])
   last = stop_label(schedule, fault.stops[fault.stops.size - 1])
   place = if fault.stops.size == 1 { "at {first}" } else { "from {first} to {last}" }
@@ -149,7 +149,7 @@ fn fault_lines(schedule: Feed, fault: Fault, in_heading: Set<StopId>) -> List<Te
 }
 
 // Says which vehicle and trips a turnaround is between. Other faults have no such line.
-fn handover_text(schedule: Feed, case: Case) -> Text? {
+pub fn handover_text(schedule: Feed, case: Case) -> Text? {
   :short_turnaround(turnaround) = case.evidence else return none
   (arriving, leaving) = (schedule.trips[case.trip].id, schedule.trips[turnaround.next].id)
   vehicle = vehicle_label(schedule, turnaround.vehicle)
@@ -180,7 +180,7 @@ fn trips_text(schedule: Feed, fault: Fault) -> Text {
   "trip {schedule.trips[fault.worst().trip].id}{more}, on {noun} {routes.join(", ")}"
 }
 
-fn vehicle_label(schedule: Feed, vehicle: VehicleId) -> Text {
+pub fn vehicle_label(schedule: Feed, vehicle: VehicleId) -> Text {
   match schedule.vehicles[vehicle] {
     :named(id) => "vehicle {id}"
     :block(id) => "block {id}"
@@ -189,6 +189,13 @@ fn vehicle_label(schedule: Feed, vehicle: VehicleId) -> Text {
 
 fn day_text(day: calendar.Day) -> Text {
   zone.format("%a %F", time.Date.from_day_number(day).start_of_day())
+}
+
+pub fn overlap_lines(schedule: Feed, overlap: vehicles.Overlap) -> (Text, Text) {
+  (
+    "Trip {booking_text(schedule, overlap.earlier)}",
+    "overlaps trip {booking_text(schedule, overlap.later)}",
+  )
 }
 
 fn booking_text(schedule: Feed, booking: Booking) -> Text {

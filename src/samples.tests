@@ -63,8 +63,9 @@ pub fn Sample.trip(
   shape: Str = "",
   service: Str = "daily",
   block: Str = "",
+  route: Str = "1",
 ) {
-  @row(:trips, "1,{id},{shape},{service},{block}")
+  @row(:trips, "{route},{id},{shape},{service},{block}")
   for sequence, call in calls.words().list() {
     (stop, times) = call.cut('@')
     (arrival, departure) = (times else "").cut('-')
@@ -81,7 +82,7 @@ pub const limits = check.Limits { max_speed: 60, max_offset: 100, max_gap_minute
 
 pub fn Sample.findings(self) -> check.Findings { check.findings(@read(), limits) }
 
-fn Sample.whole_report(self) -> Text {
+pub fn Sample.whole_report(self) -> Text {
   schedule = @read()
   report.text("sample", schedule, check.findings(schedule, limits))
 }
