@@ -1,3 +1,4 @@
+import ./messy { Messy }
 import ./samples { Sample, main_street }
 
 fn lines_of(sample: Sample, name: Str = "f") -> List<Text> {
@@ -31,4 +32,89 @@ test "a trip that has one fault twice has one row, with its worst figures" {
   var sample = main_street()
   sample.trip("t", "A@8:00-12:00 B@12:05 A@12:10-17:00 B@17:05")
   expect lines_of(sample) == ["f,1,Long gap,1,t,A,\"Long gap at A: 12:10, then 17:00\""]
+}
+
+fn rows_of(sample: Sample) -> List<List<Text>> {
+  csv.rows(text("f", sample.read(), sample.findings()), ',')
+}
+
+// Returns the lines of each finding, without their indents.
+fn reported(sample: Sample) -> List<List<Text>> {
+  var found = List<List<Text>>()
+  for block in sample.whole_report().split_text("\n\n").list()[1..] {
+    lines = block.lines().map(line => "{line.trim()}")
+    if lines[0] == "In the files" {
+      for line in lines[1..] { found.push([lines[0], line]) }
+    } else {
+      found.push(lines)
+    }
+  }
+
+  found
+}
+
+// Reads the count from a line such as "trip t1 and 2 more trips, on route r0".
+fn trips_counted(line: Str) -> Int {
+  1 + (line.cut_text(" and ").1.map(rest => rest.cut(' ').0.to_int() else panic("a count")) else 0)
+}
+
+// Checks the rows of a finding that starts with "Around".
+fn check_stretch(lines: [Text], rows: [List<Text>]) {
+  expect lines[0].ends_with(": {Set.of(rows.map(row => row[4][..])).size.with_noun("trip")}")
+
+  var done = 0, what = ""
+  for line in lines[1..] {
+    if line.starts_with("trip ") {
+      own = rows[done..done + trips_counted(line)]
+      done += own.size
+      expect own.all(row => what.starts_with(row[2]) and row[5] == own[0][5])
+      expect own.map(row => row[4][..]) == Set.of(own.map(row => row[4][..])).keys().sorted()
+      expect own.all(row => line.contains(row[3]))
+
+      worst = own.first_where(row => line.starts_with("trip {row[4]}")) else panic("it has a row")
+      expect worst[6].cut(';').0 == what.cut_text(" (also ").0
+    } else if not line.starts_with("by way of") {
+      what = line
+    }
+  }
+
+  expect done == rows.size
+}
+
+test "the list has the report's findings, and a row for each trip that they count" (feed: Messy) {
+  sample = feed.sample()
+  (rows, findings) = (rows_of(sample), reported(sample))
+  groups = rows.chunks_by(row => row[1][..]).list()
+  expect groups.map(group => group[0][1].to_int() else 0)
+    == List.filled_by(findings.size, i => i + 1)
+  for index, lines in findings {
+    (heading, group) = (lines[0], groups[index])
+    if heading == "In the files" {
+      expect group.map(row => row[2..].join("|")) == ["In the files||||{lines[1]}"]
+    } else if heading.strip_prefix("In two places at once: ") is some(vehicle) {
+      expect group.size == lines.size - 1
+      for at, row in group {
+        first = at / 2 * 2 + 1
+        expect row[2] == "In two places at once" and row[5].is_empty()
+        expect row[6] == "{vehicle}: {lines[first]} {lines[first + 1]}"
+        expect lines[at + 1].contains("rip {row[4]} of ")
+      }
+    } else {
+      check_stretch(lines, group)
+    }
+  }
+}
+
+test "a trip's details are what the report says of that trip by itself" (feed: Messy) {
+  rows =
+    rows_of(feed.sample()).filter(row => not row[5].is_empty() and row[2] != "Short turnaround")
+  for index, _ in feed.trips {
+    stretches = reported(feed.only(index)).filter(lines => lines[0].starts_with("Around"))
+    alone = stretches.flat_map(lines => copy lines[1..]).filter(line => {
+      not ["trip ", "by way of", "Also around"].any(start => line.starts_with(start))
+    })
+
+    expect rows.filter(row => row[4] == "t{index}").map(row => copy row[6]).sorted()
+      == alone.sorted()
+  }
 }
