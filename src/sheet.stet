@@ -1,4 +1,4 @@
-// Reads one of a feed's CSV files, and keeps a list of the rows that are wrong.
+// Reads a CSV file, such as one of a feed's, and keeps a list of the rows that are wrong.
 import csv
 import system
 
@@ -130,7 +130,9 @@ fn Row.use_as_header(edit self, file: Str, required_columns: [Str]) {
       fail Unreadable { message: "{file} has the column {column} twice" }
     }
   }
+}
 
+fn Row.check_other_columns(edit self) {
   var seen = Set<Text>()
   for position, name in copy @columns {
     if name.is_empty() {
@@ -153,6 +155,7 @@ pub fn column_names(contents: [u8]) -> List<Text> {
 }
 
 // Calls `handle` for each row. A row that's damaged, or that it refuses, is added to the problems.
+// With `ignores_other_columns`, it's no problem if such a column is repeated or has no name.
 pub fn each_row(
   file: Str,
   contents: [u8],
@@ -160,12 +163,16 @@ pub fn each_row(
   id_column: Str?,
   edit problems: Problems,
   handle: fn(edit Row) fails BadRow,
+  ignores_other_columns: Bool = false,
 ) {
   var row = Row.new()
   for line in contents.split('\n') {
     if row.columns.is_empty() {
       is_filled = row.load(line) catch e { fail Unreadable { message: "{file}: {e.message}" } }
-      if is_filled { row.use_as_header(file, required_columns) }
+      if is_filled {
+        row.use_as_header(file, required_columns)
+        if not ignores_other_columns { row.check_other_columns() }
+      }
     } else {
       is_usable = row.load_cells(line) catch e {
         row.complain(e)
