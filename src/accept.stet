@@ -1,8 +1,11 @@
 // Reads the rows that a planner has kept from a list, and takes their faults out of the findings.
-import ./faults
+import ./check { Findings }
+import ./faults { Case, Fault }
+import ./feed { Feed, StopId, TripId }
 import ./listing { Entry }
 import ./report
 import ./sheet
+import ./stretches
 
 // One folder's rows, with the lines that each is on.
 type Rows = Map<Entry, List<Int>>
@@ -57,3 +60,71 @@ fn as_listed(entry: Entry) -> Entry {
 
 // A cell loses the spaces around it when it's read, so a folder's name has to as well.
 fn folder_key(name: Str) -> Text { listing.safe_cell(name.trim_chars(" ").trim_end_chars("/")) }
+
+// How many of the list's rows were hidden, and the accepted rows that matched them.
+data Tally { hidden: Int = 0, used: Set<Entry> = Set() }
+
+// What's left of a folder's findings, and the notes that say what was accepted.
+pub data Sifted { findings: Findings, notes: List<Text> = [] }
+
+pub fn sift(known: Known?, folder: Str, schedule: Feed, take found: Findings) -> Sifted {
+  accepted = known else return Sifted { findings: found }
+  rows = accepted.by_folder.get(folder_key(folder)) else return Sifted { findings: found }
+
+  var left = List<Fault>(), tally = Tally {}
+  for stretch in found.stretches {
+    for fault in stretch.faults {
+      trips = unaccepted_trips(rows, schedule, fault, edit tally)
+      if not trips.is_empty() { left.push(Fault { stops: fault.stops, trips }) }
+    }
+  }
+
+  found.stretches = stretches.group(faults.in_order_found(left))
+  Sifted { findings: found, notes: notes(accepted.file, rows, tally) }
+}
+
+fn unaccepted_trips(
+  rows: Rows,
+  schedule: Feed,
+  fault: Fault,
+  edit tally: Tally,
+) -> Map<TripId, Case> {
+  var trips = Map<TripId, Case>()
+  for trip, case in fault.trips {
+    matching = matching_rows(rows, as_listed(listing.case_entry(schedule, fault.stops, case)))
+    if matching.is_empty() {
+      trips[trip] = case
+    } else {
+      tally.hidden += 1
+      tally.used.extend(matching)
+    }
+  }
+
+  trips
+}
+
+// There may be very many rows, so this looks up each of the eight that could match.
+fn matching_rows(rows: Rows, listed: Entry) -> List<Entry> {
+  with_routes = [listed, Entry { ..listed, route: "" }]
+  with_trips = with_routes + with_routes.map(row => Entry { ..row, trip: "" })
+  with_details = with_trips + with_trips.map(row => Entry { ..row, detail: "" })
+  with_details.filter(row => rows.has(row))
+}
+
+fn notes(file: Str, rows: Rows, tally: Tally) -> List<Text> {
+  var lines = List<Text>(), unused = List<Int>()
+  if tally.hidden > 0 {
+    lines.push("Note: {tally.hidden.with_noun("accepted fault")} not shown")
+  }
+
+  for row, numbers in rows {
+    if not tally.used.has(row) { unused.extend(numbers) }
+  }
+
+  if not unused.is_empty() {
+    numbers = unused.sorted().map(number => "{number}").join(", ")
+    lines.push("Note: lines of {file} that match nothing: {numbers}")
+  }
+
+  lines
+}

@@ -75,8 +75,8 @@ fn Evidence.severity(self) -> Int {
 }
 
 // A fault as one trip has it. A trip may have it more than once, and `evidence` is its worst.
-// `worst_found` says when that was found, in the order of all that was added to the Faults.
-pub data Case { trip: TripId, evidence: Evidence, worst_found: Int }
+// `first_found` and `worst_found` are positions in the order of all that was added to the Faults.
+pub data Case { trip: TripId, evidence: Evidence, first_found: Int, worst_found: Int }
 
 pub data Fault {
   stops: List<StopId>,       // These are in travel order.
@@ -87,6 +87,11 @@ pub data Fault {
 pub fn Fault.worst(self) -> Case {
   @trips.values().min_by(case => (-case.evidence.severity(), case.worst_found))
     else panic("a fault has a trip")
+}
+
+// Puts faults that have lost some of their trips in the order that they'd have had without them.
+pub fn in_order_found(all: [Fault]) -> List<Fault> {
+  all.sorted_by(fault => fault.trips.value_at(0).first_found)
 }
 
 pub type Faults { by_place: Map<(Kind, List<StopId>), Fault>, added: Int = 0 }
@@ -109,13 +114,15 @@ pub fn Faults.add(edit self, stops: [StopId], trip: TripId, evidence: Evidence) 
   }
 
   @added += 1
-  found = Case { trip, evidence, worst_found: @added }
+  found = Case { trip, evidence, first_found: @added, worst_found: @added }
   edit fault = @by_place.get_or_insert_by((evidence.kind(), copy stops), () => {
     Fault { stops: copy stops, trips: Map() }
   })
 
   edit case = fault.trips.get_or_insert(trip, found)
-  if evidence.severity() > case.evidence.severity() { case = found }
+  if evidence.severity() > case.evidence.severity() {
+    case = Case { ..found, first_found: case.first_found }
+  }
 }
 
 pub fn Faults.list(self) -> List<Fault> { @by_place.values() }

@@ -39,3 +39,27 @@ test "each trip keeps its own worst figures, and the first of the worst is shown
     expect first_worst?.trip == Int(fault.worst().trip)
   }
 }
+
+// All that the report takes from the faults.
+fn as_shown(faults: [Fault]) -> List<(List<StopId>, List<TripId>, TripId, Evidence)> {
+  faults.map(
+    fault => (copy fault.stops, fault.trips.keys(), fault.worst().trip, fault.worst().evidence)
+  )
+}
+
+test "taking trips out of faults is like never finding them there" (
+  waits: [Wait],
+  gone: [[Bool; 3]; 3],
+) {
+  schedule = three_trips()
+  left = faults_of(schedule, waits)
+    .map(fault => {
+      Fault {
+        ..fault,
+        trips: fault.trips.filter((trip, _) => not gone[Int(fault.stops[0])][Int(trip)]),
+      }
+    })
+    .filter(fault => not fault.trips.is_empty())
+  never_found = faults_of(schedule, waits.filter(wait => not gone[wait.stop][wait.trip]))
+  expect as_shown(in_order_found(left)) == as_shown(never_found)
+}

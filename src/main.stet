@@ -3,6 +3,7 @@ import cli
 import file_details
 import io
 import system
+import ./accept
 import ./check
 import ./feed { Feed }
 import ./gtfs
@@ -23,10 +24,12 @@ data Options {
   max_gap: u16 = 180,          // the longest from one of a trip's times to the next, in minutes
   min_turnaround: u16 = 0,     // the least time that a bus stands between trips, in minutes
   list: Bool,                  // print CSV with a row for each faulty trip, in place of the reports
+  accept: cli.File?,           // leave out the faults that match these rows, kept from a list
   trip: Text?,                 // show where this trip's stops are placed, in place of the findings
 }
   where trip is none or folders.size == 1, "--trip takes just one FOLDER",
-    trip is none or not list, "--trip can't be used with --list"
+    trip is none or not list, "--trip can't be used with --list",
+    trip is none or accept is none, "--trip can't be used with --accept"
 
 Options is cli.Cli {
   folders as "FOLDER",
@@ -34,6 +37,7 @@ Options is cli.Cli {
   max_offset as "--max-offset METERS",
   max_gap as "--max-gap MINUTES",
   min_turnaround as "--min-turnaround MINUTES",
+  accept as "--accept FILE",
   trip as "--trip ID"
 }
 
@@ -81,16 +85,21 @@ fn complain(outcome: Outcome, message: Str) -> Outcome {
   outcome
 }
 
-fn check_folder(folder: cli.File, options: Options, separator: Str) -> Outcome {
+fn check_folder(
+  folder: cli.File,
+  options: Options,
+  known: accept.Known?,
+  separator: Str,
+) -> Outcome {
   // A folder is called clean only if it was loaded, and none of its rows was wrong.
   claim if result is :clean and options.trip is none {
     any load(_) returned schedule { schedule.problems.is_empty() }
   }
 
-  // Nor is it if anything was found on its roads or for its vehicles.
+  // Nor is it if anything was found for its vehicles, or on its roads unless that was accepted.
   claim if result is :clean and options.trip is none {
     any check.findings(_, _) returned found {
-      found.stretches.is_empty() and found.conflicts.is_empty()
+      (found.stretches.is_empty() or known is not none) and found.conflicts.is_empty()
     }
   }
 
@@ -109,13 +118,14 @@ fn check_folder(folder: cli.File, options: Options, separator: Str) -> Outcome {
     return print(report.trip_table(schedule, trip, placement.places), :clean)
   }
 
-  findings = check.findings(schedule, options.limits())
+  accept.Sifted { findings, notes } =
+    accept.sift(known, name, schedule, check.findings(schedule, options.limits()))
   outcome: Outcome = if findings.count() == 0 { :clean } else { :findings }
   if options.list {
     return print(listing.text(name, schedule, findings), outcome)
   }
 
-  print(separator + report.text(name, schedule, findings), outcome)
+  print(separator + report.text(name, schedule, findings, notes), outcome)
 }
 
 // Returns `outcome`, unless the text can't be written.
@@ -130,17 +140,28 @@ fn print(text: Str, outcome: Outcome) -> Outcome {
 fn main() -> u8 {
   // A later folder that's clean can't hide an earlier one that isn't.
   claim if result == 0 {
-    every check_folder(_, _, _) returned outcome { outcome is :clean }
+    every check_folder(_, _, _, _) returned outcome { outcome is :clean }
   }
 
   options = cli.read<Options>("buscheck") catch e { return cli.report(e) }
+  known = options.accept.map(file => accept.read("{file}", io.read(file.path()))) catch e {
+    match e {
+      accept.Refused(refused) => for message in refused.messages {
+        _ = complain(:unchecked, message)
+      }
+      io.Error(reason) => _ = complain(:unchecked, reason.unquoted())
+    }
+
+    return Outcome.unchecked.exit_code
+  }
+
   if options.list and print(listing.header, :clean) is :output_lost {
     return Outcome.output_lost.exit_code
   }
 
   var exit_code = Outcome.clean.exit_code, has_printed = false
   for folder in options.folders {
-    outcome = check_folder(folder, options, if has_printed { "\n" } else { "" })
+    outcome = check_folder(folder, options, known, if has_printed { "\n" } else { "" })
     exit_code = max(exit_code, outcome.exit_code)
     match outcome {
       :clean | :findings => has_printed = true

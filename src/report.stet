@@ -14,10 +14,10 @@ import ./stretches { Stretch }
 import ./timeline { Booking }
 import ./vehicles
 
-pub fn text(name: Str, schedule: Feed, findings: Findings) -> Text {
+pub fn text(name: Str, schedule: Feed, findings: Findings, last_notes: [Text] = []) -> Text {
   count = if findings.count() == 0 { "no findings" } else { findings.count().with_noun("finding") }
   var lines: List<Text> = ["{name}: {count} in {schedule.trips.size.with_noun("trip")}"]
-  lines += notes(schedule)
+  lines += notes(schedule) + last_notes
   if not findings.problems.is_empty() {
     lines += ["", "In the files"]
     for problem in findings.problems { lines.push("  {problem_line(problem)}") }

@@ -56,8 +56,10 @@ test "each fault is on one stretch, along with just those that it's linked to" (
   trip = TripId.at(schedule.trips, 0)
   all = List.filled_by(pairs.size, index => Fault {
     stops: [StopId.at(schedule.stops, pairs[index].0), StopId.at(schedule.stops, pairs[index].1)],
-    // `worst_found` tells the faults apart.
-    trips: Map.of_pairs([(trip, Case { trip, evidence: :drawn_backwards, worst_found: index })]),
+    // When they were found tells the faults apart.
+    trips: Map.of_pairs([
+      (trip, Case { trip, evidence: :drawn_backwards, first_found: index, worst_found: index }),
+    ]),
   })
 
   found = group(all)
