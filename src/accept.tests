@@ -1,3 +1,7 @@
+import csv
+import ./messy { Messy }
+import ./samples { Sample, main_street }
+
 fn refusal(contents: [u8]) -> List<Text> {
   _ = read("k.csv", contents) catch e { return e.messages }
   []
@@ -59,4 +63,101 @@ test "every column but the finding is needed, once" {
   expect refusal("{column},{listing.header}") == ["k.csv has the column {column} twice"]
   expect refusal(listing.header.replace("finding,", "")).is_empty()
   expect refusal("") == ["k.csv line 1: the file is empty, without even a header"]
+}
+
+fn sifted(sample: Sample, rows: Str, folder: Str = "f") -> Sifted {
+  sift(read("k.csv", listing.header + rows), folder, sample.read(), sample.findings())
+}
+
+fn rows_of(sample: Sample, findings: Findings) -> List<List<Text>> {
+  csv.rows(listing.text("f", sample.read(), findings), ',')
+}
+
+// What a planner does to a row. The columns are numbered as in the list.
+type Column = Int where it == 0 or 3 <= it <= 6
+type Wildcard = Int where it is 3 | 4 | 6
+type Change = blank(Wildcard) | mistype(Column) | other_kind
+type Changes = List<Change> where it.size <= 3
+data Kept { row: u8, changes: Changes }
+
+fn changed(take row: List<Text>, changes: [Change]) -> List<Text> {
+  for change in changes {
+    match change {
+      :blank(column) => row[column] = ""
+      :mistype(column) => row[column] += "x"
+      :other_kind => row[2] = if row[2] == "Long gap" { "Too fast" } else { "Long gap" }
+    }
+  }
+
+  row
+}
+
+// The ticket's rule, on the cells of two rows.
+fn model_accepts(kept: [Text], listed: [Text]) -> Bool {
+  [0, 2, 5].all(column => kept[column] == listed[column])
+    and [3, 4, 6].all(column => kept[column].is_empty() or kept[column] == listed[column])
+}
+
+// The findings' numbers and their order may change.
+fn contents_of(rows: [List<Text>]) -> List<Text> { rows.map(row => row[2..].join("|")).sorted() }
+
+test "accepting hides just the listed rows that match, and the notes say so" (
+  feed: Messy,
+  picks: [Kept],
+) {
+  sample = feed.sample()
+  listed = rows_of(sample, sample.findings())
+  around = listed.filter(row => not row[5].is_empty())
+  if around.is_empty() { return }
+
+  kept = picks.map(pick => changed(around[Int(pick.row) % around.size], pick.changes))
+  var file = csv.Writer.for_programs(',')
+  for row in kept { file.write_row(row) }
+  result = sifted(sample, file.take_text())
+
+  left = listed.filter(row => not kept.any(own => model_accepts(own, row)))
+  expect contents_of(rows_of(sample, result.findings)) == contents_of(left)
+
+  var expected = List<Text>(), unused = List<Text>()
+  if left.size < listed.size {
+    expected.push("Note: {(listed.size - left.size).with_noun("accepted fault")} not shown")
+  }
+
+  for index, own in kept {
+    if own[0] == "f" and not listed.any(row => model_accepts(own, row)) {
+      unused.push("{index + 2}")
+    }
+  }
+
+  if not unused.is_empty() {
+    expected.push("Note: lines of k.csv that match nothing: {unused.join(", ")}")
+  }
+
+  expect result.notes == expected
+}
+
+test "a row that matches nothing changes no finding, nor their order" (feed: Messy) {
+  sample = feed.sample()
+  expect sifted(sample, "f,,Long gap,,,nowhere,").findings == sample.findings()
+}
+
+test "a list accepts its own faults, whatever their names" (name: Text, sign: u8) {
+  // A feed's cell can't span lines, and is only an id if it isn't blank.
+  odd = ["", "=", "'=", " -", "'", "\u{1b}", "\""][Int(sign) % 7] + name + "."
+  id = "\"{odd.replace("\"", "\"\"").replace("\n", "").replace("\r", "")}\""
+  var sample = main_street()
+  sample.row(:stops, "{id},{id},0,0")
+  sample.row(:trips, "{id},{id},,daily,")
+  sample.row(:stop_times, "{id},1,{id},8:05,8:00\n{id},2,A,8:10,8:10")
+  folder = odd + each("", " ", "/", "\t")
+  result = sifted(sample, listing.text(folder, sample.read(), sample.findings()), folder)
+  expect result.findings.count() == 0 and result.notes == ["Note: 1 accepted fault not shown"]
+}
+
+test "a row still matches if a spreadsheet has dropped its marks" {
+  var sample = main_street()
+  sample.stop("@X", 0)
+  sample.row(:trips, "-1,=t,,daily,")
+  sample.row(:stop_times, "=t,1,@X,8:05,8:00\n=t,2,A,8:10,8:10")
+  expect sifted(sample, "+f,,Time goes back,-1,=t,@X,", "+f").findings.count() == 0
 }
