@@ -51,5 +51,5 @@ pub fn findings(schedule: Feed, limits: Limits) -> Findings {
   standing = Int(limits.min_turnaround_minutes) * 60
   conflicts =
     vehicles.check(schedule, vehicles.Limits { max_speed: limits.max_speed, standing }, edit found)
-  Findings { problems: schedule.problems, stretches: stretches.group(found.list()), conflicts }
+  Findings { problems: schedule.problems, stretches: stretches.group(found.into_list()), conflicts }
 }

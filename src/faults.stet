@@ -125,4 +125,8 @@ pub fn Faults.add(edit self, stops: [StopId], trip: TripId, evidence: Evidence) 
   }
 }
 
-pub fn Faults.list(self) -> List<Fault> { @by_place.values() }
+pub fn Faults.into_list(take self) -> List<Fault> {
+  var all = List<Fault>()
+  for (_, fault) in take @by_place.into_list() { all.push(fault) }
+  all
+}

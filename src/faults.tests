@@ -19,7 +19,7 @@ fn faults_of(schedule: Feed, waits: [Wait]) -> List<Fault> {
     found.add([stop], TripId.at(schedule.trips, wait.trip), :long_gap(0, wait.seconds))
   }
 
-  found.list()
+  found.into_list()
 }
 
 test "each trip keeps its own worst figures, and the first of the worst is shown" (waits: [Wait]) {

@@ -7,7 +7,7 @@ pub data Stretch { faults: List<Fault> } where not faults.is_empty()
 
 // Faults that share a stop, directly or through other faults, are on one stretch. The stretch that
 // affects the most trips comes first.
-pub fn group(all: [Fault]) -> List<Stretch> {
+pub fn group(take all: List<Fault>) -> List<Stretch> {
   var joined = graph.UnionFind.new(), first_fault_at = Map<StopId, Size>()
   for index, fault in all {
     for stop in fault.stops {
@@ -16,13 +16,19 @@ pub fn group(all: [Fault]) -> List<Stretch> {
   }
 
   var by_root = Map<Int, List<Fault>>()
-  for index, fault in all { by_root.get_or_insert(joined.find(index), []).push(fault) }
+  for index, fault in take all { by_root.get_or_insert(joined.find(index), []).push(fault) }
 
-  by_root
-    .map((_, members) => Stretch { faults: members })
-    .map(stretch => (-stretch.trip_count(), stretch))
-    .sorted_by(ranked => ranked.0)
-    .map(ranked => ranked.1)
+  // A fault holds the figures of all its trips, so these loops move it where `map` would copy it.
+  var ranked = List<(Int, Stretch)>(), grouped = List<Stretch>()
+  for (_, members) in take by_root.into_list() {
+    stretch = Stretch { faults: members }
+    ranked.push((-stretch.trip_count(), stretch))
+  }
+
+  ranked.sort_by(each => each.0)
+  for (_, stretch) in take ranked { grouped.push(stretch) }
+
+  grouped
 }
 
 pub fn Stretch.trip_count(self) -> Int {
