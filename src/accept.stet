@@ -5,7 +5,7 @@ import ./feed { Feed, StopId, TripId }
 import ./listing { Entry }
 import ./report
 import ./sheet
-import ./stretches
+import ./stretches { Stretch }
 
 // One folder's rows, with the lines that each is on.
 type Rows = Map<Entry, List<Int>>
@@ -67,20 +67,97 @@ data Tally { hidden: Int = 0, used: Set<Entry> = Set() }
 // What's left of a folder's findings, and the notes that say what was accepted.
 pub data Sifted { findings: Findings, notes: List<Text> = [] }
 
+spec fn matches(row: Entry, listed: Entry) -> Bool {
+  row.kind == listed.kind
+    and row.stops == listed.stops
+    and (row.route == "" or row.route == listed.route)
+    and (row.trip == "" or row.trip == listed.trip)
+    and (row.detail == "" or row.detail == listed.detail)
+}
+
+spec fn is_matched(rows: Rows, listed: Entry) -> Bool {
+  any row, _ in rows { matches(row, listed) }
+}
+
 pub fn sift(known: Known?, folder: Str, schedule: Feed, take found: Findings) -> Sifted {
+  // No row can hide a conflict, or a row that couldn't be read.
+  claim result.findings.problems == (old found).problems
+  claim result.findings.conflicts == (old found).conflicts
+
+  // Nothing is hidden in a folder that has no rows.
+  claim if not (known is some(given) and given.by_folder.has(folder_key(folder))) {
+    identical(result.findings, old found)
+  }
+
+  // Where it has some, each trip's fault stays, with its figures, unless one of them matches it.
+  claim if known is some(given) and given.by_folder.get(folder_key(folder)) is some(own) {
+    every stretch in (old found).stretches {
+      every fault in stretch.faults {
+        every trip, case in fault.trips {
+          is_matched(own, listed_row(schedule, fault.stops, case))
+            or any kept in result.findings.stretches {
+              has_case(kept.faults, fault.stops, trip, case)
+            }
+        }
+      }
+    }
+  }
+
   accepted = known else return Sifted { findings: found }
   rows = accepted.by_folder.get(folder_key(folder)) else return Sifted { findings: found }
 
-  var left = List<Fault>(), tally = Tally {}
-  for stretch in found.stretches {
-    for fault in stretch.faults {
+  var tally = Tally {}
+  left = unaccepted_faults(rows, schedule, found.stretches, edit tally)
+  found.stretches = stretches.group(faults.in_order_found(left))
+  Sifted { findings: found, notes: notes(accepted.file, rows, tally) }
+}
+
+// One of the faults has these stops, and this trip with these figures.
+spec fn has_case(all: [Fault], stops: [StopId], trip: TripId, case: Case) -> Bool {
+  any fault in all { fault.stops == stops and fault.trips.get(trip) == case }
+}
+
+fn unaccepted_faults(rows: Rows, schedule: Feed, all: [Stretch], edit tally: Tally) -> List<Fault> {
+  claim every stretch in all {
+    every fault in stretch.faults {
+      every trip, case in fault.trips {
+        is_matched(rows, listed_row(schedule, fault.stops, case))
+          or has_case(result, fault.stops, trip, case)
+      }
+    }
+  }
+
+  var left = List<Fault>()
+  for index, stretch in all {
+    invariant every done in all[..index] {
+      every fault in done.faults {
+        every trip, case in fault.trips {
+          is_matched(rows, listed_row(schedule, fault.stops, case))
+            or has_case(left, fault.stops, trip, case)
+        }
+      }
+    }
+
+    spec before = left
+    for at, fault in stretch.faults {
+      invariant every kept in before { left.has(kept) }
+      invariant every done in stretch.faults[..at] {
+        every trip, case in done.trips {
+          is_matched(rows, listed_row(schedule, done.stops, case))
+            or has_case(left, done.stops, trip, case)
+        }
+      }
+
       trips = unaccepted_trips(rows, schedule, fault, edit tally)
       if not trips.is_empty() { left.push(Fault { stops: fault.stops, trips }) }
     }
   }
 
-  found.stretches = stretches.group(faults.in_order_found(left))
-  Sifted { findings: found, notes: notes(accepted.file, rows, tally) }
+  left
+}
+
+fn listed_row(schedule: Feed, stops: [StopId], case: Case) -> Entry {
+  as_listed(listing.case_entry(schedule, stops, case))
 }
 
 fn unaccepted_trips(
@@ -89,9 +166,21 @@ fn unaccepted_trips(
   fault: Fault,
   edit tally: Tally,
 ) -> Map<TripId, Case> {
+  // A trip stays, with its own figures, exactly when no row matches its row of the list.
+  claim every trip, case in result { fault.trips.get(trip) == case }
+  claim every trip, case in fault.trips {
+    result.has(trip) == not is_matched(rows, listed_row(schedule, fault.stops, case))
+  }
+
   var trips = Map<TripId, Case>()
   for trip, case in fault.trips {
-    matching = matching_rows(rows, as_listed(listing.case_entry(schedule, fault.stops, case)))
+    invariant every done, _ in trips { not _rest.has(done) }
+    invariant every done, own in fault.trips {
+      _rest.has(done)
+        or trips.has(done) == not is_matched(rows, listed_row(schedule, fault.stops, own))
+    }
+
+    matching = matching_rows(rows, listed_row(schedule, fault.stops, case))
     if matching.is_empty() {
       trips[trip] = case
     } else {
@@ -105,6 +194,11 @@ fn unaccepted_trips(
 
 // There may be very many rows, so this looks up each of the eight that could match.
 fn matching_rows(rows: Rows, listed: Entry) -> List<Entry> {
+  claim every row in result { rows.has(row) and matches(row, listed) }
+  claim every row, _ in rows {
+    if matches(row, listed) { result.has(row) }
+  }
+
   with_routes = [listed, Entry { ..listed, route: "" }]
   with_trips = with_routes + with_routes.map(row => Entry { ..row, trip: "" })
   with_details = with_trips + with_trips.map(row => Entry { ..row, detail: "" })

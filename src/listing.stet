@@ -41,8 +41,26 @@ pub fn safe_cell(cell: Str) -> Text {
   if shown.get(0) is some('=' | '+' | '-' | '@') { "'{shown}" } else { shown }
 }
 
+spec fn is_for(schedule: Feed, entry: Entry, case: Case) -> Bool {
+  schedule.trips.get(Int(case.trip)) is some(trip)
+    and entry.trip == trip.id
+    and entry.route == trip.route
+    and entry.kind == case.evidence.kind().title
+}
+
 // Returns the rows of each finding, in the report's order.
 fn by_finding(schedule: Feed, findings: Findings) -> List<List<Entry>> {
+  claim result.size == findings.count()
+
+  // Each trip of each fault has a row in that fault's finding.
+  claim every index, stretch in findings.stretches {
+    every fault in stretch.faults {
+      every _, case in fault.trips {
+        any entry in result[findings.problems.size + index] { is_for(schedule, entry, case) }
+      }
+    }
+  }
+
   var found = List<List<Entry>>()
   for problem in findings.problems {
     found.push([Entry { kind: "In the files", detail: report.problem_line(problem) }])
@@ -60,12 +78,19 @@ fn by_finding(schedule: Feed, findings: Findings) -> List<List<Entry>> {
 }
 
 fn fault_entries(schedule: Feed, fault: Fault) -> List<Entry> {
+  claim result.size == fault.trips.size
+  claim every _, case in fault.trips {
+    any entry in result { is_for(schedule, entry, case) }
+  }
+
   fault.trips.values()
     .sorted_by(case => case.trip)
     .map(case => case_entry(schedule, fault.stops, case))
 }
 
 pub fn case_entry(schedule: Feed, stops: [StopId], case: Case) -> Entry {
+  claim is_for(schedule, result, case)
+
   alone = Fault { stops: copy stops, trips: Map.of_pairs([(case.trip, case)]) }
   var detail = report.fault_text(schedule, alone)
   if report.handover_text(schedule, case) is some(handover) { detail += "; {handover}" }

@@ -103,6 +103,11 @@ fn check_folder(
     }
   }
 
+  // Nor if anything on its roads is left, once what's accepted is taken out.
+  claim if result is :clean and options.trip is none {
+    any accept.sift(_, _, _, _) returned sifted { sifted.findings.stretches.is_empty() }
+  }
+
   name = "{folder}"
   schedule = load(folder.path()) catch e {
     return match e {
@@ -141,6 +146,11 @@ fn main() -> u8 {
   // A later folder that's clean can't hide an earlier one that isn't.
   claim if result == 0 {
     every check_folder(_, _, _, _) returned outcome { outcome is :clean }
+  }
+
+  // Nothing is checked or printed unless the accepted rows could be used.
+  claim if accept.read failed _ {
+    check_folder never called and print never called and result == 2
   }
 
   options = cli.read<Options>("buscheck") catch e { return cli.report(e) }

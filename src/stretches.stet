@@ -8,6 +8,11 @@ pub data Stretch { faults: List<Fault> } where not faults.is_empty()
 // Faults that share a stop, directly or through other faults, are on one stretch. The stretch that
 // affects the most trips comes first.
 pub fn group(take all: List<Fault>) -> List<Stretch> {
+  // No fault is lost.
+  claim every fault in old all {
+    any stretch in result { stretch.faults.has(fault) }
+  }
+
   var joined = graph.UnionFind.new(), first_fault_at = Map<StopId, Size>()
   for index, fault in all {
     for stop in fault.stops {
@@ -16,17 +21,46 @@ pub fn group(take all: List<Fault>) -> List<Stretch> {
   }
 
   var by_root = Map<Int, List<Fault>>()
-  for index, fault in take all { by_root.get_or_insert(joined.find(index), []).push(fault) }
+  spec var roots = List<Int>()
+  for index, fault in take all {
+    invariant roots.size == index
+    invariant every i in 0..index {
+      by_root.get(roots[i]) is some(members) and members.has((old all)[i])
+    }
+
+    root = joined.find(index)
+    spec roots += [root]
+    by_root.get_or_insert(root, []).push(fault)
+  }
 
   // A fault holds the figures of all its trips, so these loops move it where `map` would copy it.
   var ranked = List<(Int, Stretch)>(), grouped = List<Stretch>()
-  for (_, members) in take by_root.into_list() {
+  groups = by_root.into_list()
+  spec all_groups = groups
+  prove every fault in old all {
+    any each in all_groups { each.1.has(fault) }
+  }
+
+  for index, (_, members) in take groups {
+    invariant ranked.size == index
+    invariant every i in 0..index { identical(ranked[i].1.faults, all_groups[i].1) }
+
     stretch = Stretch { faults: members }
     ranked.push((-stretch.trip_count(), stretch))
   }
 
   ranked.sort_by(each => each.0)
-  for (_, stretch) in take ranked { grouped.push(stretch) }
+  spec in_order = ranked
+  prove every fault in old all {
+    any each in in_order { each.1.faults.has(fault) }
+  }
+
+  for index, (_, stretch) in take ranked {
+    invariant grouped.size == index
+    invariant every i in 0..index { identical(grouped[i], in_order[i].1) }
+
+    grouped.push(stretch)
+  }
 
   grouped
 }
