@@ -1,10 +1,13 @@
 # Notes
 
 ## Open questions
-- **Should accepting a trip's fault also hide a lesser one of the same kind at the same stops?** A trip
-  has one row in a fault, with its worst figures, even if it waits at one stop twice, or turns around
-  too fast for different trips on different days. Accepting that row hides them all, so that accepting
-  a whole list leaves none of its faults. The next worst could be shown instead.
+- **With `--route`, should a conflict with another route's trip be shown?** It is, with both trips, in
+  the report and the list. The ticket leaves other routes' trips out, but then neither route's check
+  would report that vehicle, and both could be called clean. Rules 4 and 8 outrank it there. An overlap
+  between two trips of other routes is left out.
+- **Should a short turnaround also count against the route of the trip that leaves?** It doesn't, since
+  its row is for the trip that arrives, and rule 10 allows no other. So a route can be clean although
+  a bus from another route can't reach one of its trips in time.
 
 ## Rules that must always hold
 1. A timetable that a bus could keep is never called too fast because its times were rounded, and
@@ -22,6 +25,11 @@
    row.
 9. Accepting hides exactly what its rows match. It never hides a conflict or a row that couldn't be
    read.
+10. With `--route`, the list's rows for faults under "Around" are exactly that route's rows from the
+    whole list, apart from their finding numbers and order. Rules 1, 4 and 7 then hold for that route's
+    trips, whichever route a vehicle's other trip is on.
+11. `--route` never hides a row that couldn't be read, and never changes which accepted rows are said
+    to match nothing.
 
 ## Other rules
 - Operators send GTFS, unzipped, one folder each. They share no stops or vehicles, so each folder is
@@ -92,3 +100,6 @@
   is damaged, whichever folder it's for. Other columns are ignored even if they're repeated or have no
   name. A file with just a header accepts nothing, and one without a header is refused.
 - Two accepted rows may match the same fault. It's counted once, and neither is said to match nothing.
+- `--route` is compared with `route_id` as it was read, without the spaces around it, and case counts.
+  An empty ID is for the trips whose `route_id` is blank. A trip whose row is garbled has no route.
+- If there's no such route, `--list` still prints its header, as it does for a feed that can't be read.
