@@ -161,3 +161,10 @@ test "a row still matches if a spreadsheet has dropped its marks" {
   sample.row(:stop_times, "=t,1,@X,8:05,8:00\n=t,2,A,8:10,8:10")
   expect sifted(sample, "+f,,Time goes back,-1,=t,@X,", "+f").findings.count() == 0
 }
+
+test "accepting the row of a trip that has one fault twice hides both" {
+  var sample = main_street()
+  sample.trip("t", "A@8:00-12:00 B@12:05 A@12:10-17:00 B@17:05")
+  result = sifted(sample, "f,1,Long gap,1,t,A,\"Long gap at A: 12:10, then 17:00\"")
+  expect result.findings.count() == 0 and result.notes == ["Note: 1 accepted fault not shown"]
+}
