@@ -35,6 +35,9 @@ pub data Trip {
   left_out: Map<Int, List<Times>> = Map(),
 }
 
+// If no route is given, every trip counts.
+pub fn Trip.is_on(self, route: Text?) -> Bool { route is none or route == @route }
+
 // The time for which a trip needs its vehicle, and where that starts and ends.
 pub data Journey { from: StopId, leaves: Time, to: StopId, arrives: Time } where leaves <= arrives
 
