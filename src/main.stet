@@ -8,6 +8,7 @@ import ./check
 import ./feed { Feed }
 import ./gtfs
 import ./listing
+import ./narrow
 import ./placing
 import ./report
 import ./sheet
@@ -25,11 +26,14 @@ data Options {
   min_turnaround: u16 = 0,     // the least time that a bus stands between trips, in minutes
   list: Bool,                  // print CSV with a row for each faulty trip, in place of the reports
   accept: cli.File?,           // leave out the faults that match these rows, kept from a list
+  route: Text?,                // show just the findings for the trips that have this route_id
   trip: Text?,                 // show where this trip's stops are placed, in place of the findings
 }
   where trip is none or folders.size == 1, "--trip takes just one FOLDER",
     trip is none or not list, "--trip can't be used with --list",
-    trip is none or accept is none, "--trip can't be used with --accept"
+    trip is none or accept is none, "--trip can't be used with --accept",
+    route is none or folders.size == 1, "--route takes just one FOLDER",
+    trip is none or route is none, "--trip can't be used with --route"
 
 Options is cli.Cli {
   folders as "FOLDER",
@@ -38,6 +42,7 @@ Options is cli.Cli {
   max_gap as "--max-gap MINUTES",
   min_turnaround as "--min-turnaround MINUTES",
   accept as "--accept FILE",
+  route as "--route ID",
   trip as "--trip ID"
 }
 
@@ -123,14 +128,21 @@ fn check_folder(
     return print(report.trip_table(schedule, trip, placement.places), :clean)
   }
 
-  accept.Sifted { findings, notes } =
+  route = options.route
+  if route is some(id) and not schedule.trips.any(trip => trip.is_on(route)) {
+    return complain(:unchecked, "{name}: there's no route \"{id}\"")
+  }
+
+  // Accepting comes first, so that a row which another route needs isn't said to match nothing.
+  accept.Sifted { findings: unaccepted, notes } =
     accept.sift(known, name, schedule, check.findings(schedule, options.limits()))
+  findings = narrow.to_route(route, schedule, unaccepted)
   outcome: Outcome = if findings.count() == 0 { :clean } else { :findings }
   if options.list {
     return print(listing.text(name, schedule, findings), outcome)
   }
 
-  print(separator + report.text(name, schedule, findings, notes), outcome)
+  print(separator + report.text(name, schedule, findings, notes, route), outcome)
 }
 
 // Returns `outcome`, unless the text can't be written.

@@ -14,10 +14,19 @@ import ./stretches { Stretch }
 import ./timeline { Booking }
 import ./vehicles
 
-pub fn text(name: Str, schedule: Feed, findings: Findings, last_notes: [Text] = []) -> Text {
+// If the findings were narrowed to a `route`, just its trips are counted.
+pub fn text(
+  name: Str,
+  schedule: Feed,
+  findings: Findings,
+  last_notes: [Text] = [],
+  route: Text? = none,
+) -> Text {
   count = if findings.count() == 0 { "no findings" } else { findings.count().with_noun("finding") }
-  var lines: List<Text> = ["{name}: {count} in {schedule.trips.size.with_noun("trip")}"]
-  lines += notes(schedule) + last_notes
+  trips = schedule.trips.count(trip => trip.is_on(route)).with_noun("trip")
+  on_route = route.map(id => " on route {id}") else ""
+  var lines: List<Text> = ["{name}: {count} in {trips}{on_route}"]
+  lines += notes(schedule, route) + last_notes
   if not findings.problems.is_empty() {
     lines += ["", "In the files"]
     for problem in findings.problems { lines.push("  {problem_line(problem)}") }
@@ -42,14 +51,14 @@ pub fn text(name: Str, schedule: Feed, findings: Findings, last_notes: [Text] = 
 }
 
 // Says what couldn't be checked, so that "no findings" isn't taken for more than it is.
-fn notes(schedule: Feed) -> List<Text> {
+fn notes(schedule: Feed, route: Text?) -> List<Text> {
   var lines = List<Text>()
-  undrawn = schedule.trips.count(trip => trip.shape is none)
+  undrawn = schedule.trips.count(trip => trip.is_on(route) and trip.shape is none)
   if undrawn > 0 {
     lines.push("Note: {undrawn.with_noun("trip")} with no shape, measured in straight lines")
   }
 
-  unfollowed = schedule.trips.count(trip => not vehicles.is_followed(trip))
+  unfollowed = schedule.trips.count(trip => trip.is_on(route) and not vehicles.is_followed(trip))
   if unfollowed > 0 {
     lines.push(
       "Note: {unfollowed.with_noun("trip")} with no vehicle or fixed times, not checked for conflicts"
