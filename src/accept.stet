@@ -61,8 +61,9 @@ fn as_listed(entry: Entry) -> Entry {
 // A cell loses the spaces around it when it's read, so a folder's name has to as well.
 fn folder_key(name: Str) -> Text { listing.safe_cell(name.trim_chars(" ").trim_end_chars("/")) }
 
-// How many of the list's rows were hidden, and the accepted rows that matched them.
-data Tally { hidden: Int = 0, used: Set<Entry> = Set() }
+// How many of the list's rows for `route` were hidden, and the accepted rows that matched any
+// route's.
+data Tally { route: Text?, hidden: Int = 0, used: Set<Entry> = Set() }
 
 // What's left of a folder's findings, and the notes that say what was accepted.
 pub data Sifted { findings: Findings, notes: List<Text> = [] }
@@ -79,7 +80,14 @@ spec fn is_matched(rows: Rows, listed: Entry) -> Bool {
   any row, _ in rows { matches(row, listed) }
 }
 
-pub fn sift(known: Known?, folder: Str, schedule: Feed, take found: Findings) -> Sifted {
+// A `route` only changes which of the hidden faults the note counts.
+pub fn sift(
+  known: Known?,
+  folder: Str,
+  schedule: Feed,
+  take found: Findings,
+  route: Text? = none,
+) -> Sifted {
   // No row can hide a conflict, or a row that couldn't be read.
   claim result.findings.problems == (old found).problems
   claim result.findings.conflicts == (old found).conflicts
@@ -106,7 +114,7 @@ pub fn sift(known: Known?, folder: Str, schedule: Feed, take found: Findings) ->
   accepted = known else return Sifted { findings: found }
   rows = accepted.by_folder.get(folder_key(folder)) else return Sifted { findings: found }
 
-  var tally = Tally {}
+  var tally = Tally { route }
   left = unaccepted_faults(rows, schedule, found.stretches, edit tally)
   found.stretches = stretches.group(faults.in_order_found(left))
   Sifted { findings: found, notes: notes(accepted.file, rows, tally) }
@@ -184,7 +192,7 @@ fn unaccepted_trips(
     if matching.is_empty() {
       trips[trip] = case
     } else {
-      tally.hidden += 1
+      if schedule.trips[trip].is_on(tally.route) { tally.hidden += 1 }
       tally.used.extend(matching)
     }
   }

@@ -65,8 +65,8 @@ test "every column but the finding is needed, once" {
   expect refusal("") == ["k.csv line 1: the file is empty, without even a header"]
 }
 
-fn sifted(sample: Sample, rows: Str, folder: Str = "f") -> Sifted {
-  sift(read("k.csv", listing.header + rows), folder, sample.read(), sample.findings())
+fn sifted(sample: Sample, rows: Str, folder: Str = "f", route: Text? = none) -> Sifted {
+  sift(read("k.csv", listing.header + rows), folder, sample.read(), sample.findings(), route)
 }
 
 fn rows_of(sample: Sample, findings: Findings) -> List<List<Text>> {
@@ -113,14 +113,16 @@ test "accepting hides just the listed rows that match, and the notes say so" (
   kept = picks.map(pick => changed(around[Int(pick.row) % around.size], pick.changes))
   var file = csv.Writer.for_programs(',')
   for row in kept { file.write_row(row) }
-  result = sifted(sample, file.take_text())
+  route: Text? = each(none, "r0", "r1")
+  result = sifted(sample, file.take_text(), route: route)
 
   left = listed.filter(row => not kept.any(own => model_accepts(own, row)))
   expect contents_of(rows_of(sample, result.findings)) == contents_of(left)
 
   var expected = List<Text>(), unused = List<Text>()
-  if left.size < listed.size {
-    expected.push("Note: {(listed.size - left.size).with_noun("accepted fault")} not shown")
+  hidden = listed.count(row => (route is none or route == row[3]) and not left.has(row))
+  if hidden > 0 {
+    expected.push("Note: {hidden.with_noun("accepted fault")} not shown")
   }
 
   for index, own in kept {

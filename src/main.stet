@@ -110,7 +110,7 @@ fn check_folder(
 
   // Nor if anything on its roads is left, once what's accepted is taken out.
   claim if result is :clean and options.trip is none {
-    any accept.sift(_, _, _, _) returned sifted { sifted.findings.stretches.is_empty() }
+    any accept.sift(_, _, _, _, _) returned sifted { sifted.findings.stretches.is_empty() }
   }
 
   name = "{folder}"
@@ -135,7 +135,7 @@ fn check_folder(
 
   // Accepting comes first, so that a row which another route needs isn't said to match nothing.
   accept.Sifted { findings: unaccepted, notes } =
-    accept.sift(known, name, schedule, check.findings(schedule, options.limits()))
+    accept.sift(known, name, schedule, check.findings(schedule, options.limits()), route)
   findings = narrow.to_route(route, schedule, unaccepted)
   outcome: Outcome = if findings.count() == 0 { :clean } else { :findings }
   if options.list {

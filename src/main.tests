@@ -619,3 +619,34 @@ test "--route takes one folder and no --trip, and is in the help" with scenarios
     expect run_command("--help").stdout.contains("--route ID")
   })
 }
+
+test "--route counts its own accepted faults, and notes no row that another needs" with scenarios {
+  known = """
+    folder,kind,route,trip,stops,detail
+    f,Time goes back,,,B > C,
+    f,Too fast,10,t4,C > E,
+    f,Long gap,1,,A > B,
+
+    """
+  with_feeds([("f", three_routes())], () => {
+    write_file("known.csv", known)
+    expect run_command("--accept known.csv --route 1 f") == CommandResult {
+      stdout: """
+        f: no findings in 2 trips on route 1
+        Note: 2 trips with no shape, measured in straight lines
+        Note: 1 accepted fault not shown
+        Note: lines of known.csv that match nothing: 4
+
+        """,
+    }
+
+    expect run_command("--accept known.csv --route 3 f") == CommandResult {
+      stdout: """
+        f: no findings in 1 trip on route 3
+        Note: 1 trip with no shape, measured in straight lines
+        Note: lines of known.csv that match nothing: 4
+
+        """,
+    }
+  })
+}
