@@ -64,3 +64,13 @@ pub fn Messy.only(self, index: Int) -> Sample {
   @add_trip(edit sample, index, "")
   sample
 }
+
+// The feed with just the trips of these routes, which share no vehicle.
+pub fn Messy.of_routes(self, routes: [Int]) -> Sample {
+  var sample = roads()
+  for index, trip in @trips {
+    if routes.has(trip.route) { @add_trip(edit sample, index, "b{trip.block}r{trip.route}") }
+  }
+
+  sample
+}

@@ -1,6 +1,7 @@
 import csv
 import ./listing
 import ./messy { Messy }
+import ./report
 import ./samples { Sample, main_street }
 
 fn rows_of(sample: Sample, route: Text? = none) -> List<List<Text>> {
@@ -58,4 +59,19 @@ test "another route's trip between two of this route's makes up no turnaround" {
   sample.trip("link", "A@8:10 E@8:11", block: "7", route: "2")
   sample.trip("b", "E@8:11 D@8:20", block: "7")
   expect rows_of(sample, "1").is_empty()
+}
+
+// The lines about the files are left out, since they're for every route.
+fn report_of(sample: Sample, route: Text?) -> Text {
+  schedule = sample.read()
+  found = Findings { ..to_route(route, schedule, sample.findings()), problems: [] }
+  report.text("f", schedule, found, route: route)
+}
+
+test "a route that shares no vehicle is reported as if it were the whole feed" (feed: Messy) {
+  for route in 0..3 {
+    alone = report_of(feed.of_routes([route]), none).cut('\n')
+    expect report_of(feed.of_routes([0, 1, 2]), "r{route}")
+      == "{alone.0} on route r{route}\n{alone.1 else ""}"
+  }
 }
