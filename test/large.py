@@ -87,3 +87,9 @@ assert headings[1] == "Around s1-100: 150 trips", headings
 assert headings[2].startswith("Around s2-") and headings[2].endswith(": 1 trip"), headings
 assert headings[3] == "In two places at once: block shared", headings
 assert run.stdout.count("of Wed 2099-12-30") == 2 * TRIPS_PER_SERVICE, run.stdout
+
+# Route 2 has just the second of those findings.
+run = subprocess.run([os.environ["PROGRAM"], "--route", "2", "city"], capture_output=True, text=True)
+own = [line for line in run.stdout.splitlines() if line and not line.startswith(" ")]
+assert run.returncode == 1, run.stderr
+assert own == ["city: 1 finding in 150 trips on route 2", headings[2]], own

@@ -51,3 +51,11 @@ for folder, stop_count in [("shared", 1), ("apart", TRIPS)]:
     write("known.csv", [header] + [f"{folder},,Long gap,,,s0,"] * TRIPS)
     left = run(0 if stop_count == 1 else 1, "--list", "--accept", "known.csv", folder)
     assert len(left) == stop_count
+
+    # One route has a fiftieth of the trips, and the other routes' rows still match.
+    own = [row.split(",", 2)[2] for row in rows[7::50]]
+    assert [row.split(",", 2)[2] for row in run(1, "--list", "--route", "7", folder)[1:]] == own
+    write("known.csv", [header, *rows])
+    report = run(0, "--accept", "known.csv", "--route", "7", folder)
+    assert report[0] == f"{folder}: no findings in 2,000 trips on route 7", report[:5]
+    assert report[-1] == "Note: 2,000 accepted faults not shown", report[:5]
