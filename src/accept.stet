@@ -1,6 +1,6 @@
 // Reads the rows that a planner has kept from a list, and takes their faults out of the findings.
 import ./check { Findings }
-import ./faults { Case, Fault }
+import ./faults { Case, Fault, has_case }
 import ./feed { Feed, StopId, TripId }
 import ./listing { Entry }
 import ./report
@@ -118,11 +118,6 @@ pub fn sift(
   left = unaccepted_faults(rows, schedule, found.stretches, edit tally)
   found.stretches = stretches.group(faults.in_order_found(left))
   Sifted { findings: found, notes: notes(accepted.file, rows, tally) }
-}
-
-// One of the faults has these stops, and this trip with these figures.
-spec fn has_case(all: [Fault], stops: [StopId], trip: TripId, case: Case) -> Bool {
-  any fault in all { fault.stops == stops and fault.trips.get(trip) == case }
 }
 
 fn unaccepted_faults(rows: Rows, schedule: Feed, all: [Stretch], edit tally: Tally) -> List<Fault> {

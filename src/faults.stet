@@ -83,6 +83,11 @@ pub data Fault {
   trips: Map<TripId, Case>,  // These are in the order in which they were found.
 }
 
+// One of the faults has these stops, and this trip with these figures.
+pub spec fn has_case(all: [Fault], stops: [StopId], trip: TripId, case: Case) -> Bool {
+  any fault in all { fault.stops == stops and fault.trips.get(trip) == case }
+}
+
 // Of the cases that are equally bad, this is the one that was found first.
 pub fn Fault.worst(self) -> Case {
   @trips.values().min_by(case => (-case.evidence.severity(), case.worst_found))

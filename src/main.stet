@@ -102,15 +102,30 @@ fn check_folder(
   }
 
   // Nor is it if anything was found for its vehicles, or on its roads unless that was accepted.
-  claim if result is :clean and options.trip is none {
+  claim if result is :clean and options.trip is none and options.route is none {
     any check.findings(_, _) returned found {
       (found.stretches.is_empty() or known is not none) and found.conflicts.is_empty()
     }
   }
 
   // Nor if anything on its roads is left, once what's accepted is taken out.
-  claim if result is :clean and options.trip is none {
+  claim if result is :clean and options.trip is none and options.route is none {
     any accept.sift(_, _, _, _, _) returned sifted { sifted.findings.stretches.is_empty() }
+  }
+
+  // A route is called clean only if it has a trip, and none of its trips is in an overlap, or has a
+  // fault that wasn't accepted.
+  claim if result is :clean and options.route is some(id) {
+    any load(_) returned schedule {
+      (any trip in schedule.trips { trip.route == id })
+        and (any check.findings(_, _) returned found {
+          (known is not none or narrow.has_no_fault(id, schedule, found))
+            and narrow.has_no_overlap(id, schedule, found)
+        })
+        and any accept.sift(_, _, _, _, _) returned sifted {
+          narrow.has_no_fault(id, schedule, sifted.findings)
+        }
+    }
   }
 
   name = "{folder}"

@@ -1,13 +1,65 @@
 // Narrows a feed's findings to one route. The checks still run on every trip, since routes can
 // share a vehicle.
 import ./check { Findings }
-import ./faults { Fault }
-import ./feed { Feed }
+import ./faults { Fault, has_case }
+import ./feed { Feed, TripId }
 import ./stretches { Stretch }
-import ./vehicles { Conflict }
+import ./vehicles { Conflict, Overlap }
+
+spec fn is_own(route: Text?, schedule: Feed, id: TripId) -> Bool {
+  route is none or (schedule.trips.get(Int(id)) is some(trip) and route == trip.route)
+}
+
+spec fn involves(route: Text?, schedule: Feed, overlap: Overlap) -> Bool {
+  is_own(route, schedule, overlap.earlier.trip) or is_own(route, schedule, overlap.later.trip)
+}
+
+pub spec fn has_no_fault(route: Text?, schedule: Feed, found: Findings) -> Bool {
+  every stretch in found.stretches {
+    every fault in stretch.faults {
+      every trip, _ in fault.trips { not is_own(route, schedule, trip) }
+    }
+  }
+}
+
+pub spec fn has_no_overlap(route: Text?, schedule: Feed, found: Findings) -> Bool {
+  every conflict in found.conflicts {
+    every overlap in conflict.overlaps { not involves(route, schedule, overlap) }
+  }
+}
 
 // With no route, everything is kept.
 pub fn to_route(route: Text?, schedule: Feed, take found: Findings) -> Findings {
+  claim if route is none { identical(result, old found) }
+  claim result.problems == (old found).problems
+
+  // Each of the route's trips keeps each of its faults, with its figures.
+  claim every stretch in (old found).stretches {
+    every fault in stretch.faults {
+      every trip, case in fault.trips {
+        if is_own(route, schedule, trip) {
+          any kept in result.stretches { has_case(kept.faults, fault.stops, trip, case) }
+        }
+      }
+    }
+  }
+
+  // No trip of the route loses an overlap, whichever route the other trip is on.
+  claim every conflict in (old found).conflicts {
+    every overlap in conflict.overlaps {
+      if involves(route, schedule, overlap) {
+        any kept in result.conflicts {
+          kept.vehicle == conflict.vehicle and kept.overlaps.has(overlap)
+        }
+      }
+    }
+  }
+
+  // Each overlap that's left has one of its trips.
+  claim every conflict in result.conflicts {
+    every overlap in conflict.overlaps { involves(route, schedule, overlap) }
+  }
+
   if route is none { return found }
 
   left = own_faults(route, schedule, found.stretches)
@@ -17,9 +69,37 @@ pub fn to_route(route: Text?, schedule: Feed, take found: Findings) -> Findings 
 }
 
 fn own_faults(route: Text?, schedule: Feed, all: [Stretch]) -> List<Fault> {
+  claim every stretch in all {
+    every fault in stretch.faults {
+      every trip, case in fault.trips {
+        if is_own(route, schedule, trip) { has_case(result, fault.stops, trip, case) }
+      }
+    }
+  }
+
+  claim every fault in result {
+    every trip, _ in fault.trips { is_own(route, schedule, trip) }
+  }
+
   var left = List<Fault>()
-  for stretch in all {
-    for fault in stretch.faults {
+  for index, stretch in all {
+    invariant every done in all[..index] {
+      every fault in done.faults {
+        every trip, case in fault.trips {
+          if is_own(route, schedule, trip) { has_case(left, fault.stops, trip, case) }
+        }
+      }
+    }
+
+    spec before = left
+    for at, fault in stretch.faults {
+      invariant every kept in before { left.has(kept) }
+      invariant every done in stretch.faults[..at] {
+        every trip, case in done.trips {
+          if is_own(route, schedule, trip) { has_case(left, done.stops, trip, case) }
+        }
+      }
+
       trips = fault.trips.filter((trip, _) => schedule.trips[trip].is_on(route))
       if not trips.is_empty() { left.push(Fault { stops: fault.stops, trips }) }
     }
