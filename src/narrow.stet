@@ -91,9 +91,7 @@ fn own_faults(route: Text?, schedule: Feed, all: [Stretch]) -> List<Fault> {
       }
     }
 
-    spec before = left
     for at, fault in stretch.faults {
-      invariant every kept in before { left.has(kept) }
       invariant every done in stretch.faults[..at] {
         every trip, case in done.trips {
           if is_own(route, schedule, trip) { has_case(left, done.stops, trip, case) }
