@@ -41,12 +41,15 @@ cp -R "$project/example" example
 expect_exit 1 "$PROGRAM" example
 diff "$project/test/example.out" out
 
-# And its listing, accepting and checking again.
+# And its listing, accepting, checking again and checking one route.
 expect_exit 1 "$PROGRAM" --list example
 head -3 out > known.csv
 sed 's/^/    /' out > shown
 expect_exit 1 "$PROGRAM" --accept known.csv example
 expect_text out 'Note: 2 accepted faults not shown'
+sed 's/^./    &/' out >> shown
+expect_exit 1 "$PROGRAM" --route 2 example
+expect_text out 'in 1 trip on route 2'
 sed 's/^./    &/' out >> shown
 if grep -vxFf "$project/README.md" shown; then
   echo "README.md doesn't show those lines"
