@@ -1,13 +1,7 @@
 # Notes
 
 ## Open questions
-- **With `--route`, should a conflict with another route's trip be shown?** It is, with both trips, in
-  the report and the list. The ticket leaves other routes' trips out, but then neither route's check
-  would report that vehicle, and both could be called clean. Rules 4 and 8 outrank it there. An overlap
-  between two trips of other routes is left out.
-- **Should a short turnaround also count against the route of the trip that leaves?** It doesn't, since
-  its row is for the trip that arrives, and rule 10 allows no other. So a route can be clean although
-  a bus from another route can't reach one of its trips in time.
+None.
 
 ## Rules that must always hold
 1. A timetable that a bus could keep is never called too fast because its times were rounded, and
@@ -102,4 +96,8 @@
 - Two accepted rows may match the same fault. It's counted once, and neither is said to match nothing.
 - `--route` is compared with `route_id` as it was read, without the spaces around it, and case counts.
   An empty ID is for the trips whose `route_id` is blank. A trip whose row is garbled has no route.
+- With `--route`, a conflict with another route's trip is shown with both trips, in the report and the
+  list, or both routes could be called clean. An overlap between two trips of other routes is left out.
+- A short turnaround counts only against the route of the trip that arrives. So a route can be clean
+  although a bus from another route can't reach one of its trips in time.
 - If there's no such route, `--list` still prints its header, as it does for a feed that can't be read.
