@@ -650,3 +650,37 @@ test "--route counts its own accepted faults, and notes no row that another need
     }
   })
 }
+
+test "a stray comma is reported, even if the row's last cell is blank" with scenarios {
+  var sample = on_meridian([("1", "t1", "b1", "A@8:00 C@8:30"), ("1", "t2", "b1", "C@8:10 A@8:40")])
+  sample.files[:trips] = """
+    route_id,service_id,trip_id,trip_headsign,direction_id,block_id,wheelchair_accessible
+    1,W,t1,Town, North,0,b1,
+    1,W,t2,Depot,1,b1,
+    ,,,,,,,,,
+
+    """
+  with_feeds([("f", sample)], () => {
+    expect run_command("f") == CommandResult {
+      exit_code: 1,
+      stdout: """
+        f: 1 finding in 1 trip
+        Note: 1 trip with no shape, measured in straight lines
+
+        In the files
+          trips.txt line 2: the row has more cells than the header
+
+        """,
+    }
+  })
+}
+
+test "an accepted row with an extra cell is refused, even if that's blank" with scenarios {
+  with_feeds([("f", on_meridian([("1", "t1", "b1", "A@8:00 C@12:00")]))], () => {
+    write_file("known.csv", "folder,kind,route,trip,stops,detail\nf,Long gap,1,t1,A > C,,\n")
+    expect run_command("--accept known.csv f") == CommandResult {
+      exit_code: 2,
+      stderr: "buscheck: known.csv line 2: the row has more cells than the header\n",
+    }
+  })
+}
