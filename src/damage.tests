@@ -25,6 +25,7 @@ type Damage =
   | open_quote
   | lone_cr
   | extra_cell
+  | stray_comma
   | lost_cell
   | cut_short
   | joined_rows
@@ -64,6 +65,7 @@ fn damaged(file: File, text: Str, hit: Hit) -> List<u8> {
     :open_quote => rows[any_row][column].insert(0, "\"")
     :lone_cr => rows[any_row][column].insert(0, "\r ")
     :extra_cell => rows[row].push("x")
+    :stray_comma => rows[row][column].add(",")
     :lost_cell => _ = rows[row].remove(column)
     :cut_short => {
       rows.truncate(row + 1)

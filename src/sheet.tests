@@ -28,6 +28,36 @@ test "a bad row is reported, and the rest are read" {
   ]
 }
 
+table Cell     | written: Str {
+  empty        | ""
+  spaces       | "  "
+  quoted_blank | `""`
+  filled       | "x"
+  quoted_comma | `"x,y"`
+}
+
+type Cells = List<Cell> where 1 <= it.size <= 6
+type Header = List<Cell> where it.size <= 3
+
+test "a row that isn't blank is read if it fits under the header, and is reported if it doesn't" (
+  names: Header,
+  rows: [Cells],
+) {
+  var contents = (["id"] + names.map(name => name.written)).join(",")
+  var fitting = List<Int>(), too_wide = 0
+  for index, cells in rows {
+    contents.add("\n{cells.map(cell => cell.written).join(",")}")
+    if not cells.any(cell => cell is :filled | :quoted_comma) { continue }
+    if cells.size > 1 + names.size { too_wide += 1 } else { fitting.push(index + 2) }
+  }
+
+  var problems = Problems.new(), handled = List<Int>()
+  each_row("a.txt", contents, ["id"], "id", edit problems, (edit row) => handled.push(row.line()))
+  expect handled == fitting
+  reported = problems.list().filter(problem => problem.message.contains("more cells"))
+  expect reported.sum(problem => problem.rows) == too_wide
+}
+
 test "a row that's short or isn't UTF-8 is reported, and still read" {
   expect read("id,n,x\na,1") == ["a=1", "line 2 x1: the row has fewer cells than the header"]
   expect read(concat(["id,n\na", [u8(0xe9)], ",1"]))
