@@ -13,7 +13,8 @@ None.
    in two places at once is always reported.
 5. One misplaced stop appears once, however many trips call there.
 6. A schedule is never called clean when part of it couldn't be read, and an id that no row could have
-   given is always reported as missing.
+   given is always reported as missing. A row with too many cells can't be read, unless they're all
+   blank.
 7. Every gap over the limit is reported, unless it's accepted, and none that only rounding put over it.
 8. The list has the same findings as the report, and every trip that the report counts in one has its
    row.

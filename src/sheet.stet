@@ -99,7 +99,8 @@ fn Row.check_width(edit self) {
   cells = @reader.row.size
   if cells < @columns.size {
     @complain(BadRow { message: "the row has fewer cells than the header" })
-  } else if @reader.row[@columns.size..].any(cell => not cell.is_blank()) {
+  } else if cells > @columns.size {
+    // Even if the extra cells are blank, a stray comma may have moved the others along.
     fail BadRow { message: "the row has more cells than the header" }
   }
 }

@@ -18,12 +18,12 @@ test "a file can have no rows, but has to have a header" {
 }
 
 test "a bad row is reported, and the rest are read" {
-  expect read("id,n\n\"a,1\nb,2\n,3\nc,4,5\nd,-1\ne,6,\n") == [
+  expect read("id,n\n\"a,1\nb,2\n,3\nc,4,5\nd,-1\ne,6,\nf,7\n") == [
     "b=2",
-    "e=6",
+    "f=7",
     "line 2 x1: a quote isn't closed",
     "line 4 x1: id is blank",
-    "line 5 x1: the row has more cells than the header",
+    "line 5 x2: the row has more cells than the header",
     "line 6 x1: n \"-1\" isn't a whole number",
   ]
 }
