@@ -684,3 +684,17 @@ test "an accepted row with an extra cell is refused, even if that's blank" with 
     }
   })
 }
+
+test "a second --route doesn't take the place of the first" with scenarios {
+  sample = on_meridian([
+    ("1", "t1", "b1", "A@8:00 F@8:01"),
+    ("2", "t2", "b2", "A@8:00 C@8:30"),
+    ("2", "t3", "b2", "C@9:00 A@9:30"),
+  ])
+  with_feeds([("f", sample)], () => {
+    expect run_command("--route 1 --route 2 f") == CommandResult {
+      exit_code: 2,
+      stderr: "buscheck: --route can only be given once (see --help)\n",
+    }
+  })
+}
