@@ -698,3 +698,52 @@ test "a second --route doesn't take the place of the first" with scenarios {
     }
   })
 }
+
+// Every option that takes a value, with two values that give different answers.
+table Option     | flag: Str          | first: Str  | second: Str | is_single: Bool {
+  max_speed      | "--max-speed"      | "1"         | "900"       | false
+  max_offset     | "--max-offset"     | "1"         | "900"       | false
+  max_gap        | "--max-gap"        | "1"         | "900"       | false
+  min_turnaround | "--min-turnaround" | "1"         | "900"       | false
+  accept         | "--accept"         | "known.csv" | "none.csv"  | true
+  route          | "--route"          | "1"         | "2"         | true
+  trip           | "--trip"           | "t1"        | "t2"        | true
+}
+
+test "an option that names something can't be repeated, and a limit's last value counts"
+    with scenarios {
+  option = each(Option.all)
+  var sample = mill_lane()
+  sample.trip("t4", "C@8:20 A@8:30", block: "a")
+  with_feeds([("f", sample)], () => {
+    write_file("known.csv", listing.header + "f,1,Off the line,,,B,\n")
+    write_file("none.csv", listing.header)
+    alone = run_command("{option.flag} {option.second} f")
+    expect alone.exit_code < 2 and alone != run_command("{option.flag} {option.first} f")
+
+    refusal = "buscheck: {option.flag} can only be given once (see --help)\n"
+    expected = if option.is_single {
+      CommandResult { exit_code: 2, stderr: refusal }
+    } else {
+      alone
+    }
+
+    for value in [option.first, option.second] {
+      for (before, after) in [(" ", " "), ("=", " "), (" ", "="), ("=", "=")] {
+        earlier = "{option.flag}{before}{value}"
+        later = "{option.flag}{after}{option.second}"
+        for line in ["{earlier} {later} f", "{earlier} f {later}", "{earlier} {later} -- f"] {
+          expect run_command(line) == expected
+        }
+      }
+    }
+  })
+}
+
+test "a value or a folder that's spelled like an option doesn't repeat it" with scenarios {
+  sample = on_meridian([("--route", "t1", "b1", "A@8:00 B@8:03")])
+  with_feeds([("--route", sample)], () => {
+    expect run_command("--list --list --route=--route -- --route")
+      == CommandResult { stdout: listing.header }
+  })
+}
