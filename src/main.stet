@@ -46,6 +46,26 @@ Options is cli.Cli {
   trip as "--trip ID"
 }
 
+// The last use of any other option counts, but one of these would drop what an earlier one named.
+const single_options: [Str] = ["--accept", "--route", "--trip"]
+
+// cli can only refuse repeats of all the options or none, and its help says that a List can be
+// repeated. So these are counted here.
+fn read_options() -> Options {
+  options = cli.read<Options>("buscheck")
+
+  // cli has refused any value that looks like an option, unless it's joined to its name by `=`.
+  words = Env.args()
+  before_operands = words[..(words.find_where(word => word == "--") else words.size)]
+  for option in single_options {
+    if before_operands.count(word => word.cut('=').0 == option) > 1 {
+      fail cli.invalid("buscheck", system.unquoted_line("{option} can only be given once"))
+    }
+  }
+
+  options
+}
+
 fn Options.limits(self) -> check.Limits {
   check.Limits {
     max_speed: @max_speed,
@@ -180,7 +200,7 @@ fn main() -> u8 {
     check_folder never called and print never called and result == 2
   }
 
-  options = cli.read<Options>("buscheck") catch e { return cli.report(e) }
+  options = read_options() catch e { return cli.report(e) }
   known = options.accept.map(file => accept.read("{file}", io.read(file.path()))) catch e {
     match e {
       accept.Refused(refused) => for message in refused.messages {
