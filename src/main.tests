@@ -747,3 +747,41 @@ test "a value or a folder that's spelled like an option doesn't repeat it" with 
       == CommandResult { stdout: listing.header }
   })
 }
+
+// Route 2's trips have a stray comma in their headsigns.
+fn garbled_route(other_rows: Str) -> Sample {
+  var sample = on_meridian([("2", "t2", "b2", "A@8:00 C@8:30"), ("2", "t3", "b2", "C@9:00 A@9:30")])
+  sample.files[:trips] = "route_id,service_id,trip_id,trip_headsign,block_id\n"
+    + "{other_rows}2,W,t2,Town, North,b2\n2,W,t3,Town, North,b2\n"
+  sample
+}
+
+test "a route whose trips are all garbled gets the rows that need mending" with scenarios {
+  var sample = garbled_route("1,W,t1,Depot,b1\n")
+  sample.row(:stop_times, "t1,1,A,8:00,8:00\nt1,2,F,8:01,8:01")
+  with_feeds([("f", sample)], () => {
+    expect run_command("--route 2 f") == CommandResult {
+      exit_code: 1,
+      stdout: """
+        f: 1 finding in 0 trips on route 2
+
+        In the files
+          trips.txt line 3: the row has more cells than the header (and 1 more row)
+
+        """,
+    }
+  })
+}
+
+test "a feed whose trips are all garbled isn't said to have none" with scenarios {
+  with_feeds([("f", garbled_route(""))], () => {
+    expect run_command("--list f") == CommandResult {
+      exit_code: 1,
+      stdout: """
+        folder,finding,kind,route,trip,stops,detail
+        f,1,In the files,,,,trips.txt line 2: the row has more cells than the header (and 1 more row)
+
+        """,
+    }
+  })
+}
