@@ -785,3 +785,40 @@ test "a feed whose trips are all garbled isn't said to have none" with scenarios
     }
   })
 }
+
+// A row of trips.txt, where route 2 is the one that's asked for.
+table TripRow    | written: Str  | is_garbled: Bool {
+  on_route       | "2,a,,W,"     | false
+  on_other_route | "1,b,,W,"     | false
+  without_id     | "1,,,W,"      | false
+  blank          | ",,,,,,"      | false
+  extra_cell     | "2,c,,W,,"    | true
+  open_quote     | `"2,d,,W,`    | true
+  lone_cr        | "1,e,,W,\r x" | true
+  garbled_no_id  | "2,,f,,W,"    | true
+}
+
+type TripRows = List<TripRow> where it.size <= 3
+
+test "a route or a feed is said to have no trips only if no row could be one" (rows: TripRows)
+    with scenarios {
+  var sample = meridian()
+  for row in rows { sample.row(:trips, row.written) }
+  sample.row(:stop_times, "a,1,A,8:00,8:00,x")  // Another file's garbled row is no trip.
+  is_garbled = rows.any(row => row.is_garbled)
+  with_feeds([("f", sample)], () => {
+    whole = run_command("--list f")
+    has_trip = rows.any(row => row is :on_route | :on_other_route)
+    expect whole.stdout.contains("there are no trips") == not (has_trip or is_garbled)
+
+    // All the findings are about the files, so the route has them too.
+    stderr = "buscheck: f: there's no route \"2\"\n"
+    expect whole.exit_code == 1
+    expect run_command("--list --route 2 f")
+      == if rows.has(:on_route) or is_garbled {
+        whole
+      } else {
+        CommandResult { exit_code: 2, stdout: listing.header, stderr }
+      }
+  })
+}
