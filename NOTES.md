@@ -59,6 +59,7 @@ None.
 - If a row of stops, shapes, trips or either calendar can't be split into cells, its id is found by
   counting commas, and no row is reported just for naming that id. Such a trip isn't counted or
   checked, though each of its stop times is still read for mistakes of its own.
+- A feed whose trips.txt has such a row isn't said to have no trips.
 - A service with such a row runs on just the dates that were read, but an assignment isn't reported
   for giving its trips another date.
 - A trip has its vehicle from its first departure to its last arrival. Overlaps get no extra minute,

@@ -71,12 +71,17 @@ pub fn read(files: Files) -> Feed {
     add_calls(edit trip, rows[index], edit problems)
   }
 
-  if schedule.trips.is_empty() {
+  if schedule.trips.is_empty() and not has_garbled_trip(problems.list()) {
     problems.add(File.trips.file_name(), 1, "there are no trips")
   }
 
   schedule.problems = problems.list()
   schedule
+}
+
+// Such a row isn't among the feed's trips, and could be on any route.
+pub fn has_garbled_trip(problems: [sheet.Problem]) -> Bool {
+  problems.any(problem => problem.has_garbled_row and problem.file == File.trips.file_name())
 }
 
 fn each_row(files: Files, file: File, edit problems: Problems, handle: fn(edit Row) fails BadRow) {

@@ -164,7 +164,9 @@ fn check_folder(
   }
 
   route = options.route
-  if route is some(id) and not schedule.trips.any(trip => trip.is_on(route)) {
+  if route is some(id)
+      and not schedule.trips.any(trip => trip.is_on(route))
+      and not gtfs.has_garbled_trip(schedule.problems) {
     return complain(:unchecked, "{name}: there's no route \"{id}\"")
   }
 

@@ -3,16 +3,24 @@ import csv
 import system
 
 // `rows` counts the rows with the same mistake, and `line` is the first of them.
-pub data Problem { file: Text, line: Int, message: Text, rows: Int = 1 }
+pub data Problem {
+  file: Text,
+  line: Int,
+  message: Text,
+  rows: Int = 1,
+  has_garbled_row: Bool = false,  // One of them couldn't be split into its cells.
+}
+
 pub type Problems { by_message: Map<(Text, Text), Problem>, garbled: Map<Text, Set<Text>> }
 
 pub fn Problems.new() -> Problems { Problems { by_message: Map(), garbled: Map() } }
 
-pub fn Problems.add(edit self, file: Str, line: Int, message: Str) {
+pub fn Problems.add(edit self, file: Str, line: Int, message: Str, is_garbled: Bool = false) {
   first = Problem { file, line, message, rows: 0 }
   edit problem = @by_message.get_or_insert((first.file, first.message), first)
   problem.line = min(problem.line, line)
   problem.rows += 1
+  if is_garbled { problem.has_garbled_row = true }
 }
 
 pub fn Problems.list(self) -> List<Problem> {
@@ -168,6 +176,7 @@ pub fn each_row(
 ) {
   var row = Row.new()
   for line in contents.split('\n') {
+    var is_garbled = false
     if row.columns.is_empty() {
       is_filled = row.load(line) catch e { fail Unreadable { message: "{file}: {e.message}" } }
       if is_filled {
@@ -177,6 +186,7 @@ pub fn each_row(
     } else {
       is_usable = row.load_cells(line) catch e {
         row.complain(e)
+        is_garbled = true
         if id_column is some(column) and row.guess(line, column) is some(id) and not id.is_empty() {
           problems.garbled.get_or_insert(file, Set()).add(id)
         }
@@ -189,7 +199,7 @@ pub fn each_row(
       }
     }
 
-    for message in row.complaints { problems.add(file, row.line(), message) }
+    for message in row.complaints { problems.add(file, row.line(), message, is_garbled) }
     row.complaints.clear()
   }
 
