@@ -822,3 +822,34 @@ test "a route or a feed is said to have no trips only if no row could be one" (r
       }
   })
 }
+
+test "a mistyped calendar cell isn't held against its service's assignments" with scenarios {
+  var sample = on_meridian([("1", "t1", "b1", "A@8:00 C@8:30")])
+  sample.files[:calendar] = sample.files[:calendar].lines()[0] + "\n"
+  sample.service("W", "1111100", last: "20271131")
+  sample.service("S", "0000010", last: "20271130")
+  sample.service("U", "0000001", last: "20271130")
+  sample.row(:calendar_dates, "U,2027-03-29,1")
+  sample.trip("t2", "A@9:00 C@9:30", service: "S", block: "b2")
+  sample.trip("t3", "A@10:00 C@10:30", service: "U", block: "b3")
+  for row in ["412,b1,,,20270104", "412,b1,,,20270105", "413,b2,,,20270104", "414,b3,,,20270329"] {
+    sample.row(:vehicle_assignments, row)
+  }
+
+  with_feeds([("f", sample)], () => {
+    expect run_command("f") == CommandResult {
+      exit_code: 1,
+      stdout: """
+        f: 3 findings in 3 trips
+        Note: 3 trips with no shape, measured in straight lines
+        Note: 1 trip with no vehicle or fixed times, not checked for conflicts
+
+        In the files
+          calendar.txt line 2: end_date "20271131" isn't a date like 20270131
+          calendar_dates.txt line 2: date "2027-03-29" isn't a date like 20270131
+          vehicle_assignments.txt line 4: date "20270104" has none of this row's trips
+
+        """,
+    }
+  })
+}
