@@ -222,3 +222,78 @@ test "garbled trips and services are all that's reported, and hide no other row'
     `vehicle_assignments.txt x1: date "soon" isn't a date like 20270131`,
   ]
 }
+
+type State = sound | mistyped | garbled
+
+// A row of calendar.txt, after its id, and the days of January 2027 that it gives.
+table WeeklyRow | state: State | days: [Int] | cells: Str {
+  two_days      | :sound       | [4, 5]      | "1,1,0,0,0,0,0,20270104,20270110"
+  no_weekdays   | :sound       | []          | "0,0,0,0,0,0,0,20270104,99991231"
+  out_of_range  | :sound       | []          | "0,0,0,0,0,0,1,20270104,20270106"
+  bad_start     | :mistyped    | []          | "1,1,1,0,0,0,0,2027-01-04,20270110"
+  bad_end       | :mistyped    | []          | "1,1,1,0,0,0,0,20270104,20271131"
+  bad_weekday   | :mistyped    | []          | "1,1,l,0,0,0,0,20270104,20270110"
+  upside_down   | :mistyped    | []          | "1,1,1,0,0,0,0,20270110,20270104"
+  cut_short     | :mistyped    | []          | "1,1,1"
+  stray_comma   | :garbled     | []          | "1,1,1,0,0,0,0,2027,0104,20270110"
+}
+
+// A row of calendar_dates.txt is for one of three days of January 2027.
+type January = Int where 4 <= it <= 6
+
+table DatedRow | rest: Str {
+  added        | ",1"
+  removed      | ",2"
+  bad_date     | "x,1"
+  bad_type     | ",3"
+  stray_comma  | ",,1"
+}
+
+type WeeklyRows = List<WeeklyRow> where it.size <= 2
+type DatedRows = List<(January, DatedRow)> where it.size <= 3
+
+test "any calendar row that isn't used excuses its own service's dates, and no other's" (
+  weekly: WeeklyRows,
+  dated: DatedRows,
+) {
+  if weekly.is_empty() and dated.is_empty() { return }  // There's no such service.
+
+  var sample = main_street(), runs = Map<Int, Bool>(), unused_rows = 0
+  for (day, row) in dated {
+    sample.row(:calendar_dates, "s,2027010{day}{row.rest}")
+    is_added = row is :added
+    if row is not :added | :removed or runs.get_or_insert(day, is_added) != is_added {
+      unused_rows += 1
+    }
+  }
+
+  // Only the first of these that can be split into cells is a candidate.
+  for row in weekly { sample.row(:calendar, "s,{row.cells}") }
+  unused_rows += weekly.size
+  if weekly.first_where(row => row.state is not :garbled) is some(row) and row.state is :sound {
+    unused_rows -= 1
+    for day in row.days { _ = runs.get_or_insert(day, true) }
+  }
+
+  sample.service("other", "0000001")
+  sample.trip("t", "A@8:00 B@8:05", service: "s", block: "7")
+  sample.trip("u", "A@9:00 B@9:05", service: "other", block: "8")
+  var expected = List<Text>()
+  for day in 4..=6 {
+    for row in ["7,,", "7,,s", ",t,", "8,,"] {
+      sample.row(:vehicle_assignments, "bus,{row},2027010{day}")
+    }
+
+    rows = if unused_rows > 0 or runs.get(day) == true { 1 } else { 4 }
+    expected.push("x{rows}: date \"2027010{day}\" has none of this row's trips")
+  }
+
+  mistakes = mistakes_in(sample).filter(mistake => not mistake.1.contains("fewer cells"))
+  in_calendars = mistakes.filter(mistake => mistake.0.starts_with("calendar"))
+  expect in_calendars.sum(mistake => mistake.2) == unused_rows
+  others = mistakes.filter(mistake => not in_calendars.has(mistake))
+  expect others.map(((_, message, rows)) => "x{rows}: {message}").sorted() == expected.sorted()
+
+  note = "Note: 1 trip with no vehicle or fixed times, not checked for conflicts"
+  expect sample.notes().has(note) == (unused_rows > 0 and not runs.any((_, does_run) => does_run))
+}
