@@ -60,8 +60,10 @@ None.
   counting commas, and no row is reported just for naming that id. Such a trip isn't counted or
   checked, though each of its stop times is still read for mistakes of its own.
 - A feed whose trips.txt has such a row isn't said to have no trips.
-- A service with such a row runs on just the dates that were read, but an assignment isn't reported
-  for giving its trips another date.
+- A service with any row that's reported and not used, in either calendar, runs on just the dates that
+  were read, but an assignment isn't reported for giving its trips another date. If that leaves it no
+  date, even though its other rows were read, its trips are in the note on those not checked for
+  conflicts.
 - A trip has its vehicle from its first departure to its last arrival. Overlaps get no extra minute,
   and one trip may leave at the time that another arrives.
 - A block is the same vehicle from one day to the next, so Friday's 25:00 trip can conflict with

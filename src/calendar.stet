@@ -30,6 +30,19 @@ pub fn Service.runs_on(self, day: Day) -> Bool {
   weekly.first <= day <= weekly.last and weekly.weekdays[Date.from_day_number(day).weekday() - 1]
 }
 
+pub fn Service.has_dates(self) -> Bool {
+  if @exceptions.any((_, is_added) => is_added) { return true }
+  weekly = @weekly else return false
+
+  // With a weekday, the loop ends at the first week that has no exception.
+  if not weekly.weekdays.has(true) { return false }
+  for day in weekly.first..=weekly.last {
+    if @runs_on(day) { return true }
+  }
+
+  false
+}
+
 // Reads YYYYMMDD.
 pub fn parse_day(text: Str) -> Day? {
   if text.size != 8 { return none }

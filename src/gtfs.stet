@@ -42,7 +42,7 @@ data TripIndex {
   by_id: Map<Text, TripId?> = Map(),  // A trip whose row is garbled has no TripId.
   by_block: Map<Text, List<TripId>> = Map(),
   lines: List<Int> = [],                        // Each trip's line in trips.txt.
-  garbled_services: Map<TripId, Text> = Map(),  // These trips' services have a garbled row.
+  damaged_services: Map<TripId, Text> = Map(),  // These trips' services have a damaged row.
 }
 
 data ShapeRow { sequence: u64, line: Int, point: geo.Point }
@@ -129,7 +129,7 @@ fn read_stops(files: Files, edit schedule: Feed, edit problems: Problems) -> Sto
     ids[id] = StopId.at(schedule.stops, schedule.stops.size - 1)
   })
 
-  for id in problems.garbled_ids(File.stops.file_name()) {
+  for id in problems.damaged_ids(File.stops.file_name()) {
     if not ids.has(id) { ids[id] = none }
   }
 
@@ -149,24 +149,16 @@ fn stop_of(edit row: Row, stops: StopIndex) -> StopId? {
 }
 
 fn read_shapes(files: Files, edit schedule: Feed, edit problems: Problems) -> ShapeIds {
-  var rows = Map<Text, List<ShapeRow>>(), damaged = Set<Text>(), ids = ShapeIds()
+  var rows = Map<Text, List<ShapeRow>>(), ids = ShapeIds()
   each_row(files, :shapes, edit problems, (edit row) => {
     id = row.required("shape_id")
-    edit points = rows.get_or_insert(id, [])
-    {
-      sequence = row.whole_number("shape_pt_sequence")
-      point = position(row, "shape_pt_lat", "shape_pt_lon")
-      points.push(ShapeRow { sequence, line: row.line(), point })
-    } catch e {
-      damaged.add(id)
-      fail e
-    }
+    sequence = row.whole_number("shape_pt_sequence")
+    point = position(row, "shape_pt_lat", "shape_pt_lon")
+    rows.get_or_insert(id, []).push(ShapeRow { sequence, line: row.line(), point })
   })
 
-  for id in problems.garbled_ids(File.shapes.file_name()) {
-    ids[id] = none
-    damaged.add(id)
-  }
+  damaged = problems.damaged_ids(File.shapes.file_name())
+  for id in damaged { ids[id] = none }
 
   for id, edit points in rows {
     ids[id] = none
@@ -224,10 +216,10 @@ fn read_trips(
     block = row.cell("block_id")
     if not block.is_empty() { trips.by_block.get_or_insert(block, []).push(trip) }
     service_id = row.cell("service_id")
-    if services.garbled.has(service_id) { trips.garbled_services[trip] = service_id }
+    if services.damaged.has(service_id) { trips.damaged_services[trip] = service_id }
   })
 
-  for id in problems.garbled_ids(File.trips.file_name()) {
+  for id in problems.damaged_ids(File.trips.file_name()) {
     if not trips.by_id.has(id) { trips.by_id[id] = none }
   }
 

@@ -3,11 +3,11 @@ part of gtfs
 
 type ServiceIds = Map<Text, ServiceId>
 
-// A service with a `garbled` row may run on dates that weren't read. If it has no other row, it has
-// no ServiceId.
-data ServiceIndex { by_id: ServiceIds, garbled: Set<Text> }
+// A `damaged` service has a row that wasn't used, so it may run on dates that weren't read. If it's
+// left with none, it has no ServiceId.
+data ServiceIndex { by_id: ServiceIds, damaged: Set<Text> }
 
-fn ServiceIndex.has(self, id: Str) -> Bool { @by_id.has(id) or @garbled.has(id) }
+fn ServiceIndex.has(self, id: Str) -> Bool { @by_id.has(id) or @damaged.has(id) }
 
 const weekday_columns: [Str; 7] = [
   "monday", "tuesday", "wednesday", "thursday", "friday", "saturday", "sunday",
@@ -39,7 +39,6 @@ fn service_named(id: Str, edit ids: ServiceIds, edit schedule: Feed) -> ServiceI
 }
 
 fn read_services(files: Files, edit schedule: Feed, edit problems: Problems) -> ServiceIndex {
-  // A service is known as soon as it's named, so that its trips don't repeat a bad row's mistake.
   var ids = ServiceIds()
   each_row(files, :calendar, edit problems, (edit row) => {
     service = service_named(new_id(row, "service_id", ids), edit ids, edit schedule)
@@ -63,9 +62,11 @@ fn read_services(files: Files, edit schedule: Feed, edit problems: Problems) -> 
     }
   })
 
-  in_calendar = problems.garbled_ids(File.calendar.file_name())
-  in_dates = problems.garbled_ids(File.calendar_dates.file_name())
-  ServiceIndex { by_id: ids, garbled: in_calendar.union(in_dates) }
+  in_calendar = problems.damaged_ids(File.calendar.file_name())
+  in_dates = problems.damaged_ids(File.calendar_dates.file_name())
+  damaged = in_calendar.union(in_dates)
+  ids.retain((id, service) => not damaged.has(id) or schedule.services[service].has_dates())
+  ServiceIndex { by_id: ids, damaged }
 }
 
 fn service_of(edit row: Row, services: ServiceIndex) -> ServiceId? {

@@ -89,7 +89,7 @@ fn assigned_trips(
     service = services.by_id.get(service_id)
     named.retain(trip => match service {
       some(id) => schedule.trips[trip].service == id
-      none => trips.garbled_services.get(trip) is some(id) and id == service_id
+      none => trips.damaged_services.get(trip) is some(id) and id == service_id
     })
 
     if named.is_empty() {
@@ -98,7 +98,7 @@ fn assigned_trips(
   }
 
   if day is some(date) {
-    may_run = named.any(trip => trips.garbled_services.has(trip))
+    may_run = named.any(trip => trips.damaged_services.has(trip))
     named.retain(
       trip => schedule.trips[trip].service is some(id) and schedule.services[id].runs_on(date)
     )

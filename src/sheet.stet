@@ -11,9 +11,9 @@ pub data Problem {
   has_garbled_row: Bool = false,  // One of them couldn't be split into its cells.
 }
 
-pub type Problems { by_message: Map<(Text, Text), Problem>, garbled: Map<Text, Set<Text>> }
+pub type Problems { by_message: Map<(Text, Text), Problem>, damaged: Map<Text, Set<Text>> }
 
-pub fn Problems.new() -> Problems { Problems { by_message: Map(), garbled: Map() } }
+pub fn Problems.new() -> Problems { Problems { by_message: Map(), damaged: Map() } }
 
 pub fn Problems.add(edit self, file: Str, line: Int, message: Str, is_garbled: Bool = false) {
   first = Problem { file, line, message, rows: 0 }
@@ -27,8 +27,12 @@ pub fn Problems.list(self) -> List<Problem> {
   @by_message.values().sorted_by(problem => (problem.file[..], problem.line))
 }
 
-// The likely ids of a file's rows that couldn't be split into their cells.
-pub fn Problems.garbled_ids(self, file: Str) -> Set<Text> { @garbled.get(file) else Set() }
+// The ids of a file's rows that were reported and not used. A garbled row's is a guess.
+pub fn Problems.damaged_ids(self, file: Str) -> Set<Text> { @damaged.get(file) else Set() }
+
+fn Problems.add_damaged_id(edit self, file: Str, id: Str) {
+  if not id.is_empty() { @damaged.get_or_insert(file, Set()).add(id) }
+}
 
 // The failure for a feed that can't be checked at all.
 pub data Unreadable { message: Text }
@@ -187,15 +191,18 @@ pub fn each_row(
       is_usable = row.load_cells(line) catch e {
         row.complain(e)
         is_garbled = true
-        if id_column is some(column) and row.guess(line, column) is some(id) and not id.is_empty() {
-          problems.garbled.get_or_insert(file, Set()).add(id)
+        if id_column is some(column) and row.guess(line, column) is some(id) {
+          problems.add_damaged_id(file, id)
         }
 
         false
       }
 
       if is_usable {
-        handle(edit row) catch e { row.complain(e) }
+        handle(edit row) catch e {
+          row.complain(e)
+          if id_column is some(column) { problems.add_damaged_id(file, row.cell(column)) }
+        }
       }
     }
 

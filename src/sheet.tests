@@ -68,7 +68,7 @@ test "a garbled row's id is guessed, wherever its column is" {
   var problems = Problems.new()
   contents = "n,id,x\n1,a,\n2,\"b\",3,4\n3, c ,\"\r\n\"4\n"
   each_row("a.txt", contents, ["id"], "id", edit problems, (edit _) => {})
-  expect problems.garbled_ids("a.txt") == Set.of(["b", "c"])
+  expect problems.damaged_ids("a.txt") == Set.of(["b", "c"])
 }
 
 test "a mistake that's repeated is listed once" {
