@@ -76,14 +76,16 @@ data DrawnCall { kind: Kind, drive: Step, wait: Step }
 type DrawnCalls = List<DrawnCall> where it.size <= 7
 
 // An arrival or a departure, as the file has it.
-data Written { stop: Int, time: clock.Time, is_left_out: Bool }
+data Written { stop: Int, time: clock.Time, is_left_out: Bool, is_unreadable: Bool = false }
 
-// Takes every two times that are checked and have no other such time between them.
+// Takes every two times that are checked and have no other such time between them, nor one that
+// can't be read.
 fn expected_gaps(times: [Written]) -> List<Text> {
   var lines = List<Text>()
   for from, start in times {
-    if start.is_left_out { continue }
+    if start.is_left_out or start.is_unreadable { continue }
     to = from + 1 + (times[from + 1..].find_where(next => not next.is_left_out) else continue)
+    if times[from..to + 1].any(each => each.is_unreadable) { continue }
     end = times[to]
     steps = List.filled_by(to - from, i => times[from + i + 1].time - times[from + i].time)
     if end.time - start.time > 181 * 60 and steps.any(seconds => seconds > 181 * 60) {
@@ -122,4 +124,115 @@ test "just the gaps over the limit are reported, whatever else is wrong with the
   sample.trip("t", text, shape: "S")
   expect sample.report().filter(line => line.starts_with("Long gap")).sorted()
     == expected_gaps(times).sorted()
+}
+
+type Number = own | repeated | unreadable
+
+// What's wrong with a row of stop_times.txt.
+table Damage       | number: Number | has_stop: Bool | bad_arrival: Bool | bad_departure: Bool {
+  sound            | :own           | true           | false             | false
+  unknown_stop     | :own           | false          | false             | false
+  repeated         | :repeated      | true           | false             | false
+  unnumbered       | :unreadable    | true           | false             | false
+  arrival          | :own           | true           | true              | false
+  departure        | :own           | true           | false             | true
+  both_times       | :own           | true           | true              | true
+  stop_and_time    | :own           | false          | false             | true
+  repeat_and_time  | :repeated      | true           | true              | false
+  number_and_times | :unreadable    | true           | true              | true
+}
+
+type Onward = Step where it is not :back
+data DamagedCall { damage: Damage, drive: Onward, wait: Onward }
+type DamagedCalls = List<DamagedCall> where it.size <= 7
+
+// Returns a trip's rows, and the gaps that they should have. `numbers` has each call's
+// stop_sequence.
+fn rows_and_gaps(calls: [DamagedCall], numbers: [Text]) -> (List<Text>, List<Text>) {
+  var rows = List<Text>(), times = List<Written>(), now = 20 * 3600
+  for n, call in calls {
+    damage = call.damage
+    is_left_out = not damage.has_stop or damage.number is not :own
+    var row = "t,{numbers[n]},{if damage.has_stop { "s{n}" } else { "gone" }}"
+    for (step, is_unreadable) in [
+      (call.drive, damage.bad_arrival),
+      (call.wait, damage.bad_departure),
+    ] {
+      now += step.seconds
+      row.add(",{clock.show(now)}{if is_unreadable { "o" } else { "" }}")
+      times.push(Written { stop: n, time: now, is_left_out, is_unreadable })
+    }
+
+    rows.push(row)
+  }
+
+  (rows, expected_gaps(times).sorted())
+}
+
+fn gaps_in(rows: [Text]) -> List<Text> {
+  var sample = Sample.new()
+  for n in 0..8 { sample.stop("s{n}", n * 1000) }
+  sample.trip("t", "")
+  for row in rows { sample.row(:stop_times, row) }
+  sample.report().filter(line => line.starts_with("Long gap")).sorted()
+}
+
+const first_call = DamagedCall { damage: :sound, drive: :same, wait: :same }
+
+test "a damaged row makes up no gap, and hides none that it isn't in" (later: DamagedCalls) {
+  // The numbers may skip one for a row that has lost its own, or run straight on.
+  skipped = each(0, 1)
+  calls = [first_call] + later
+  var numbers = List<Text>(), last = 0, next = 0
+  for call in calls {
+    number = call.damage.number
+    if number is :own { last = next }
+    next += if number is :own { 1 } else { skipped }
+    numbers.push(if number is :unreadable { "x" } else { "{last}" })
+  }
+
+  (rows, expected) = rows_and_gaps(calls, numbers)
+  expect gaps_in(rows) == expected
+}
+
+type Misnumbered = DamagedCall where it.damage is :sound | :repeated | :unnumbered | :unknown_stop
+type ShuffledCalls = List<(Misnumbered, u8)> where it.size <= 7
+
+test "a call's times fill its own gap, wherever its number or the file puts it" (
+  later: ShuffledCalls,
+) {
+  // The first row stays first, so it's never the one that's left out for having its number.
+  calls = [first_call] + later.map(call => call.0)
+  numbers = List.filled_by(calls.size, n => match calls[n].damage.number {
+    :own => "{n}"
+    :repeated => "0"
+    :unreadable => "x"
+  })
+
+  (rows, expected) = rows_and_gaps(calls, numbers)
+  order = List.filled_by(later.size, n => n).sorted_by(n => later[n].1)
+  expect gaps_in([rows[0]] + order.map(n => rows[n + 1])) == expected
+}
+
+test "a call with no number is read past midnight, even if its row comes first" {
+  expect gaps_in(["t,x,s1,0:00,0:00", "t,1,s0,22:00,22:00", "t,3,s2,2:00,2:00"]).is_empty()
+}
+
+test "a gap between rows that follow each other stays, whatever times a damaged row has" {
+  row = each("t,x,s3,10:00,10:00", "t,3,s3,10:00,10:00", "t,,s3,1o:00,", "t,4,s3,1o:00,")
+  rows: List<Text> = ["t,1,s0,8:00,8:00", "t,2,s1,12:00,12:00", "t,3,s2,12:10,12:10", row]
+  expect gaps_in(rows) == ["Long gap from s0 to s1: 08:00, then 12:00"]
+}
+
+test "a row with neither a number nor a time hides no gap in a file that's out of order" {
+  rows: List<Text> = ["t,4,s3,16:00,16:00", "t,3,s2,8:10,8:10", "t,x,s1,?,?", "t,1,s0,8:00,8:00"]
+  expect gaps_in(rows) == ["Long gap from s2 to s3: 08:10, then 16:00"]
+}
+
+test "a row whose number can't be read is reported just for that" {
+  var sample = main_street()
+  sample.trip("t", "A@8:00 B@8:05")
+  sample.row(:stop_times, "t,x,gone,1o:00,1o:00")
+  expect sample.report()
+    == ["In the files", `stop_times.txt line 4: stop_sequence "x" isn't a whole number`]
 }
