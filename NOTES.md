@@ -1,7 +1,10 @@
 # Notes
 
 ## Open questions
-None.
+- **Where does a call belong if its `stop_sequence` is repeated or can't be read?** The ticket doesn't
+  say. Its times may fill a gap where its row stands, or wherever the trip's numbers skip. So in a trip
+  that's numbered in tens, a row whose number and time are both wrong can hide a real gap elsewhere in
+  that trip, until the row is mended.
 
 ## Rules that must always hold
 1. A timetable that a bus could keep is never called too fast because its times were rounded, and
@@ -15,7 +18,8 @@ None.
 6. A schedule is never called clean when part of it couldn't be read, and an id that no row could have
    given is always reported as missing. A row with too many cells can't be read, unless they're all
    blank.
-7. Every gap over the limit is reported, unless it's accepted, and none that only rounding put over it.
+7. Every gap over the limit between sound rows that follow each other is reported, unless it's
+   accepted, and none that only rounding put over it.
 8. The list has the same findings as the report, and every trip that the report counts in one has its
    row.
 9. Accepting hides exactly what its rows match. It never hides a conflict or a row that couldn't be
@@ -40,6 +44,10 @@ None.
   departure at that stop, whether or not the stops fit their line. The wait between two trips is none.
 - A call that's left out is never the end of a gap. The gap between its neighbors is dropped if its
   times show that no part of it is long, as in 08:00, 10:00 (left out), 12:00.
+- Of two calls with one `stop_sequence`, the later row is left out, and stands just after the other. A
+  row whose number can't be read stands where the file has it, if the trip's other rows are in order
+  there. Either may also fill a gap across which the numbers skip.
+- If just one of a call's two times can't be read, the other is still the end of a gap on its own side.
 - A long gap is named and grouped like a time that goes back, and comes after its trip's other running
   faults. It changes none of them, and no conflict or turnaround.
 - Every trip is judged as a bus, whatever its route's type. `shape_dist_traveled` isn't used.

@@ -18,6 +18,13 @@ pub data Times { arrival: Time, departure: Time }
 // A stop between two timing points may have no times.
 pub data Call { stop: StopId, times: Times? }
 
+// What's wrong with the rows between two calls that are kept, which may make the gap look longer.
+pub data Damage {
+  left_out: List<Time> = [],  // The times of calls whose stops can't be used, in travel order.
+  has_unreadable_time: Bool = false,
+  may_have_misnumbered_call: Bool = false,
+}
+
 // A block is one vehicle's work, so it stands for that vehicle wherever no other is named.
 pub type Vehicle = named(Text) | block(Text)
 
@@ -31,8 +38,11 @@ pub data Trip {
   is_repeated: Bool = false,  // It runs every few minutes, so its times are only a pattern.
   calls: List<Call> = [],  // These are in travel order.
 
-  // The times of the calls whose stops can't be used, by the position of the next call that's kept.
-  left_out: Map<Int, List<Times>> = Map(),
+  // This is by the position of the call that comes after it.
+  damage: Map<Int, Damage> = Map(),
+
+  // The times of the calls that are left out for their stop_sequence, earliest first.
+  misnumbered_times: List<Time> = [],
 }
 
 // If no route is given, every trip counts.

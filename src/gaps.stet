@@ -27,9 +27,15 @@ spec fn is_long_gap(calls: [Call], gap: Gap, limit: u16) -> Bool {
   is_gap(calls, gap) and gap.end - gap.start - 60 > Int(limit) * 60
 }
 
-// No call that has times was left out of it.
+// None of its rows is damaged.
 spec fn is_whole(trip: Trip, gap: Gap) -> Bool {
-  every i in gap.span.from..gap.span.to { not trip.left_out.has(i + 1) }
+  every i in gap.span.from..gap.span.to { not trip.damage.has(i + 1) }
+}
+
+spec fn has_unreadable_time(trip: Trip, gap: Gap) -> Bool {
+  any i in gap.span.from..gap.span.to {
+    trip.damage.get(i + 1) is some(damage) and damage.has_unreadable_time
+  }
 }
 
 // Returns them in travel order. `limit` is in minutes.
@@ -37,10 +43,13 @@ pub fn long_gaps(trip: Trip, limit: u16) -> List<Gap> {
   // Each is one of the trip's gaps, and is over the limit even with a minute taken off.
   claim every gap in result { is_long_gap(trip.calls, gap, limit) }
 
-  // Every such gap is found, unless the times of calls that were left out may fill it.
+  // Every such gap is found, unless it has a damaged row.
   claim every gap: Gap {
     if is_long_gap(trip.calls, gap, limit) and is_whole(trip, gap) { result.has(gap) }
   }
+
+  // None is measured across a time that can't be read.
+  claim every gap in result { not has_unreadable_time(trip, gap) }
 
   // Rounding is never to blame. Whichever way it went, the real times are over the limit too.
   claim every gap in result {
@@ -72,7 +81,7 @@ pub fn long_gaps(trip: Trip, limit: u16) -> List<Gap> {
         end: times.arrival,
       }
 
-      if not is_filled(trip, gap, limit) { found.push(gap) }
+      if not may_be_filled(trip, gap, limit) { found.push(gap) }
     }
 
     if is_long(times.arrival, times.departure, limit) {
@@ -90,21 +99,38 @@ fn is_long(start: Time, end: Time, limit: u16) -> Bool {
   end - start - speed.rounding_seconds > Int(limit) * 60
 }
 
-// Leaving a call out mustn't make up a gap, so this looks at the times that such calls had.
-fn is_filled(trip: Trip, gap: Gap, limit: u16) -> Bool {
+// A damaged row mustn't make up a gap, so this looks at the times that such rows had.
+fn may_be_filled(trip: Trip, gap: Gap, limit: u16) -> Bool {
   claim if is_whole(trip, gap) { result == not is_long(gap.start, gap.end, limit) }
+  claim if has_unreadable_time(trip, gap) { result }
 
-  var latest = gap.start
+  var left_out = List<Time>(), others: [Time] = []
   for index in gap.span.from..gap.span.to {
-    skipped = trip.left_out.get(index + 1) else continue
-    for times in skipped {
-      if is_long(latest, times.arrival, limit) or is_long(times.arrival, times.departure, limit) {
-        return false
-      }
-
-      latest = times.departure
-    }
+    damage = trip.damage.get(index + 1) else continue
+    if damage.has_unreadable_time { return true }
+    if damage.may_have_misnumbered_call { others = trip.misnumbered_times }
+    left_out.extend(damage.left_out)
   }
 
-  not is_long(latest, gap.end, limit)
+  var latest = gap.start
+  for time in left_out {
+    if has_long_part(latest, time, others, limit) { return false }
+    latest = time
+  }
+
+  not has_long_part(latest, gap.end, others, limit)
+}
+
+// Splits the time from `start` to `end` at those `others` that fall in it. They're in order.
+fn has_long_part(start: Time, end: Time, others: [Time], limit: u16) -> Bool {
+  claim if others.is_empty() { result == is_long(start, end, limit) }
+
+  var latest = start
+  for time in others[others.partition_point(time => time <= start)..] {
+    if time >= end { break }
+    if is_long(latest, time, limit) { return true }
+    latest = time
+  }
+
+  is_long(latest, end, limit)
 }

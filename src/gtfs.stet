@@ -6,7 +6,8 @@ import unicode
 import ./calendar
 import ./clock
 import ./feed {
-  Call, Feed, ServiceId, Shape, ShapeId, Stop, StopId, Times, Trip, TripId, Vehicle, VehicleId,
+  Call, Damage, Feed, ServiceId, Shape, ShapeId, Stop, StopId, Times, Trip, TripId, Vehicle,
+  VehicleId,
 }
 import ./geo
 import ./sheet { BadRow, Problems, Row }
@@ -47,8 +48,19 @@ data TripIndex {
 
 data ShapeRow { sequence: u64, line: Int, point: geo.Point }
 
-// A row of stop_times.txt, before it's put in order.
-data CallRow { sequence: u64, line: Int, stop: StopId?, times: (clock.Written, clock.Written)? }
+type TimeCell = blank | unreadable | time(clock.Written)
+
+// A row of stop_times.txt. One with no `sequence` is left out, and is only kept for its times.
+data CallRow { sequence: u64?, line: Int, stop: StopId?, arrival: TimeCell, departure: TimeCell }
+
+// One time stands for both.
+fn CallRow.times(self) -> (clock.Written, clock.Written)? {
+  match (@arrival, @departure) {
+    (:time(arrival), :time(departure)) => (arrival, departure)
+    (:time(only), _) | (_, :time(only)) => (only, only)
+    else => none
+  }
+}
 
 pub fn read(files: Files) -> Feed {
   var schedule = Feed {}, problems = Problems.new()
@@ -63,12 +75,13 @@ pub fn read(files: Files) -> Feed {
 
   var rows = read_call_rows(files, stops, trips, edit problems)
   for index, edit trip in schedule.trips {
-    rows[index].sort_by(row => row.sequence)
+    put_in_order(edit rows[index])
     if incompleteness(rows[index]) is some(what) {
       problems.add(File.trips.file_name(), trips.lines[index], "trip \"{trip.id}\" {what}")
     }
 
-    add_calls(edit trip, rows[index], edit problems)
+    drop_repeated_numbers(trip.id, edit rows[index], edit problems)
+    add_calls(edit trip, rows[index])
   }
 
   if schedule.trips.is_empty() and not has_garbled_trip(problems.list()) {
@@ -226,11 +239,10 @@ fn read_trips(
   trips
 }
 
-fn time_in(edit row: Row, column: Str) -> clock.Written? {
-  if row.cell(column).is_empty() { return none }
-  time = clock.parse(row.cell(column))
-  if time is none { row.complain(row.mistake(column, "isn't a time")) }
-  time
+fn time_in(row: Row, column: Str) -> TimeCell {
+  text = row.cell(column)
+  if text.is_empty() { return :blank }
+  :time(clock.parse(text) else return :unreadable)
 }
 
 // Returns each trip's rows, as they come in the file.
@@ -243,51 +255,91 @@ fn read_call_rows(
   var rows = List.filled(trips.lines.size, List<CallRow>())
   each_row(files, :stop_times, edit problems, (edit row) => {
     trip = look_up(row, "trip_id", trips.by_id, :trips)
-    sequence = row.whole_number("stop_sequence")
-    stop = stop_of(edit row, stops)
-    times = match (time_in(edit row, "arrival_time"), time_in(edit row, "departure_time")) {
-      (some(arrival), some(departure)) => some((arrival, departure))
-      (some(only), none) | (none, some(only)) => some((only, only))
-      (none, none) => none
+    (arrival, departure) = (time_in(row, "arrival_time"), time_in(row, "departure_time"))
+    var call = CallRow { sequence: none, line: row.line(), stop: none, arrival, departure }
+    {
+      call.sequence = row.whole_number("stop_sequence")
+      call.stop = stop_of(edit row, stops)
+      for (column, cell) in [("arrival_time", arrival), ("departure_time", departure)] {
+        if cell is :unreadable { row.complain(row.mistake(column, "isn't a time")) }
+      }
+    } catch e {
+      row.complain(e)
     }
 
-    if trip is some(id) {
-      rows[Int(id)].push(CallRow { sequence, line: row.line(), stop, times })
-    }
+    if trip is some(id) { rows[Int(id)].push(call) }
   })
 
   rows
 }
 
-fn incompleteness(rows: [CallRow]) -> Str? {
+// A row with no number keeps its place if the others are in order, and otherwise goes before them.
+fn put_in_order(edit rows: List<CallRow>) {
+  if not rows.filter_map(row => row.sequence).is_sorted() {
+    rows.sort_by(row => (row.sequence is not none, row.sequence else 0))
+  }
+}
+
+fn incompleteness(all: [CallRow]) -> Str? {
+  rows = all.filter(row => row.sequence is not none)
   if rows.size < 2 { return "has fewer than two stops" }
-  if rows[0].times is none { return "has no time at its first stop" }
-  if rows[rows.size - 1].times is none { return "has no time at its last stop" }
+  if rows[0].times() is none { return "has no time at its first stop" }
+  if rows[rows.size - 1].times() is none { return "has no time at its last stop" }
   none
 }
 
-// Takes a trip's rows in order, and puts their times on its service day.
-fn add_calls(edit trip: Trip, rows: [CallRow], edit problems: Problems) {
-  var first: clock.Time? = none, previous: clock.Time = 0
-  for index, row in rows {
-    if index > 0 and rows[index - 1].sequence == row.sequence {
-      message = "trip \"{trip.id}\" has stop_sequence {row.sequence} twice"
+fn drop_repeated_numbers(trip: Str, edit rows: List<CallRow>, edit problems: Problems) {
+  var last: u64? = none
+  for edit row in rows {
+    sequence = row.sequence else continue
+    if last == sequence {
+      message = "trip \"{trip}\" has stop_sequence {sequence} twice"
       problems.add(File.stop_times.file_name(), row.line, message)
-      continue
+      row.sequence = none
     }
 
-    var times: Times? = none
-    if row.times is some((written_arrival, written_departure)) {
-      start = first else written_arrival
-      arrival = clock.on_service_day(start, previous, written_arrival)
-      departure = clock.on_service_day(start, arrival, written_departure)
-      (first, previous, times) = (start, departure, Times { arrival, departure })
-    }
-
-    if row.stop is some(stop) {
-      trip.calls.push(Call { stop, times })
-    } else if times is some(known) {
-      trip.left_out.get_or_insert(trip.calls.size, []).push(known)
-    }
+    last = sequence
   }
+}
+
+// The damage that comes after the calls which have been added so far.
+fn latest_damage(edit trip: Trip) -> edit Damage {
+  trip.damage.get_or_insert(trip.calls.size, Damage {})
+}
+
+// Takes a trip's rows in order, and puts their times on its service day.
+fn add_calls(edit trip: Trip, rows: [CallRow]) {
+  first_row = rows.first_where(row => row.sequence is not none and row.times() is not none)
+  first = first_row?.times()?.0 else 0
+  has_misnumbered = rows.any(row => row.sequence is none)
+  var previous: clock.Time = 0, last_number: u64? = none
+  for row in rows {
+    if row.arrival is :unreadable { latest_damage(edit trip).has_unreadable_time = true }
+
+    times = row.times().map(((written_arrival, written_departure)) => {
+      arrival = clock.on_service_day(first, previous, written_arrival)
+      Times { arrival, departure: clock.on_service_day(first, arrival, written_departure) }
+    })
+
+    if row.sequence is some(number) {
+      // A misnumbered call may belong where its row is, or wherever the numbers skip.
+      if has_misnumbered and last_number is some(last) and number - last > 1 {
+        latest_damage(edit trip).may_have_misnumbered_call = true
+      }
+
+      (last_number, previous) = (number, times?.departure else previous)
+      if row.stop is some(stop) {
+        trip.calls.push(Call { stop, times })
+      } else if times is some(known) {
+        latest_damage(edit trip).left_out.extend([known.arrival, known.departure])
+      }
+    } else if times is some(known) {
+      latest_damage(edit trip).may_have_misnumbered_call = true
+      trip.misnumbered_times.extend([known.arrival, known.departure])
+    }
+
+    if row.departure is :unreadable { latest_damage(edit trip).has_unreadable_time = true }
+  }
+
+  trip.misnumbered_times.sort()
 }
