@@ -69,10 +69,6 @@ fn sifted(sample: Sample, rows: Str, folder: Str = "f", route: Text? = none) -> 
   sift(read("k.csv", listing.header + rows), folder, sample.read(), sample.findings(), route)
 }
 
-fn rows_of(sample: Sample, findings: Findings) -> List<List<Text>> {
-  csv.rows(listing.text("f", sample.read(), findings), ',')
-}
-
 // What a planner does to a row. The columns are numbered as in the list.
 type Column = Int where it == 0 or 3 <= it <= 6
 type Wildcard = Int where it is 3 | 4 | 6
@@ -92,7 +88,8 @@ fn changed(take row: List<Text>, changes: [Change]) -> List<Text> {
   row
 }
 
-// The ticket's rule, on the cells of two rows.
+// The folder, kind and stops have to be the same, and so do the route, trip and detail unless the
+// kept row's are blank.
 fn model_accepts(kept: [Text], listed: [Text]) -> Bool {
   [0, 2, 5].all(column => kept[column] == listed[column])
     and [3, 4, 6].all(column => kept[column].is_empty() or kept[column] == listed[column])
@@ -106,7 +103,7 @@ test "accepting hides just the listed rows that match, and the notes say so" (
   picks: [Kept],
 ) {
   sample = feed.sample()
-  listed = rows_of(sample, sample.findings())
+  listed = sample.rows()
   around = listed.filter(row => not row[5].is_empty())
   if around.is_empty() { return }
 
@@ -117,7 +114,7 @@ test "accepting hides just the listed rows that match, and the notes say so" (
   result = sifted(sample, file.take_text(), route: route)
 
   left = listed.filter(row => not kept.any(own => model_accepts(own, row)))
-  expect contents_of(rows_of(sample, result.findings)) == contents_of(left)
+  expect contents_of(sample.rows_for(result.findings)) == contents_of(left)
 
   var expected = List<Text>(), unused = List<Text>()
   hidden = listed.count(row => (route is none or route == row[3]) and not left.has(row))

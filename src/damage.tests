@@ -2,22 +2,8 @@
 // leaves a well-formed feed, such as a lost row or a wrong digit, can't always be noticed.
 import ./check
 import ./gtfs { File }
-import ./samples { Sample, main_street }
+import ./samples { Sample, main_street, whole_feed }
 import ./sheet
-
-// Every file has rows, and every optional column that's read is in use.
-fn whole_feed() -> Sample {
-  var sample = main_street()
-  sample.shape("S", [(0, 0), (2000, 0), (4000, 0)])
-  sample.trip("t", "A@8:00 B C@8:06-8:07 D@8:10", shape: "S", block: "7")
-  sample.trip("u", "D@23:55 A@0:05", block: "7")
-  sample.trip("often", "A@9:00 E@9:10")
-  sample.row(:agency, "agency_name,agency_timezone\nBuses,Europe/London")
-  sample.row(:calendar_dates, "daily,20270105,2")
-  sample.row(:frequencies, "trip_id,headway_secs\noften,600")
-  for row in ["bus,7,,daily,", "van,,u,,20270106"] { sample.row(:vehicle_assignments, row) }
-  sample
-}
 
 type Damage =
   | gibberish  // This goes in a cell that has to be a number, a time, a date or another row's id.
@@ -167,10 +153,6 @@ table Garbling | suffix: Str {
   lone_cr      | ",\r x"
 }
 
-fn mistakes_in(sample: Sample) -> List<(Text, Text, Int)> {
-  sample.read().problems.map(problem => (problem.file, problem.message, problem.rows))
-}
-
 test "garbled trips and services are all that's reported, and hide no other row's mistake" (
   garblings: [Garbling?; 8],
 ) {
@@ -186,9 +168,9 @@ test "garbled trips and services are all that's reported, and hide no other row'
   // These give no id, so they can't excuse a cell that's blank.
   sample.row(:trips, "1,,,daily,,x")
   sample.row(:calendar_dates, ",20270105,1,x")
-  garbled = mistakes_in(sample)
-  expect garbled.sum(mistake => mistake.2) == garbled_rows + 2
-  expect garbled.all(mistake => mistake.0 is "trips.txt" | "calendar.txt" | "calendar_dates.txt")
+  garbled = sample.read().problems
+  expect garbled.sum(problem => problem.rows) == garbled_rows + 2
+  expect garbled.all(problem => problem.file is "trips.txt" | "calendar.txt" | "calendar_dates.txt")
   expect sample.findings().count() == garbled.size
 
   for service in ["", "gone", "t0"] {
@@ -204,8 +186,8 @@ test "garbled trips and services are all that's reported, and hide no other row'
     sample.row(:vehicle_assignments, "bus,,{row}")
   }
 
-  others = mistakes_in(sample).filter(mistake => not garbled.has(mistake))
-  expect others.map(((file, message, rows)) => "{file} x{rows}: {message}") == [
+  others = sample.read().problems.filter(problem => not garbled.has(problem))
+  expect others.map(problem => "{problem.file} x{problem.rows}: {problem.message}") == [
     `frequencies.txt x1: trip_id "ghost" isn't in trips.txt`,
     `stop_times.txt x1: trip_id "ghost" isn't in trips.txt`,
     `stop_times.txt x1: trip_id "weekly" isn't in trips.txt`,
@@ -288,11 +270,11 @@ test "any calendar row that isn't used excuses its own service's dates, and no o
     expected.push("x{rows}: date \"2027010{day}\" has none of this row's trips")
   }
 
-  mistakes = mistakes_in(sample).filter(mistake => not mistake.1.contains("fewer cells"))
-  in_calendars = mistakes.filter(mistake => mistake.0.starts_with("calendar"))
-  expect in_calendars.sum(mistake => mistake.2) == unused_rows
-  others = mistakes.filter(mistake => not in_calendars.has(mistake))
-  expect others.map(((_, message, rows)) => "x{rows}: {message}").sorted() == expected.sorted()
+  problems = sample.read().problems.filter(problem => not problem.message.contains("fewer cells"))
+  in_calendars = problems.filter(problem => problem.file.starts_with("calendar"))
+  expect in_calendars.sum(problem => problem.rows) == unused_rows
+  others = problems.filter(problem => not in_calendars.has(problem))
+  expect others.map(problem => "x{problem.rows}: {problem.message}").sorted() == expected.sorted()
 
   note = "Note: 1 trip with no vehicle or fixed times, not checked for conflicts"
   expect sample.notes().has(note) == (unused_rows > 0 and not runs.any((_, does_run) => does_run))

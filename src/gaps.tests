@@ -1,11 +1,5 @@
 import ./clock
-import ./samples { Sample, main_street }
-
-fn report_of(calls: Str) -> List<Text> {
-  var sample = main_street()
-  sample.trip("t", calls)
-  sample.report()
-}
+import ./samples { Sample, main_street, report_of }
 
 test "a mistyped time doesn't pass as a very slow trip" {
   expect report_of("A@14:00 B@14:03 C@14:05 D@0:00")

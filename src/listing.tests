@@ -34,10 +34,6 @@ test "a trip that has one fault twice has one row, with its worst figures" {
   expect lines_of(sample) == ["f,1,Long gap,1,t,A,\"Long gap at A: 12:10, then 17:00\""]
 }
 
-fn rows_of(sample: Sample) -> List<List<Text>> {
-  csv.rows(text("f", sample.read(), sample.findings()), ',')
-}
-
 // Returns the lines of each finding, without their indents.
 fn reported(sample: Sample) -> List<List<Text>> {
   var found = List<List<Text>>()
@@ -83,7 +79,7 @@ fn check_stretch(lines: [Text], rows: [List<Text>]) {
 
 test "the list has the report's findings, and a row for each trip that they count" (feed: Messy) {
   sample = feed.sample()
-  (rows, findings) = (rows_of(sample), reported(sample))
+  (rows, findings) = (sample.rows(), reported(sample))
   groups = rows.chunks_by(row => row[1][..]).list()
   expect groups.map(group => group[0][1].to_int() else 0)
     == List.filled_by(findings.size, i => i + 1)
@@ -106,8 +102,7 @@ test "the list has the report's findings, and a row for each trip that they coun
 }
 
 test "a trip's details are what the report says of that trip by itself" (feed: Messy) {
-  rows =
-    rows_of(feed.sample()).filter(row => not row[5].is_empty() and row[2] != "Short turnaround")
+  rows = feed.sample().rows().filter(row => not row[5].is_empty() and row[2] != "Short turnaround")
   for index, _ in feed.trips {
     stretches = reported(feed.only(index)).filter(lines => lines[0].starts_with("Around"))
     alone = stretches.flat_map(lines => copy lines[1..]).filter(line => {

@@ -1,6 +1,6 @@
 // These tests run the real main on a simulated machine.
 import server/scenarios { CommandResult, main_host, run_command, start_command, write_file }
-import ./samples { Sample, main_street }
+import ./samples { Sample, clean_feed, main_street, meridian, mill_lane, on_meridian, whole_feed }
 
 // Runs a test's commands on a machine that has each sample in a folder.
 fn with_feeds(feeds: [(Str, Sample)], scene: fn()) {
@@ -10,13 +10,6 @@ fn with_feeds(feeds: [(Str, Sample)], scene: fn()) {
   }
 
   scenarios.run(main, autostart: false, files: files.map(file => (file.0[..], file.1.bytes)), scene)
-}
-
-fn clean_feed() -> Sample {
-  var sample = main_street()
-  sample.shape("S", [(0, 0), (4000, 0)])
-  sample.trip("t", "A@8:00 B@8:03 C@8:06", shape: "S", block: "7")
-  sample
 }
 
 test "a clean feed exits with 0" with scenarios {
@@ -186,17 +179,12 @@ test "--trip shows where each stop is placed" with scenarios {
 
 // A thorough run damages these files, so this feed has rows in every one of them.
 test "a feed with every kind of file is read" with scenarios {
-  var sample = clean_feed()
-  sample.trip("u", "C@23:55 B A@0:05", shape: "S", block: "7")
-  sample.trip("often", "A@9:00 E@9:10")
-  sample.row(:agency, "agency_timezone\nEurope/London")
-  sample.row(:calendar_dates, "daily,20270105,2")
-  sample.row(:frequencies, "trip_id\noften")
-  for row in ["bus,7,,daily,", "van,,u,,20270106"] { sample.row(:vehicle_assignments, row) }
+  var sample = whole_feed()
+  sample.trip("back", "C@23:55 B A@0:05", shape: "S", block: "8")
   expect gtfs.File.all.all(file => sample.files.has(file))
   with_feeds([("north", sample)], () => {
     result = run_command("north")
-    expect result.exit_code == 1 and result.stdout.starts_with("north: 1 finding in 3 trips")
+    expect result.exit_code == 1 and result.stdout.starts_with("north: 1 finding in 4 trips")
     expect result.stdout.contains("Drawn backwards from C to A: shape S")
   })
 }
@@ -214,35 +202,6 @@ test "a report that can't be written exits with 3" with scenarios {
     process.close_output()
     expect process.wait_for_exit(1m) == 3
   })
-}
-
-// Six stops up the meridian, and a service that runs on weekdays. The last two stops are far off.
-fn meridian() -> Sample {
-  var sample = Sample.new()
-  sample.row(:stops, "A,,51.50,0\nB,,51.51,0\nC,,51.52,0\nD,,51.53,0\nE,,51.60,0\nF,,51.61,0")
-  sample.service("W", "1111100", last: "20270129")
-  sample
-}
-
-// Each trip is its route, its id, its block and its calls.
-fn on_meridian(trips: [(Str, Str, Str, Str)]) -> Sample {
-  var sample = meridian()
-  for (route, id, block, calls) in trips {
-    sample.trip(id, calls, service: "W", block: block, route: route)
-  }
-
-  sample
-}
-
-// Mill Lane is off two shapes, by different distances.
-fn mill_lane() -> Sample {
-  var sample = Sample.new()
-  sample.row(:stops, "A,,51.50,0\nB,Mill Lane,51.52,0.004\nC,,51.54,0")
-  sample.row(:shapes, "L,1,51.5,0\nL,2,51.54,0\nM,1,51.5,-0.001\nM,2,51.54,-0.001")
-  sample.trip("t1", "A@8:00 B@8:05 C@8:10", shape: "L", block: "a")
-  sample.trip("t2", "A@9:00 B@9:05 C@9:10", shape: "M", block: "b", route: "2")
-  sample.trip("t3", "A@10:00 B@10:00 C@10:01", shape: "L", block: "c")
-  sample
 }
 
 fn every_sort_of_finding() -> Sample {

@@ -1,30 +1,28 @@
-import ./samples { Sample, main_street }
+import ./samples { Sample, main_street, report_of }
 
-fn report_of(calls: Str) -> List<Text> {
-  var sample = main_street()
-  sample.trip("t", calls)
-  sample.report().filter(line => line.starts_with("Too fast") or line.starts_with("Time goes"))
+fn running_faults(calls: Str) -> List<Text> {
+  report_of(calls).filter(line => line.starts_with("Too fast") or line.starts_with("Time goes"))
 }
 
 test "times that rounding can explain are fine" {
-  expect report_of("A@8:00 B@8:00 C@8:01 D E@8:03").is_empty()
-  expect report_of("A@23:58 C@23:59 E@0:01").is_empty()
+  expect running_faults("A@8:00 B@8:00 C@8:01 D E@8:03").is_empty()
+  expect running_faults("A@23:58 C@23:59 E@0:01").is_empty()
 }
 
 test "a run that's too fast is measured through the stops that have no time" {
-  expect report_of("A@8:00 E B@8:05")
+  expect running_faults("A@8:00 E B@8:05")
     == ["Too fast from A to B: 7,000 m from 08:00 to 08:05 needs at least 70 km/h"]
 }
 
 test "a run across midnight is judged like any other" {
-  expect report_of("A@23:59 E@0:00")
+  expect running_faults("A@23:59 E@0:00")
     == ["Too fast from A to E: 4,000 m from 23:59 to 24:00 needs at least 120 km/h"]
 }
 
 test "a time that goes back is one fault, and the rest of the trip is still judged" {
-  expect report_of("A@8:00 B@8:50 C@8:10 D@8:15")
+  expect running_faults("A@8:00 B@8:50 C@8:10 D@8:15")
     == ["Time goes back from B to C: 08:50, then 08:10"]
-  expect report_of("A@8:00 C@8:00-7:00 E@7:00") == [
+  expect running_faults("A@8:00 C@8:00-7:00 E@7:00") == [
     "Time goes back at C: 08:00, then 07:00",
     "Too fast from A to C: 2,000 m from 08:00 to 08:00 needs at least 120 km/h",
     "Too fast from C to E: 2,000 m from 07:00 to 07:00 needs at least 120 km/h",

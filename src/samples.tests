@@ -1,14 +1,17 @@
-// Small feeds for the tests. They lie on the equator, so that places can be given in meters.
+// The feeds that the tests share, and ways to build one and to look at what's found in it.
+import csv
 import ./check
 import ./feed { Feed }
 import ./gtfs { File }
+import ./listing
+import ./narrow
 import ./report
 
 const meters_per_degree = 111_194.926_644_558_73
 
 const weekdays = "monday,tuesday,wednesday,thursday,friday,saturday,sunday"
 
-// Writes a latitude and a longitude.
+// Writes the latitude and the longitude of a place that's given in meters from 0, 0 on the equator.
 pub fn coordinates(east: Int, north: Int) -> Text {
   "{F64(north) / meters_per_degree},{F64(east) / meters_per_degree}"
 }
@@ -104,9 +107,75 @@ pub fn Sample.names(self, stop: Str) -> Bool {
   @report().any(line => line.words().any(word => word.trim_suffix(",").trim_suffix(":") == stop))
 }
 
+// Returns the cells of the list that has these findings, without its header.
+pub fn Sample.rows_for(self, findings: check.Findings) -> List<List<Text>> {
+  csv.rows(listing.text("f", @read(), findings), ',')
+}
+
+pub fn Sample.rows(self, route: Text? = none) -> List<List<Text>> {
+  @rows_for(narrow.to_route(route, @read(), @findings()))
+}
+
 // Five stops, A to E, that are a kilometer apart on a straight road.
 pub fn main_street() -> Sample {
   var sample = Sample.new()
   for index, id in ["A", "B", "C", "D", "E"] { sample.stop(id, index * 1000) }
+  sample
+}
+
+// The report on one trip along the main street.
+pub fn report_of(calls: Str) -> List<Text> {
+  var sample = main_street()
+  sample.trip("t", calls)
+  sample.report()
+}
+
+pub fn clean_feed() -> Sample {
+  var sample = main_street()
+  sample.shape("S", [(0, 0), (4000, 0)])
+  sample.trip("t", "A@8:00 B@8:03 C@8:06", shape: "S", block: "7")
+  sample
+}
+
+// A clean feed in which every file has rows, and every optional column that's read is in use.
+pub fn whole_feed() -> Sample {
+  var sample = main_street()
+  sample.shape("S", [(0, 0), (2000, 0), (4000, 0)])
+  sample.trip("t", "A@8:00 B C@8:06-8:07 D@8:10", shape: "S", block: "7")
+  sample.trip("u", "D@23:55 A@0:05", block: "7")
+  sample.trip("often", "A@9:00 E@9:10")
+  sample.row(:agency, "agency_name,agency_timezone\nBuses,Europe/London")
+  sample.row(:calendar_dates, "daily,20270105,2")
+  sample.row(:frequencies, "trip_id,headway_secs\noften,600")
+  for row in ["bus,7,,daily,", "van,,u,,20270106"] { sample.row(:vehicle_assignments, row) }
+  sample
+}
+
+// Six stops up the meridian, and a service that runs on weekdays. The last two stops are far off.
+pub fn meridian() -> Sample {
+  var sample = Sample.new()
+  sample.row(:stops, "A,,51.50,0\nB,,51.51,0\nC,,51.52,0\nD,,51.53,0\nE,,51.60,0\nF,,51.61,0")
+  sample.service("W", "1111100", last: "20270129")
+  sample
+}
+
+// Each trip is its route, its id, its block and its calls.
+pub fn on_meridian(trips: [(Str, Str, Str, Str)]) -> Sample {
+  var sample = meridian()
+  for (route, id, block, calls) in trips {
+    sample.trip(id, calls, service: "W", block: block, route: route)
+  }
+
+  sample
+}
+
+// Mill Lane is off two shapes, by different distances.
+pub fn mill_lane() -> Sample {
+  var sample = Sample.new()
+  sample.row(:stops, "A,,51.50,0\nB,Mill Lane,51.52,0.004\nC,,51.54,0")
+  sample.row(:shapes, "L,1,51.5,0\nL,2,51.54,0\nM,1,51.5,-0.001\nM,2,51.54,-0.001")
+  sample.trip("t1", "A@8:00 B@8:05 C@8:10", shape: "L", block: "a")
+  sample.trip("t2", "A@9:00 B@9:05 C@9:10", shape: "M", block: "b", route: "2")
+  sample.trip("t3", "A@10:00 B@10:00 C@10:01", shape: "L", block: "c")
   sample
 }
