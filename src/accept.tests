@@ -1,6 +1,8 @@
 import csv
+import server/scenarios { CommandResult, run_command, write_file }
+import ./commands { with_feeds }
 import ./messy { Messy }
-import ./samples { Sample, main_street }
+import ./samples { Sample, main_street, mill_lane, on_meridian }
 
 fn refusal(contents: [u8]) -> List<Text> {
   _ = read("k.csv", contents) catch e { return e.messages }
@@ -63,6 +65,35 @@ test "every column but the finding is needed, once" {
   expect refusal("{column},{listing.header}") == ["k.csv has the column {column} twice"]
   expect refusal(listing.header.replace("finding,", "")).is_empty()
   expect refusal("") == ["k.csv line 1: the file is empty, without even a header"]
+}
+
+test "accepted rows that are wrong or missing exit with 2 before anything else" with scenarios {
+  sample = on_meridian([("1", "t1", "b", "A@8:00 B@8:09"), ("1", "t2", "b", "B@8:05 C@8:08")])
+  with_feeds([("f", sample)], () => {
+    write_file(
+      "known.csv",
+      listing.header + "f,1,Long gap,1,t1,B,\nf,2,In two places at once,1,t1,,\n",
+    )
+    for option in ["", "--list"] {
+      expect run_command("{option} --accept known.csv gone f") == CommandResult {
+        exit_code: 2,
+        stderr: "buscheck: known.csv line 3: kind \"In two places at once\" can't be accepted\n",
+      }
+
+      expect run_command("{option} --accept lost.csv gone f")
+        == CommandResult { exit_code: 2, stderr: "buscheck: lost.csv: no such file or folder\n" }
+    }
+  })
+}
+
+test "an accepted row with an extra cell is refused, even if that's blank" with scenarios {
+  with_feeds([("f", on_meridian([("1", "t1", "b1", "A@8:00 C@12:00")]))], () => {
+    write_file("known.csv", "folder,kind,route,trip,stops,detail\nf,Long gap,1,t1,A > C,,\n")
+    expect run_command("--accept known.csv f") == CommandResult {
+      exit_code: 2,
+      stderr: "buscheck: known.csv line 2: the row has more cells than the header\n",
+    }
+  })
 }
 
 fn sifted(sample: Sample, rows: Str, folder: Str = "f", route: Text? = none) -> Sifted {
@@ -166,4 +197,116 @@ test "accepting the row of a trip that has one fault twice hides both" {
   sample.trip("t", "A@8:00-12:00 B@12:05 A@12:10-17:00 B@17:05")
   result = sifted(sample, "f,1,Long gap,1,t,A,\"Long gap at A: 12:10, then 17:00\"")
   expect result.findings.count() == 0 and result.notes == ["Note: 1 accepted fault not shown"]
+}
+
+test "what's accepted leaves the list, and a blank trip matches any" with scenarios {
+  with_feeds([("f", mill_lane())], () => {
+    row = "f,9,Off the line,1,,B,Off the line at Mill Lane (B): 277 m from shape L\n"
+    write_file("known.csv", listing.header + row)
+    expect run_command("--list --accept known.csv f") == CommandResult {
+      exit_code: 1,
+      stdout: """
+        folder,finding,kind,route,trip,stops,detail
+        f,1,Off the line,2,t2,B,Off the line at Mill Lane (B): 346 m from shape M
+        f,1,Too fast,1,t3,A > B > C,"Too fast from A to C: 4,448 m from 10:00 to 10:01 needs at least 134 km/h"
+
+        """,
+    }
+  })
+}
+
+test "the worst trip that's left is shown, and rows that match nothing are noted" with scenarios {
+  sample = on_meridian([
+    ("1", "t1", "a", "A@8:00 B@8:03-15:00 C@15:03"),
+    ("2", "t2", "b", "A@8:00 B@8:03-13:00 C@13:03"),
+    ("2", "t3", "c", "A@8:00 B@8:03-12:00 C@12:03"),
+    ("2", "t4", "d", "A@8:00 B@8:03 C@8:06"),
+  ])
+  known = """
+    folder,finding,kind,route,trip,stops,detail
+    f,1,Long gap,1,t1,B,"Long gap at B: 08:03, then 15:00"
+    f,1,Long gap,2,t2,B,"Long gap at B: 08:03, then 12:30"
+    f,1,Long gap,2,t4,B,"Long gap at B: 08:03, then 12:00"
+
+    """
+  with_feeds([("f", sample)], () => {
+    write_file("known.csv", known)
+    expect run_command("--accept known.csv f") == CommandResult {
+      exit_code: 1,
+      stdout: """
+        f: 1 finding in 4 trips
+        Note: 4 trips with no shape, measured in straight lines
+        Note: 1 accepted fault not shown
+        Note: lines of known.csv that match nothing: 3, 4
+
+        Around B: 2 trips
+          Long gap at B: 08:03, then 13:00
+            trip t2 and 1 more trip, on route 2
+
+        """,
+    }
+  })
+}
+
+test "a row is only for its own folder, which is clean once nothing is left" with scenarios {
+  first = ("1", "t1", "a", "A@8:00 B@8:03-15:00 C@15:03")
+  north = on_meridian([first, ("2", "t2", "b", "A@8:00 B@8:03-13:00 C@13:03")])
+  known = """
+    why,kind,stops,folder,trip,route,detail
+    school bus waits,Long gap,B,north/,,,
+    not checked today,Long gap,B,west,,,
+
+    """
+  with_feeds([("north", north), ("south", on_meridian([first]))], () => {
+    write_file("known.csv", known)
+    expect run_command("--accept known.csv north//").exit_code == 0
+    expect run_command("--list --accept known.csv north")
+      == CommandResult { stdout: listing.header }
+    expect run_command("--accept known.csv north south") == CommandResult {
+      exit_code: 1,
+      stdout: """
+        north: no findings in 2 trips
+        Note: 2 trips with no shape, measured in straight lines
+        Note: 2 accepted faults not shown
+
+        south: 1 finding in 1 trip
+        Note: 1 trip with no shape, measured in straight lines
+
+        Around B: 1 trip
+          Long gap at B: 08:03, then 15:00
+            trip t1, on route 1
+
+        """,
+    }
+  })
+}
+
+test "a finding splits if the fault that joined it is accepted" with scenarios {
+  sample = on_meridian([
+    ("1", "t1", "a", "A@8:05 B@8:03"),
+    ("2", "t2", "b", "B@8:00 C@12:00"),
+    ("3", "t3", "c", "C@9:05 D@9:03"),
+    ("3", "t4", "d", "C@10:05 D@10:01"),
+  ])
+  with_feeds([("f", sample)], () => {
+    write_file("known.csv", listing.header + "f,1,Long gap,2,t2,B > C,\n")
+    expect run_command("--accept known.csv f") == CommandResult {
+      exit_code: 1,
+      stdout: """
+        f: 2 findings in 4 trips
+        Note: 4 trips with no shape, measured in straight lines
+        Note: 3 trips with no vehicle or fixed times, not checked for conflicts
+        Note: 1 accepted fault not shown
+
+        Around C, D: 2 trips
+          Time goes back from C to D: 10:05, then 10:01
+            trip t4 and 1 more trip, on route 3
+
+        Around A, B: 1 trip
+          Time goes back from A to B: 08:05, then 08:03
+            trip t1, on route 1
+
+        """,
+    }
+  })
 }

@@ -1,5 +1,7 @@
+import server/scenarios { CommandResult, run_command }
+import ./commands { with_feeds }
 import ./messy { Messy }
-import ./samples { Sample, main_street }
+import ./samples { Sample, main_street, mill_lane, on_meridian }
 
 fn lines_of(sample: Sample, name: Str = "f") -> List<Text> {
   text(name, sample.read(), sample.findings()).lines().map(line => "{line}")
@@ -112,4 +114,69 @@ test "a trip's details are what the report says of that trip by itself" (feed: M
     expect rows.filter(row => row[4] == "t{index}").map(row => copy row[6]).sorted()
       == alone.sorted()
   }
+}
+
+fn every_sort_of_finding() -> Sample {
+  on_meridian([
+    ("1", "t1", "b", "A@8:00 B@8:03 C@8:02 D@8:09"),
+    ("1", "t2", "b", "D@8:05 C@8:08"),
+    ("2", "t3", "b", "E@8:09 F@8:12"),
+    ("2", "t4", "c", "A@9:00 Q@9:01 B@9:07 C@9:01"),
+  ])
+}
+
+test "--list has rows for bad files, faults, turnarounds and overlaps" with scenarios {
+  with_feeds([("f", every_sort_of_finding())], () => {
+    expect run_command("--list f") == CommandResult {
+      exit_code: 1,
+      stdout: """
+        folder,finding,kind,route,trip,stops,detail
+        f,1,In the files,,,,"stop_times.txt line 11: stop_id ""Q"" isn't in stops.txt"
+        f,2,Time goes back,1,t1,B > C,"Time goes back from B to C: 08:03, then 08:02"
+        f,2,Time goes back,2,t4,B > C,"Time goes back from B to C: 09:07, then 09:01"
+        f,3,Short turnaround,1,t1,D > E,"Short turnaround from D to E: 7,784 m in 0 min needs at least 468 km/h; block b goes from trip t1 of Mon 2027-01-04 to trip t3"
+        f,4,In two places at once,1,t1,,"block b: Trip t1 of Mon 2027-01-04, 08:00 to 08:09 overlaps trip t2 of Mon 2027-01-04, 08:05 to 08:08"
+        f,4,In two places at once,1,t2,,"block b: Trip t1 of Mon 2027-01-04, 08:00 to 08:09 overlaps trip t2 of Mon 2027-01-04, 08:05 to 08:08"
+
+        """,
+    }
+  })
+}
+
+test "--list has one header, whatever becomes of the folders" with scenarios {
+  north = on_meridian([("1", "t1", "b", "A@8:00 B C@12:00")])
+  east = on_meridian([("1", "t1", "b", "A@8:00 B@8:03")])
+  south = on_meridian([("7", "t9", "b", "A@8:00 B@8:03-8:02 C@8:06")])
+  with_feeds([("north", north), ("east", east), ("south", south)], () => {
+    header = "folder,finding,kind,route,trip,stops,detail\n"
+    stderr = "buscheck: west: no such folder\n"
+    expect run_command("--list east") == CommandResult { stdout: header }
+    expect run_command("--list west") == CommandResult { exit_code: 2, stdout: header, stderr }
+    expect run_command("--list north east west south") == CommandResult {
+      exit_code: 2,
+      stdout: """
+        folder,finding,kind,route,trip,stops,detail
+        north,1,Long gap,1,t1,A > B > C,"Long gap from A to C: 08:00, then 12:00"
+        south,1,Time goes back,7,t9,B,"Time goes back at B: 08:03, then 08:02"
+
+        """,
+      stderr,
+    }
+  })
+}
+
+test "--list gives each trip its own figures and shape" with scenarios {
+  with_feeds([("f", mill_lane())], () => {
+    expect run_command("--list f") == CommandResult {
+      exit_code: 1,
+      stdout: """
+        folder,finding,kind,route,trip,stops,detail
+        f,1,Off the line,1,t1,B,Off the line at Mill Lane (B): 277 m from shape L
+        f,1,Off the line,2,t2,B,Off the line at Mill Lane (B): 346 m from shape M
+        f,1,Off the line,1,t3,B,Off the line at Mill Lane (B): 277 m from shape L
+        f,1,Too fast,1,t3,A > B > C,"Too fast from A to C: 4,448 m from 10:00 to 10:01 needs at least 134 km/h"
+
+        """,
+    }
+  })
 }

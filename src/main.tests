@@ -1,16 +1,8 @@
-// These tests run the real main on a simulated machine.
+// Tests the folders, the exit codes and the command line. What --list, --accept and --route do is
+// tested in listing.tests, accept.tests and narrow.tests.
 import server/scenarios { CommandResult, main_host, run_command, start_command, write_file }
+import ./commands { with_feeds }
 import ./samples { Sample, clean_feed, main_street, meridian, mill_lane, on_meridian, whole_feed }
-
-// Runs a test's commands on a machine that has each sample in a folder.
-fn with_feeds(feeds: [(Str, Sample)], scene: fn()) {
-  var files = List<(Text, Text)>()
-  for (folder, sample) in feeds {
-    for file, text in sample.files { files.push(("{folder}/{file.file_name()}", text)) }
-  }
-
-  scenarios.run(main, autostart: false, files: files.map(file => (file.0[..], file.1.bytes)), scene)
-}
 
 test "a clean feed exits with 0" with scenarios {
   with_feeds([("north", clean_feed())], () => {
@@ -204,71 +196,6 @@ test "a report that can't be written exits with 3" with scenarios {
   })
 }
 
-fn every_sort_of_finding() -> Sample {
-  on_meridian([
-    ("1", "t1", "b", "A@8:00 B@8:03 C@8:02 D@8:09"),
-    ("1", "t2", "b", "D@8:05 C@8:08"),
-    ("2", "t3", "b", "E@8:09 F@8:12"),
-    ("2", "t4", "c", "A@9:00 Q@9:01 B@9:07 C@9:01"),
-  ])
-}
-
-test "--list has rows for bad files, faults, turnarounds and overlaps" with scenarios {
-  with_feeds([("f", every_sort_of_finding())], () => {
-    expect run_command("--list f") == CommandResult {
-      exit_code: 1,
-      stdout: """
-        folder,finding,kind,route,trip,stops,detail
-        f,1,In the files,,,,"stop_times.txt line 11: stop_id ""Q"" isn't in stops.txt"
-        f,2,Time goes back,1,t1,B > C,"Time goes back from B to C: 08:03, then 08:02"
-        f,2,Time goes back,2,t4,B > C,"Time goes back from B to C: 09:07, then 09:01"
-        f,3,Short turnaround,1,t1,D > E,"Short turnaround from D to E: 7,784 m in 0 min needs at least 468 km/h; block b goes from trip t1 of Mon 2027-01-04 to trip t3"
-        f,4,In two places at once,1,t1,,"block b: Trip t1 of Mon 2027-01-04, 08:00 to 08:09 overlaps trip t2 of Mon 2027-01-04, 08:05 to 08:08"
-        f,4,In two places at once,1,t2,,"block b: Trip t1 of Mon 2027-01-04, 08:00 to 08:09 overlaps trip t2 of Mon 2027-01-04, 08:05 to 08:08"
-
-        """,
-    }
-  })
-}
-
-test "--list has one header, whatever becomes of the folders" with scenarios {
-  north = on_meridian([("1", "t1", "b", "A@8:00 B C@12:00")])
-  east = on_meridian([("1", "t1", "b", "A@8:00 B@8:03")])
-  south = on_meridian([("7", "t9", "b", "A@8:00 B@8:03-8:02 C@8:06")])
-  with_feeds([("north", north), ("east", east), ("south", south)], () => {
-    header = "folder,finding,kind,route,trip,stops,detail\n"
-    stderr = "buscheck: west: no such folder\n"
-    expect run_command("--list east") == CommandResult { stdout: header }
-    expect run_command("--list west") == CommandResult { exit_code: 2, stdout: header, stderr }
-    expect run_command("--list north east west south") == CommandResult {
-      exit_code: 2,
-      stdout: """
-        folder,finding,kind,route,trip,stops,detail
-        north,1,Long gap,1,t1,A > B > C,"Long gap from A to C: 08:00, then 12:00"
-        south,1,Time goes back,7,t9,B,"Time goes back at B: 08:03, then 08:02"
-
-        """,
-      stderr,
-    }
-  })
-}
-
-test "--list gives each trip its own figures and shape" with scenarios {
-  with_feeds([("f", mill_lane())], () => {
-    expect run_command("--list f") == CommandResult {
-      exit_code: 1,
-      stdout: """
-        folder,finding,kind,route,trip,stops,detail
-        f,1,Off the line,1,t1,B,Off the line at Mill Lane (B): 277 m from shape L
-        f,1,Off the line,2,t2,B,Off the line at Mill Lane (B): 346 m from shape M
-        f,1,Off the line,1,t3,B,Off the line at Mill Lane (B): 277 m from shape L
-        f,1,Too fast,1,t3,A > B > C,"Too fast from A to C: 4,448 m from 10:00 to 10:01 needs at least 134 km/h"
-
-        """,
-    }
-  })
-}
-
 test "neither --list nor --accept can be used with --trip" with scenarios {
   with_feeds([("north", clean_feed())], () => {
     write_file("known.csv", listing.header)
@@ -285,137 +212,6 @@ test "a list that can't be written exits with 3, even if it's just the header" w
     process = start_command("--list north")
     process.close_output()
     expect process.wait_for_exit(1m) == 3
-  })
-}
-
-test "what's accepted leaves the list, and a blank trip matches any" with scenarios {
-  with_feeds([("f", mill_lane())], () => {
-    row = "f,9,Off the line,1,,B,Off the line at Mill Lane (B): 277 m from shape L\n"
-    write_file("known.csv", listing.header + row)
-    expect run_command("--list --accept known.csv f") == CommandResult {
-      exit_code: 1,
-      stdout: """
-        folder,finding,kind,route,trip,stops,detail
-        f,1,Off the line,2,t2,B,Off the line at Mill Lane (B): 346 m from shape M
-        f,1,Too fast,1,t3,A > B > C,"Too fast from A to C: 4,448 m from 10:00 to 10:01 needs at least 134 km/h"
-
-        """,
-    }
-  })
-}
-
-test "the worst trip that's left is shown, and rows that match nothing are noted" with scenarios {
-  sample = on_meridian([
-    ("1", "t1", "a", "A@8:00 B@8:03-15:00 C@15:03"),
-    ("2", "t2", "b", "A@8:00 B@8:03-13:00 C@13:03"),
-    ("2", "t3", "c", "A@8:00 B@8:03-12:00 C@12:03"),
-    ("2", "t4", "d", "A@8:00 B@8:03 C@8:06"),
-  ])
-  known = """
-    folder,finding,kind,route,trip,stops,detail
-    f,1,Long gap,1,t1,B,"Long gap at B: 08:03, then 15:00"
-    f,1,Long gap,2,t2,B,"Long gap at B: 08:03, then 12:30"
-    f,1,Long gap,2,t4,B,"Long gap at B: 08:03, then 12:00"
-
-    """
-  with_feeds([("f", sample)], () => {
-    write_file("known.csv", known)
-    expect run_command("--accept known.csv f") == CommandResult {
-      exit_code: 1,
-      stdout: """
-        f: 1 finding in 4 trips
-        Note: 4 trips with no shape, measured in straight lines
-        Note: 1 accepted fault not shown
-        Note: lines of known.csv that match nothing: 3, 4
-
-        Around B: 2 trips
-          Long gap at B: 08:03, then 13:00
-            trip t2 and 1 more trip, on route 2
-
-        """,
-    }
-  })
-}
-
-test "a row is only for its own folder, which is clean once nothing is left" with scenarios {
-  first = ("1", "t1", "a", "A@8:00 B@8:03-15:00 C@15:03")
-  north = on_meridian([first, ("2", "t2", "b", "A@8:00 B@8:03-13:00 C@13:03")])
-  known = """
-    why,kind,stops,folder,trip,route,detail
-    school bus waits,Long gap,B,north/,,,
-    not checked today,Long gap,B,west,,,
-
-    """
-  with_feeds([("north", north), ("south", on_meridian([first]))], () => {
-    write_file("known.csv", known)
-    expect run_command("--accept known.csv north//").exit_code == 0
-    expect run_command("--list --accept known.csv north")
-      == CommandResult { stdout: listing.header }
-    expect run_command("--accept known.csv north south") == CommandResult {
-      exit_code: 1,
-      stdout: """
-        north: no findings in 2 trips
-        Note: 2 trips with no shape, measured in straight lines
-        Note: 2 accepted faults not shown
-
-        south: 1 finding in 1 trip
-        Note: 1 trip with no shape, measured in straight lines
-
-        Around B: 1 trip
-          Long gap at B: 08:03, then 15:00
-            trip t1, on route 1
-
-        """,
-    }
-  })
-}
-
-test "a finding splits if the fault that joined it is accepted" with scenarios {
-  sample = on_meridian([
-    ("1", "t1", "a", "A@8:05 B@8:03"),
-    ("2", "t2", "b", "B@8:00 C@12:00"),
-    ("3", "t3", "c", "C@9:05 D@9:03"),
-    ("3", "t4", "d", "C@10:05 D@10:01"),
-  ])
-  with_feeds([("f", sample)], () => {
-    write_file("known.csv", listing.header + "f,1,Long gap,2,t2,B > C,\n")
-    expect run_command("--accept known.csv f") == CommandResult {
-      exit_code: 1,
-      stdout: """
-        f: 2 findings in 4 trips
-        Note: 4 trips with no shape, measured in straight lines
-        Note: 3 trips with no vehicle or fixed times, not checked for conflicts
-        Note: 1 accepted fault not shown
-
-        Around C, D: 2 trips
-          Time goes back from C to D: 10:05, then 10:01
-            trip t4 and 1 more trip, on route 3
-
-        Around A, B: 1 trip
-          Time goes back from A to B: 08:05, then 08:03
-            trip t1, on route 1
-
-        """,
-    }
-  })
-}
-
-test "accepted rows that are wrong or missing exit with 2 before anything else" with scenarios {
-  sample = on_meridian([("1", "t1", "b", "A@8:00 B@8:09"), ("1", "t2", "b", "B@8:05 C@8:08")])
-  with_feeds([("f", sample)], () => {
-    write_file(
-      "known.csv",
-      listing.header + "f,1,Long gap,1,t1,B,\nf,2,In two places at once,1,t1,,\n",
-    )
-    for option in ["", "--list"] {
-      expect run_command("{option} --accept known.csv gone f") == CommandResult {
-        exit_code: 2,
-        stderr: "buscheck: known.csv line 3: kind \"In two places at once\" can't be accepted\n",
-      }
-
-      expect run_command("{option} --accept lost.csv gone f")
-        == CommandResult { exit_code: 2, stderr: "buscheck: lost.csv: no such file or folder\n" }
-    }
   })
 }
 
@@ -630,16 +426,6 @@ test "a stray comma is reported, even if the row's last cell is blank" with scen
           trips.txt line 2: the row has more cells than the header
 
         """,
-    }
-  })
-}
-
-test "an accepted row with an extra cell is refused, even if that's blank" with scenarios {
-  with_feeds([("f", on_meridian([("1", "t1", "b1", "A@8:00 C@12:00")]))], () => {
-    write_file("known.csv", "folder,kind,route,trip,stops,detail\nf,Long gap,1,t1,A > C,,\n")
-    expect run_command("--accept known.csv f") == CommandResult {
-      exit_code: 2,
-      stderr: "buscheck: known.csv line 2: the row has more cells than the header\n",
     }
   })
 }
