@@ -1,8 +1,12 @@
-// Damages a clean feed at random, in the ways that leave part of it unreadable. A change that
-// leaves a well-formed feed, such as a lost row or a wrong digit, can't always be noticed.
+// Damages feeds in the ways that leave part of them unreadable. That has to be reported, and
+// mustn't be held against other rows. A change that leaves a well-formed feed, such as a lost row
+// or a wrong digit, can't always be noticed.
+import server/scenarios { CommandResult, run_command }
 import ./check
+import ./commands { with_feeds }
 import ./gtfs { File }
-import ./samples { Sample, main_street, whole_feed }
+import ./listing
+import ./samples { Sample, clean_feed, main_street, meridian, on_meridian, whole_feed }
 import ./sheet
 
 type Damage =
@@ -116,6 +120,47 @@ test "damage to a stop's or a shape's row is all that's reported, so long as its
   }
 }
 
+test "a file of assignments that arrived empty isn't called clean" with scenarios {
+  var sample = clean_feed()
+  sample.files[:vehicle_assignments] = ""
+  with_feeds([("north", sample)], () => {
+    expect run_command("north") == CommandResult {
+      exit_code: 1,
+      stdout: """
+        north: 1 finding in 1 trip
+
+        In the files
+          vehicle_assignments.txt line 1: the file is empty, without even a header
+
+        """,
+    }
+  })
+}
+
+test "a stray comma is reported, even if the row's last cell is blank" with scenarios {
+  var sample = on_meridian([("1", "t1", "b1", "A@8:00 C@8:30"), ("1", "t2", "b1", "C@8:10 A@8:40")])
+  sample.files[:trips] = """
+    route_id,service_id,trip_id,trip_headsign,direction_id,block_id,wheelchair_accessible
+    1,W,t1,Town, North,0,b1,
+    1,W,t2,Depot,1,b1,
+    ,,,,,,,,,
+
+    """
+  with_feeds([("f", sample)], () => {
+    expect run_command("f") == CommandResult {
+      exit_code: 1,
+      stdout: """
+        f: 1 finding in 1 trip
+        Note: 1 trip with no shape, measured in straight lines
+
+        In the files
+          trips.txt line 2: the row has more cells than the header
+
+        """,
+    }
+  })
+}
+
 // Trips and services, each named in every way but by a block. The service `both` is in both
 // calendar files.
 fn linked_feed() -> Sample {
@@ -203,6 +248,112 @@ test "garbled trips and services are all that's reported, and hide no other row'
     `vehicle_assignments.txt x1: date "20280101" has none of this row's trips`,
     `vehicle_assignments.txt x1: date "soon" isn't a date like 20270131`,
   ]
+}
+
+// Route 2's trips have a stray comma in their headsigns.
+fn garbled_route(other_rows: Str) -> Sample {
+  var sample = on_meridian([("2", "t2", "b2", "A@8:00 C@8:30"), ("2", "t3", "b2", "C@9:00 A@9:30")])
+  sample.files[:trips] = "route_id,service_id,trip_id,trip_headsign,block_id\n"
+    + "{other_rows}2,W,t2,Town, North,b2\n2,W,t3,Town, North,b2\n"
+  sample
+}
+
+test "a route whose trips are all garbled gets the rows that need mending" with scenarios {
+  var sample = garbled_route("1,W,t1,Depot,b1\n")
+  sample.row(:stop_times, "t1,1,A,8:00,8:00\nt1,2,F,8:01,8:01")
+  with_feeds([("f", sample)], () => {
+    expect run_command("--route 2 f") == CommandResult {
+      exit_code: 1,
+      stdout: """
+        f: 1 finding in 0 trips on route 2
+
+        In the files
+          trips.txt line 3: the row has more cells than the header (and 1 more row)
+
+        """,
+    }
+  })
+}
+
+test "a feed whose trips are all garbled isn't said to have none" with scenarios {
+  with_feeds([("f", garbled_route(""))], () => {
+    expect run_command("--list f") == CommandResult {
+      exit_code: 1,
+      stdout: """
+        folder,finding,kind,route,trip,stops,detail
+        f,1,In the files,,,,trips.txt line 2: the row has more cells than the header (and 1 more row)
+
+        """,
+    }
+  })
+}
+
+// A row of trips.txt, where route 2 is the one that's asked for.
+table TripRow    | written: Str  | is_garbled: Bool {
+  on_route       | "2,a,,W,"     | false
+  on_other_route | "1,b,,W,"     | false
+  without_id     | "1,,,W,"      | false
+  blank          | ",,,,,,"      | false
+  extra_cell     | "2,c,,W,,"    | true
+  open_quote     | `"2,d,,W,`    | true
+  lone_cr        | "1,e,,W,\r x" | true
+  garbled_no_id  | "2,,f,,W,"    | true
+}
+
+type TripRows = List<TripRow> where it.size <= 3
+
+test "a route or a feed is said to have no trips only if no row could be one" (rows: TripRows)
+    with scenarios {
+  var sample = meridian()
+  for row in rows { sample.row(:trips, row.written) }
+  sample.row(:stop_times, "a,1,A,8:00,8:00,x")  // Another file's garbled row is no trip.
+  is_garbled = rows.any(row => row.is_garbled)
+  with_feeds([("f", sample)], () => {
+    whole = run_command("--list f")
+    has_trip = rows.any(row => row is :on_route | :on_other_route)
+    expect whole.stdout.contains("there are no trips") == not (has_trip or is_garbled)
+
+    // All the findings are about the files, so the route has them too.
+    stderr = "buscheck: f: there's no route \"2\"\n"
+    expect whole.exit_code == 1
+    expect run_command("--list --route 2 f")
+      == if rows.has(:on_route) or is_garbled {
+        whole
+      } else {
+        CommandResult { exit_code: 2, stdout: listing.header, stderr }
+      }
+  })
+}
+
+test "a mistyped calendar cell isn't held against its service's assignments" with scenarios {
+  var sample = on_meridian([("1", "t1", "b1", "A@8:00 C@8:30")])
+  sample.files[:calendar] = sample.files[:calendar].lines()[0] + "\n"
+  sample.service("W", "1111100", last: "20271131")
+  sample.service("S", "0000010", last: "20271130")
+  sample.service("U", "0000001", last: "20271130")
+  sample.row(:calendar_dates, "U,2027-03-29,1")
+  sample.trip("t2", "A@9:00 C@9:30", service: "S", block: "b2")
+  sample.trip("t3", "A@10:00 C@10:30", service: "U", block: "b3")
+  for row in ["412,b1,,,20270104", "412,b1,,,20270105", "413,b2,,,20270104", "414,b3,,,20270329"] {
+    sample.row(:vehicle_assignments, row)
+  }
+
+  with_feeds([("f", sample)], () => {
+    expect run_command("f") == CommandResult {
+      exit_code: 1,
+      stdout: """
+        f: 3 findings in 3 trips
+        Note: 3 trips with no shape, measured in straight lines
+        Note: 1 trip with no vehicle or fixed times, not checked for conflicts
+
+        In the files
+          calendar.txt line 2: end_date "20271131" isn't a date like 20270131
+          calendar_dates.txt line 2: date "2027-03-29" isn't a date like 20270131
+          vehicle_assignments.txt line 4: date "20270104" has none of this row's trips
+
+        """,
+    }
+  })
 }
 
 type State = sound | mistyped | garbled

@@ -1,5 +1,7 @@
+import server/scenarios { CommandResult, run_command }
 import ./clock
-import ./samples { Sample, main_street, report_of }
+import ./commands { with_feeds }
+import ./samples { Sample, main_street, on_meridian, report_of }
 
 test "a mistyped time doesn't pass as a very slow trip" {
   expect report_of("A@14:00 B@14:03 C@14:05 D@0:00")
@@ -51,6 +53,54 @@ test "a call that's left out doesn't make up a gap, or hide one between its neig
   unknown: List<Text> = ["In the files", `stop_times.txt line 3: stop_id "X" isn't in stops.txt`]
   expect report_of("A@8:00 X@10:00 C@12:00") == unknown
   expect report_of("A@8:00 X@8:03 C@12:00").has("Long gap from A to C: 08:00, then 12:00")
+}
+
+test "a time that can't be read makes up no gap, and the trip's other gaps stay" with scenarios {
+  sample = on_meridian([("1", "t1", "b1", "A@8:00 B@1o:00:00 C@12:00 D@16:00")])
+  with_feeds([("f", sample)], () => {
+    expect run_command("f") == CommandResult {
+      exit_code: 1,
+      stdout: """
+        f: 3 findings in 1 trip
+        Note: 1 trip with no shape, measured in straight lines
+
+        In the files
+          stop_times.txt line 3: arrival_time "1o:00:00" isn't a time
+          stop_times.txt line 3: departure_time "1o:00:00" isn't a time
+
+        Around C, D: 1 trip
+          Long gap from C to D: 12:00, then 16:00
+            trip t1, on route 1
+
+        """,
+    }
+  })
+}
+
+test "a call that's left out for its number makes up no gap, and hides none" with scenarios {
+  var sample = on_meridian([("1", "t1", "b1", ""), ("1", "t2", "b2", ""), ("1", "t3", "b3", "")])
+  sample.row(:stop_times, "t1,1,A,8:00,8:00\nt1,1,B,10:00,10:00\nt1,3,C,12:00,12:00")
+  sample.row(:stop_times, "t2,1,A,8:00,8:00\nt2,x,B,10:00,10:00\nt2,3,C,12:00,12:00")
+  sample.row(:stop_times, "t3,1,A,8:00,8:00\nt3,1,B,8:05,8:05\nt3,3,C,11:30,11:30")
+  with_feeds([("f", sample)], () => {
+    expect run_command("f") == CommandResult {
+      exit_code: 1,
+      stdout: """
+        f: 4 findings in 3 trips
+        Note: 3 trips with no shape, measured in straight lines
+
+        In the files
+          stop_times.txt line 3: trip "t1" has stop_sequence 1 twice
+          stop_times.txt line 6: stop_sequence "x" isn't a whole number
+          stop_times.txt line 9: trip "t3" has stop_sequence 1 twice
+
+        Around A, C: 1 trip
+          Long gap from A to C: 08:00, then 11:30
+            trip t3, on route 1
+
+        """,
+    }
+  })
 }
 
 // The seconds from one of a trip's times to the next.

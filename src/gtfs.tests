@@ -1,3 +1,5 @@
+import server/scenarios { CommandResult, run_command }
+import ./commands { with_feeds }
 import ./samples { Sample, main_street }
 
 fn problems_of(sample: Sample) -> List<Text> {
@@ -286,6 +288,29 @@ test "a feed has one time zone" {
     `agency.txt:2: agency_timezone "Mars" isn't a time zone`,
     `agency.txt:5: agency_timezone "Europe/London" differs from the first agency's`,
   ]
+}
+
+test "a misspelled column of the assignments is named, after the other notes" with scenarios {
+  var sample = main_street()
+  sample.trip("t1", "A@8:00 D@8:30", block: "b1")
+  sample.trip("t2", "A@8:10 D@8:40", block: "b2")
+  sample.files[:vehicle_assignments] =
+    "vehicle_id,block_id,service_date,depot\n412,b1,20270104,North\n412,b2,20270105,North\n"
+  with_feeds([("north", sample)], () => {
+    expect run_command("north") == CommandResult {
+      exit_code: 1,
+      stdout: """
+        north: 1 finding in 2 trips
+        Note: 2 trips with no shape, measured in straight lines
+        Note: columns not read in vehicle_assignments.txt: service_date, depot
+
+        In two places at once: vehicle 412
+          Trip t1 of Mon 2027-01-04, 08:00 to 08:30
+            overlaps trip t2 of Mon 2027-01-04, 08:10 to 08:40
+
+        """,
+    }
+  })
 }
 
 // A column as a header has it, and its name in the note if it should be there.
