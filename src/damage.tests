@@ -356,6 +356,28 @@ test "a mistyped calendar cell isn't held against its service's assignments" wit
   })
 }
 
+test "a service that a bad row leaves with no date has its trips noted" with scenarios {
+  var sample = meridian()
+  sample.row(:calendar_dates, "X,20270105,2\nX,20270106,3")
+  sample.trip("t1", "A@8:00 B@8:30", service: "X", block: "b1")
+  sample.trip("t2", "B@8:10 A@8:40", service: "W", block: "b1")
+  sample.row(:vehicle_assignments, "412,,t1,X,20270106")
+  with_feeds([("f", sample)], () => {
+    expect run_command("f") == CommandResult {
+      exit_code: 1,
+      stdout: """
+        f: 1 finding in 2 trips
+        Note: 2 trips with no shape, measured in straight lines
+        Note: 1 trip with no vehicle or fixed times, not checked for conflicts
+
+        In the files
+          calendar_dates.txt line 3: exception_type "3" isn't 1 or 2
+
+        """,
+    }
+  })
+}
+
 type State = sound | mistyped | garbled
 
 // A row of calendar.txt, after its id, and the days of January 2027 that it gives.

@@ -77,6 +77,27 @@ test "a time that can't be read makes up no gap, and the trip's other gaps stay"
   })
 }
 
+test "a departure starts a gap even if its arrival can't be read" with scenarios {
+  sample = on_meridian([("1", "t1", "b1", "A@4:00 B@o8:00:00-8:00 C@12:00")])
+  with_feeds([("f", sample)], () => {
+    expect run_command("f") == CommandResult {
+      exit_code: 1,
+      stdout: """
+        f: 2 findings in 1 trip
+        Note: 1 trip with no shape, measured in straight lines
+
+        In the files
+          stop_times.txt line 3: arrival_time "o8:00:00" isn't a time
+
+        Around B, C: 1 trip
+          Long gap from B to C: 08:00, then 12:00
+            trip t1, on route 1
+
+        """,
+    }
+  })
+}
+
 test "a call that's left out for its number makes up no gap, and hides none" with scenarios {
   var sample = on_meridian([("1", "t1", "b1", ""), ("1", "t2", "b2", ""), ("1", "t3", "b3", "")])
   sample.row(:stop_times, "t1,1,A,8:00,8:00\nt1,1,B,10:00,10:00\nt1,3,C,12:00,12:00")
@@ -97,6 +118,29 @@ test "a call that's left out for its number makes up no gap, and hides none" wit
         Around A, C: 1 trip
           Long gap from A to C: 08:00, then 11:30
             trip t3, on route 1
+
+        """,
+    }
+  })
+}
+
+test "a misnumbered call may fill a gap wherever the numbers skip" with scenarios {
+  var sample = on_meridian([("1", "tens", "b1", ""), ("1", "ones", "b2", "")])
+  for (trip, step) in [("tens", 10), ("ones", 1)] {
+    for index, call in ["A,8:00,8:00", "B,12:00,12:00", "C,12:10,12:10"] {
+      sample.row(:stop_times, "{trip},{(index + 1) * step},{call}")
+    }
+
+    sample.row(:stop_times, "{trip},x,D,10:00,10:00")
+  }
+
+  with_feeds([("f", sample)], () => {
+    expect run_command("--list f") == CommandResult {
+      exit_code: 1,
+      stdout: """
+        folder,finding,kind,route,trip,stops,detail
+        f,1,In the files,,,,"stop_times.txt line 5: stop_sequence ""x"" isn't a whole number (and 1 more row)"
+        f,2,Long gap,1,ones,A > B,"Long gap from A to B: 08:00, then 12:00"
 
         """,
     }

@@ -2,7 +2,7 @@
 // tested in listing.tests, accept.tests and narrow.tests.
 import server/scenarios { CommandResult, main_host, run_command, start_command, write_file }
 import ./commands { with_feeds }
-import ./samples { Sample, clean_feed, main_street, mill_lane, on_meridian, whole_feed }
+import ./samples { Sample, clean_feed, main_street, meridian, mill_lane, on_meridian, whole_feed }
 
 test "a clean feed exits with 0" with scenarios {
   with_feeds([("north", clean_feed())], () => {
@@ -154,6 +154,25 @@ test "--trip shows where each stop is placed" with scenarios {
     expect run_command("north --trip u")
       == CommandResult { exit_code: 2, stderr: "buscheck: north: there's no trip \"u\"\n" }
     expect run_command("north north --trip t").exit_code == 2
+  })
+}
+
+test "--trip measures along a line that runs north and back" with scenarios {
+  var sample = meridian()
+  sample.row(:shapes, "L,1,51.50,0\nL,2,51.52,0\nL,3,51.50,0")
+  sample.trip("t1", "A@23:50 B E@23:58 A@0:10", shape: "L", service: "W", block: "b1")
+  with_feeds([("f", sample)], () => {
+    expect run_command("--trip t1 f") == CommandResult {
+      stdout: """
+        Trip t1, along shape L
+        Stop  Arrives  Leaves          Meters
+        A     23:50    23:50                0
+        B                      1,112 or 3,336
+        E     23:58    23:58      doesn't fit
+        A     24:10    24:10            4,448
+
+        """,
+    }
   })
 }
 

@@ -248,3 +248,26 @@ test "--route counts its own accepted faults, and notes no row that another need
     }
   })
 }
+
+test "findings are split and ordered again after both --accept and --route" with scenarios {
+  sample = on_meridian([
+    ("1", "t1", "b1", "A@8:05 B@8:03"),
+    ("1", "t2", "b2", "B@9:00 C@13:00"),
+    ("1", "t3", "b3", "C@10:05 D@10:03"),
+    ("1", "t4", "b4", "C@11:05 D@11:01"),
+    ("2", "t5", "b5", "A@12:09 B@12:01 C@12:00"),
+  ])
+  with_feeds([("f", sample)], () => {
+    write_file("known.csv", "folder,kind,route,trip,stops,detail\nf,Long gap,1,,B > C,\n")
+    expect run_command("--list --accept known.csv --route 1 f") == CommandResult {
+      exit_code: 1,
+      stdout: """
+        folder,finding,kind,route,trip,stops,detail
+        f,1,Time goes back,1,t3,C > D,"Time goes back from C to D: 10:05, then 10:03"
+        f,1,Time goes back,1,t4,C > D,"Time goes back from C to D: 11:05, then 11:01"
+        f,2,Time goes back,1,t1,A > B,"Time goes back from A to B: 08:05, then 08:03"
+
+        """,
+    }
+  })
+}

@@ -1,5 +1,7 @@
+import server/scenarios { CommandResult, run_command }
 import ./check
-import ./samples { Sample, main_street }
+import ./commands { with_feeds }
+import ./samples { Sample, main_street, meridian }
 
 fn faults_of(sample: Sample) -> List<Text> {
   sample.report().filter(line => not line.starts_with("Around") and not line.starts_with("trip "))
@@ -143,6 +145,37 @@ test "a line that's drawn backwards is one fault, and speeds are still judged al
     "Drawn backwards from E to A: shape S",
     "Too fast from D to B: 2,000 m from 08:10 to 08:10 needs at least 120 km/h",
   ]
+}
+
+test "one line can have a trip that's out of order and one that runs backwards" with scenarios {
+  var sample = meridian()
+  sample.row(:shapes, "L,1,51.50,0\nL,2,51.53,0")
+  sample.trip("t1", "A@8:00 C@8:10 B@8:20 D@8:30", shape: "L", service: "W", block: "b1")
+  sample.trip(
+    "t2",
+    "D@9:00 C@9:10 B@9:20 A@9:30",
+    shape: "L",
+    service: "W",
+    block: "b2",
+    route: "2",
+  )
+  with_feeds([("f", sample)], () => {
+    expect run_command("f") == CommandResult {
+      exit_code: 1,
+      stdout: """
+        f: 2 findings in 2 trips
+
+        Around C, B: 1 trip
+          Out of order: C is served before B, but lies 1,112 m beyond it on shape L
+            trip t1, on route 1
+
+        Around D, A: 1 trip
+          Drawn backwards from D to A: shape L
+            trip t2, on route 2
+
+        """,
+    }
+  })
 }
 
 test "a misplaced stop that's called at on each of two laps isn't blamed on the line" {

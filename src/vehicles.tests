@@ -1,4 +1,6 @@
-import ./samples { Sample, main_street }
+import server/scenarios { CommandResult, run_command }
+import ./commands { with_feeds }
+import ./samples { Sample, main_street, meridian, on_meridian }
 
 fn with_services() -> Sample {
   var sample = main_street()
@@ -189,6 +191,29 @@ test "the night is an hour shorter when the clocks go forward, and longer when t
   expect not weekend("20271030", "20271031", "3:29").is_empty()
 }
 
+test "a conflict that the clocks make is shown with the times as published" with scenarios {
+  var sample = meridian()
+  sample.row(:agency, "agency_timezone\nEurope/London")
+  sample.service("SA", "0000010", "20270301", "20270430")
+  sample.service("SU", "0000001", "20270301", "20270430")
+  sample.trip("night", "A@27:50 B@28:30", service: "SA", block: "b1")
+  sample.trip("early", "B@5:00 A@5:30", service: "SU", block: "b1")
+  with_feeds([("f", sample)], () => {
+    expect run_command("f") == CommandResult {
+      exit_code: 1,
+      stdout: """
+        f: 1 finding in 2 trips
+        Note: 2 trips with no shape, measured in straight lines
+
+        In two places at once: block b1
+          Trip night of Sat 2027-03-27, 27:50 to 28:30
+            overlaps trip early of Sun 2027-03-28, 05:00 to 05:30
+
+        """,
+    }
+  })
+}
+
 test "calendars that run for a century are checked to the end" {
   var sample = main_street()
   sample.service("always", "1111111", last: "21261231")
@@ -205,4 +230,29 @@ test "a trip that's repeated at a headway is judged for speed, but not for confl
   sample.row(:frequencies, "trip_id,start_time,end_time,headway_secs\noften,12:00,14:00,600")
   expect sample.report().size == 3 and sample.report()[1].starts_with("Too fast")
   expect sample.read().trips.map(is_followed) == [true, false]
+}
+
+test "a trip at a headway doesn't come between the two trips of a turnaround" with scenarios {
+  var sample = on_meridian([
+    ("1", "t1", "b1", "A@8:00 B@8:10"),
+    ("1", "t2", "b1", "B@8:14 A@8:24"),
+    ("2", "often", "b1", "C@8:05 D@8:15"),
+  ])
+  sample.row(:frequencies, "trip_id,start_time,end_time,headway_secs\noften,08:00:00,10:00:00,600")
+  with_feeds([("f", sample)], () => {
+    expect run_command("--min-turnaround 5 f") == CommandResult {
+      exit_code: 1,
+      stdout: """
+        f: 1 finding in 3 trips
+        Note: 3 trips with no shape, measured in straight lines
+        Note: 1 trip with no vehicle or fixed times, not checked for conflicts
+
+        Around B: 1 trip
+          Short turnaround at B: 4 min is less than the minimum of 5 min
+            trip t1, on route 1
+            block b1 goes from trip t1 of Mon 2027-01-04 to trip t2
+
+        """,
+    }
+  })
 }
