@@ -3,8 +3,8 @@
 // Throughout, `places` has an item for each call, which is none if the stop doesn't fit its line.
 import ./feed { Call, Times }
 import ./fit { Place }
-import ./spans { Span }
-import ./speed { Kmh, Visit, touches }
+import ./spans { Span, touches }
+import ./speed { Kmh, Visit }
 
 // The bus reaches `to` before it has left `from`, or leaves one stop before it has come.
 pub spec fn goes_back(calls: [Call], from: Int, to: Int) -> Bool {
@@ -173,10 +173,14 @@ spec fn is_visit(call: Call, place: Place?, visit: Visit) -> Bool {
     and visit.departure == times.departure
 }
 
+// A real bus at a stop: where it is, and the seconds at which it comes and goes.
+pub data RealVisit { meters: Int, arrival: Size, departure: Size }
+
 // If a real bus keeps to the limit, no run in its rounded timetable is too fast, whichever of its
-// stops have lost their times or their places. `shift` is as in `speed.is_published_as`.
+// stops have lost their times or their places. A `shift` of 0 rounds down, 30 rounds to the nearest
+// minute, and 59 rounds up.
 pub proof fn a_real_trip_is_never_too_fast(
-  run: [speed.RealVisit],
+  run: [RealVisit],
   calls: [Call],
   places: [Place?],
   shift: Int,

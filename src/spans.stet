@@ -3,6 +3,11 @@
 // The positions of two stops in a trip.
 pub data Span { from: Int, to: Int }
 
+// One of the spans has some of the road between these two stops.
+pub spec fn touches(spans: [Span], from: Int, to: Int) -> Bool {
+  any span in spans { span.from < to and from < span.to }
+}
+
 // Returns the parts that are left when the others are cut out. A part keeps the stops at its ends.
 pub fn Span.without(self, others: [Span]) -> List<Span> {
   var parts = List<Span>(), from = @from

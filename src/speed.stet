@@ -1,6 +1,6 @@
 // Decides whether a bus could keep to its times, on their most generous reading.
 import ./clock { Time }
-import ./spans { Span }
+import ./spans { Span, touches }
 
 pub type Kmh = u16 where it > 0
 
@@ -47,10 +47,6 @@ spec fn exact_lead(visit: Visit, limit: Kmh) -> Int {
   visit.latest * 18 - Int(limit) * 5 * visit.departure
 }
 
-pub spec fn touches(spans: [Span], from: Int, to: Int) -> Bool {
-  any span in spans { span.from < to and from < span.to }
-}
-
 // Returns the shortest parts of a trip that are too fast, in order. It compares every two stops and
 // not just neighbors, since a bus gains the extra minute only once, however many stops it passes.
 pub fn too_fast_spans(visits: [Visit], limit: Kmh) -> List<Span> {
@@ -91,32 +87,4 @@ pub fn too_fast_spans(visits: [Visit], limit: Kmh) -> List<Span> {
   }
 
   spans
-}
-
-// A real bus at a stop: where it is, and the seconds at which it comes and goes.
-pub data RealVisit { meters: Int, arrival: Size, departure: Size }
-
-// A `shift` of 0 rounds down, 30 rounds to the nearest minute, and 59 rounds up.
-pub spec fn is_published_as(real: RealVisit, visit: Visit, shift: Int) -> Bool {
-  visit.earliest <= real.meters <= visit.latest
-    and visit.arrival == (real.arrival + shift) / 60 * 60
-    and visit.departure == (real.departure + shift) / 60 * 60
-}
-
-// If a real bus keeps to the limit, its rounded timetable is never reported.
-pub proof fn a_real_run_is_never_reported(
-  run: [RealVisit],
-  visits: [Visit],
-  shift: Int,
-  limit: Kmh,
-) {
-  require 0 <= shift < 60, run.size == visits.size
-  require every i in 0..run.size { is_published_as(run[i], visits[i], shift) }
-  require every to in 0..run.size {
-    every from in 0..to {
-      not exceeds(run[to].meters - run[from].meters, run[to].arrival - run[from].departure, limit)
-    }
-  }
-
-  claim too_fast_spans(visits, limit).is_empty()
 }
