@@ -12,14 +12,14 @@ type Rows = Map<Entry, List<Int>>
 
 pub type Known { file: Text, by_folder: Map<Text, Rows> }
 
-// The failure for a file that has anything wrong with it, since a damaged row could match too much.
+// The failure for a file that has anything wrong with it, since a misread row could match too much.
 pub data Refused { messages: List<Text> }
 
 const columns: [Str] = ["folder", "kind", "route", "trip", "stops", "detail"]
 
 pub fn read(file: Str, contents: [u8]) -> Known {
   var by_folder = Map<Text, Rows>(), problems = sheet.Problems.new()
-  sheet.each_row(file, contents, columns, none, edit problems, (edit row) => {
+  _ = sheet.each_row(file, contents, columns, none, edit problems, (edit row) => {
     (folder, entry) = (folder_key(row.required("folder")), entry_in(row))
     by_folder.get_or_insert(folder, Rows()).get_or_insert(entry, []).push(row.line())
   }, ignores_other_columns: true) catch e {

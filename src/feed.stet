@@ -70,5 +70,6 @@ pub data Feed {
   vehicles: List<Vehicle> = [],
   trips: List<Trip> = [],
   problems: List<sheet.Problem> = [],
+  has_garbled_trip: Bool = false,  // Such a row isn't among the trips, and could be on any route.
   unread_assignment_columns: List<Text> = [],
 }

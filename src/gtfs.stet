@@ -10,7 +10,7 @@ import ./feed {
   VehicleId,
 }
 import ./geo
-import ./sheet { BadRow, Problems, Row }
+import ./sheet { BadRow, Problems, Rejected, Row }
 
 // `columns` has the required ones. `id_column` is for the id by which other files name a row.
 pub table File        | is_required: Bool | id_column: Str? | columns: Str {
@@ -42,8 +42,9 @@ type ShapeIds = Map<Text, ShapeId?>
 data TripIndex {
   by_id: Map<Text, TripId?> = Map(),  // A trip whose row is garbled has no TripId.
   by_block: Map<Text, List<TripId>> = Map(),
-  lines: List<Int> = [],                        // Each trip's line in trips.txt.
-  damaged_services: Map<TripId, Text> = Map(),  // These trips' services have a damaged row.
+  lines: List<Int> = [],                            // Each trip's line in trips.txt.
+  partly_read_services: Map<TripId, Text> = Map(),  // The service_id of each trip that has one.
+  has_garbled_row: Bool = false,
 }
 
 data ShapeRow { sequence: u64, line: Int, point: geo.Point }
@@ -84,26 +85,31 @@ pub fn read(files: Files) -> Feed {
     add_calls(edit trip, rows[index])
   }
 
-  if schedule.trips.is_empty() and not has_garbled_trip(problems.list()) {
+  if schedule.trips.is_empty() and not trips.has_garbled_row {
     problems.add(File.trips.file_name(), 1, "there are no trips")
   }
 
   schedule.problems = problems.list()
+  schedule.has_garbled_trip = trips.has_garbled_row
   schedule
 }
 
-// Such a row isn't among the feed's trips, and could be on any route.
-pub fn has_garbled_trip(problems: [sheet.Problem]) -> Bool {
-  problems.any(problem => problem.has_garbled_row and problem.file == File.trips.file_name())
-}
+fn each_row(
+  files: Files,
+  file: File,
+  edit problems: Problems,
+  handle: fn(edit Row) fails BadRow,
+) -> Rejected {
+  contents = files.get(file) else {
+    if file.is_required {
+      fail sheet.Unreadable { message: "{file.file_name()} is missing" }
+    }
 
-fn each_row(files: Files, file: File, edit problems: Problems, handle: fn(edit Row) fails BadRow) {
-  if files.get(file) is some(contents) {
-    required = file.columns.words().list()
-    sheet.each_row(file.file_name(), contents, required, file.id_column, edit problems, handle)
-  } else if file.is_required {
-    fail sheet.Unreadable { message: "{file.file_name()} is missing" }
+    return Rejected {}
   }
+
+  required = file.columns.words().list()
+  sheet.each_row(file.file_name(), contents, required, file.id_column, edit problems, handle)
 }
 
 fn new_id<T>(row: Row, column: Str, known: Map<Text, T>) -> Text {
@@ -127,7 +133,7 @@ fn position(row: Row, latitude: Str, longitude: Str) -> geo.Point {
 
 fn read_stops(files: Files, edit schedule: Feed, edit problems: Problems) -> StopIndex {
   var ids = StopIds(), inside_stations = Set<Text>()
-  each_row(files, :stops, edit problems, (edit row) => {
+  rejected = each_row(files, :stops, edit problems, (edit row) => {
     id = new_id(row, "stop_id", ids)
 
     // A place inside a station needs no position, and no bus calls there.
@@ -142,7 +148,7 @@ fn read_stops(files: Files, edit schedule: Feed, edit problems: Problems) -> Sto
     ids[id] = StopId.at(schedule.stops, schedule.stops.size - 1)
   })
 
-  for id in problems.damaged_ids(File.stops.file_name()) {
+  for id in rejected.ids {
     if not ids.has(id) { ids[id] = none }
   }
 
@@ -163,19 +169,18 @@ fn stop_of(edit row: Row, stops: StopIndex) -> StopId? {
 
 fn read_shapes(files: Files, edit schedule: Feed, edit problems: Problems) -> ShapeIds {
   var rows = Map<Text, List<ShapeRow>>(), ids = ShapeIds()
-  each_row(files, :shapes, edit problems, (edit row) => {
+  rejected = each_row(files, :shapes, edit problems, (edit row) => {
     id = row.required("shape_id")
     sequence = row.whole_number("shape_pt_sequence")
     point = position(row, "shape_pt_lat", "shape_pt_lon")
     rows.get_or_insert(id, []).push(ShapeRow { sequence, line: row.line(), point })
   })
 
-  damaged = problems.damaged_ids(File.shapes.file_name())
-  for id in damaged { ids[id] = none }
+  for id in rejected.ids { ids[id] = none }
 
   for id, edit points in rows {
     ids[id] = none
-    if damaged.has(id) { continue }
+    if rejected.ids.has(id) { continue }
     points.sort_by(point => point.sequence)
     schedule.shapes.push(Shape { id, line: line_of(id, points, edit problems) else continue })
     ids[id] = ShapeId.at(schedule.shapes, schedule.shapes.size - 1)
@@ -217,7 +222,7 @@ fn read_trips(
   edit problems: Problems,
 ) -> TripIndex {
   var trips = TripIndex {}
-  each_row(files, :trips, edit problems, (edit row) => {
+  rejected = each_row(files, :trips, edit problems, (edit row) => {
     id = new_id(row, "trip_id", trips.by_id)
     shape = shape_of(edit row, shape_ids)
     service = service_of(edit row, services)
@@ -229,10 +234,11 @@ fn read_trips(
     block = row.cell("block_id")
     if not block.is_empty() { trips.by_block.get_or_insert(block, []).push(trip) }
     service_id = row.cell("service_id")
-    if services.damaged.has(service_id) { trips.damaged_services[trip] = service_id }
+    if services.partly_read.has(service_id) { trips.partly_read_services[trip] = service_id }
   })
 
-  for id in problems.damaged_ids(File.trips.file_name()) {
+  trips.has_garbled_row = rejected.has_garbled_row
+  for id in rejected.ids {
     if not trips.by_id.has(id) { trips.by_id[id] = none }
   }
 
@@ -253,7 +259,7 @@ fn read_call_rows(
   edit problems: Problems,
 ) -> List<List<CallRow>> {
   var rows = List.filled(trips.lines.size, List<CallRow>())
-  each_row(files, :stop_times, edit problems, (edit row) => {
+  _ = each_row(files, :stop_times, edit problems, (edit row) => {
     trip = look_up(row, "trip_id", trips.by_id, :trips)
     (arrival, departure) = (time_in(row, "arrival_time"), time_in(row, "departure_time"))
     var call = CallRow { sequence: none, line: row.line(), stop: none, arrival, departure }

@@ -3,11 +3,11 @@ part of gtfs
 
 type ServiceIds = Map<Text, ServiceId>
 
-// A `damaged` service has a row that wasn't used, so it may run on dates that weren't read. If it's
-// left with none, it has no ServiceId.
-data ServiceIndex { by_id: ServiceIds, damaged: Set<Text> }
+// A service is partly read if it has a rejected row, so it may run on dates that weren't read. If
+// it's left with none, it has no ServiceId.
+data ServiceIndex { by_id: ServiceIds, partly_read: Set<Text> }
 
-fn ServiceIndex.has(self, id: Str) -> Bool { @by_id.has(id) or @damaged.has(id) }
+fn ServiceIndex.has(self, id: Str) -> Bool { @by_id.has(id) or @partly_read.has(id) }
 
 const weekday_columns: [Str; 7] = [
   "monday", "tuesday", "wednesday", "thursday", "friday", "saturday", "sunday",
@@ -40,7 +40,7 @@ fn service_named(id: Str, edit ids: ServiceIds, edit schedule: Feed) -> ServiceI
 
 fn read_services(files: Files, edit schedule: Feed, edit problems: Problems) -> ServiceIndex {
   var ids = ServiceIds()
-  each_row(files, :calendar, edit problems, (edit row) => {
+  in_calendar = each_row(files, :calendar, edit problems, (edit row) => {
     service = service_named(new_id(row, "service_id", ids), edit ids, edit schedule)
     weekly = calendar.Weekly {
       first: day_in(row, "start_date"),
@@ -52,7 +52,7 @@ fn read_services(files: Files, edit schedule: Feed, edit problems: Problems) -> 
     schedule.services[service].weekly = weekly
   })
 
-  each_row(files, :calendar_dates, edit problems, (edit row) => {
+  in_dates = each_row(files, :calendar_dates, edit problems, (edit row) => {
     id = row.required("service_id")
     service = service_named(id, edit ids, edit schedule)
     is_added = choice(row, "exception_type", "1", "2")
@@ -62,11 +62,9 @@ fn read_services(files: Files, edit schedule: Feed, edit problems: Problems) -> 
     }
   })
 
-  in_calendar = problems.damaged_ids(File.calendar.file_name())
-  in_dates = problems.damaged_ids(File.calendar_dates.file_name())
-  damaged = in_calendar.union(in_dates)
-  ids.retain((id, service) => not damaged.has(id) or schedule.services[service].has_dates())
-  ServiceIndex { by_id: ids, damaged }
+  partly_read = in_calendar.ids.union(in_dates.ids)
+  ids.retain((id, service) => not partly_read.has(id) or schedule.services[service].has_dates())
+  ServiceIndex { by_id: ids, partly_read }
 }
 
 fn service_of(edit row: Row, services: ServiceIndex) -> ServiceId? {
@@ -79,7 +77,7 @@ fn service_of(edit row: Row, services: ServiceIndex) -> ServiceId? {
 
 fn read_time_zone(files: Files, edit schedule: Feed, edit problems: Problems) {
   var chosen: Text? = none
-  each_row(files, :agency, edit problems, (edit row) => {
+  _ = each_row(files, :agency, edit problems, (edit row) => {
     name = row.required("agency_timezone")
     if chosen is some(first) and first != name {
       fail row.mistake("agency_timezone", "differs from the first agency's")

@@ -29,7 +29,7 @@ fn read_vehicles(
   edit problems: Problems,
 ) {
   var ids = Map<Vehicle, VehicleId>()
-  each_row(files, :vehicle_assignments, edit problems, (edit row) => {
+  _ = each_row(files, :vehicle_assignments, edit problems, (edit row) => {
     vehicle = vehicle_id(:named(row.required("vehicle_id")), edit ids, edit schedule)
     day: calendar.Day? = if row.cell("date").is_empty() { none } else { day_in(row, "date") }
     var clash: TripId? = none
@@ -89,7 +89,7 @@ fn assigned_trips(
     service = services.by_id.get(service_id)
     named.retain(trip => match service {
       some(id) => schedule.trips[trip].service == id
-      none => trips.damaged_services.get(trip) is some(id) and id == service_id
+      none => trips.partly_read_services.get(trip) is some(id) and id == service_id
     })
 
     if named.is_empty() {
@@ -98,7 +98,7 @@ fn assigned_trips(
   }
 
   if day is some(date) {
-    may_run = named.any(trip => trips.damaged_services.has(trip))
+    may_run = named.any(trip => trips.partly_read_services.has(trip))
     named.retain(
       trip => schedule.trips[trip].service is some(id) and schedule.services[id].runs_on(date)
     )
@@ -109,7 +109,7 @@ fn assigned_trips(
 }
 
 fn read_frequencies(files: Files, trips: TripIndex, edit schedule: Feed, edit problems: Problems) {
-  each_row(files, :frequencies, edit problems, (edit row) => {
+  _ = each_row(files, :frequencies, edit problems, (edit row) => {
     trip = look_up(row, "trip_id", trips.by_id, :trips) else return
     schedule.trips[trip].is_repeated = true
   })

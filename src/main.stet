@@ -166,7 +166,7 @@ fn check_folder(
   route = options.route
   if route is some(id)
       and not schedule.trips.any(trip => trip.is_on(route))
-      and not gtfs.has_garbled_trip(schedule.problems) {
+      and not schedule.has_garbled_trip {
     return complain(:unchecked, "{name}: there's no route \"{id}\"")
   }
 

@@ -1,43 +1,40 @@
 // Reads a CSV file, such as one of a feed's, and keeps a list of the rows that are wrong.
+//
+// A row that's reported and not used is "rejected". That's either because it's "garbled", which
+// means that its cells can't be matched with the columns, or because of what a cell says.
 import csv
 import system
 
 // `rows` counts the rows with the same mistake, and `line` is the first of them.
-pub data Problem {
-  file: Text,
-  line: Int,
-  message: Text,
-  rows: Int = 1,
-  has_garbled_row: Bool = false,  // One of them couldn't be split into its cells.
-}
+pub data Problem { file: Text, line: Int, message: Text, rows: Int = 1 }
 
-pub type Problems { by_message: Map<(Text, Text), Problem>, damaged: Map<Text, Set<Text>> }
+pub type Problems { by_message: Map<(Text, Text), Problem> }
 
-pub fn Problems.new() -> Problems { Problems { by_message: Map(), damaged: Map() } }
+pub fn Problems.new() -> Problems { Problems { by_message: Map() } }
 
-pub fn Problems.add(edit self, file: Str, line: Int, message: Str, is_garbled: Bool = false) {
+pub fn Problems.add(edit self, file: Str, line: Int, message: Str) {
   first = Problem { file, line, message, rows: 0 }
   edit problem = @by_message.get_or_insert((first.file, first.message), first)
   problem.line = min(problem.line, line)
   problem.rows += 1
-  if is_garbled { problem.has_garbled_row = true }
 }
 
 pub fn Problems.list(self) -> List<Problem> {
   @by_message.values().sorted_by(problem => (problem.file[..], problem.line))
 }
 
-// The ids of a file's rows that were reported and not used. A garbled row's is a guess.
-pub fn Problems.damaged_ids(self, file: Str) -> Set<Text> { @damaged.get(file) else Set() }
+// What's known of a file's rejected rows, so that other rows aren't blamed for naming them. A
+// garbled row's id is a guess.
+pub data Rejected { ids: Set<Text> = Set(), has_garbled_row: Bool = false }
 
-fn Problems.add_damaged_id(edit self, file: Str, id: Str) {
-  if not id.is_empty() { @damaged.get_or_insert(file, Set()).add(id) }
+fn Rejected.add_id(edit self, id: Str) {
+  if not id.is_empty() { @ids.add(id) }
 }
 
 // The failure for a feed that can't be checked at all.
 pub data Unreadable { message: Text }
 
-// The failure for a row that has to be left out.
+// The failure for a row that has to be rejected.
 pub data BadRow { message: Text }
 
 pub type Row {
@@ -102,8 +99,9 @@ fn Row.load(edit self, line: [u8]) -> Bool {
 }
 
 // Reads a cell of a line that's garbled, by counting its commas.
-fn Row.guess(self, line: [u8], column: Str) -> Text? {
-  cell = try line.split(',').get(try @columns.find_where(name => name == column))
+fn Row.guess(self, line: [u8], column: Str) -> Text {
+  position = @columns.find_where(name => name == column) else return ""
+  cell = line.split(',').get(position) else return ""
   cell.trim().trim_chars("\"").utf8_lossy()
 }
 
@@ -124,12 +122,20 @@ fn Row.check_unnamed_columns(edit self) {
   }
 }
 
-// Loads a line below the header, and fails if its cells can't be matched with the columns.
-fn Row.load_cells(edit self, line: [u8]) -> Bool {
-  if not @load(line) { return false }
-  @check_width()
+type Line = blank | garbled | matched
+
+// Loads a line below the header.
+fn Row.load_cells(edit self, line: [u8]) -> Line {
+  {
+    if not @load(line) { return :blank }
+    @check_width()
+  } catch e {
+    @complain(e)
+    return :garbled
+  }
+
   @check_unnamed_columns()
-  true
+  :matched
 }
 
 fn Row.as_names(self) -> List<Text> { @reader.row.map(name => name.trim().lower_ascii()) }
@@ -167,7 +173,7 @@ pub fn column_names(contents: [u8]) -> List<Text> {
   []
 }
 
-// Calls `handle` for each row. A row that's damaged, or that it refuses, is added to the problems.
+// Calls `handle` for each row. A row that's garbled, or that it fails on, is rejected.
 // With `ignores_other_columns`, it's no problem if such a column is repeated or has no name.
 pub fn each_row(
   file: Str,
@@ -177,10 +183,9 @@ pub fn each_row(
   edit problems: Problems,
   handle: fn(edit Row) fails BadRow,
   ignores_other_columns: Bool = false,
-) {
-  var row = Row.new()
+) -> Rejected {
+  var row = Row.new(), rejected = Rejected {}
   for line in contents.split('\n') {
-    var is_garbled = false
     if row.columns.is_empty() {
       is_filled = row.load(line) catch e { fail Unreadable { message: "{file}: {e.message}" } }
       if is_filled {
@@ -188,29 +193,26 @@ pub fn each_row(
         if not ignores_other_columns { row.check_other_columns() }
       }
     } else {
-      is_usable = row.load_cells(line) catch e {
-        row.complain(e)
-        is_garbled = true
-        if id_column is some(column) and row.guess(line, column) is some(id) {
-          problems.add_damaged_id(file, id)
+      match row.load_cells(line) {
+        :blank => {}
+        :garbled => {
+          rejected.has_garbled_row = true
+          if id_column is some(column) { rejected.add_id(row.guess(line, column)) }
         }
-
-        false
-      }
-
-      if is_usable {
-        handle(edit row) catch e {
+        :matched => handle(edit row) catch e {
           row.complain(e)
-          if id_column is some(column) { problems.add_damaged_id(file, row.cell(column)) }
+          if id_column is some(column) { rejected.add_id(row.cell(column)) }
         }
       }
     }
 
-    for message in row.complaints { problems.add(file, row.line(), message, is_garbled) }
+    for message in row.complaints { problems.add(file, row.line(), message) }
     row.complaints.clear()
   }
 
   if row.columns.is_empty() {
     problems.add(file, 1, "the file is empty, without even a header")
   }
+
+  rejected
 }

@@ -1,7 +1,7 @@
 // Returns each row's id and number, and then each problem.
 fn read(contents: [u8]) -> List<Text> {
   var problems = Problems.new(), lines = List<Text>()
-  each_row("a.txt", contents, ["id"], "id", edit problems, (edit row) => {
+  _ = each_row("a.txt", contents, ["id"], "id", edit problems, (edit row) => {
     lines.push("{row.required("id")}={row.whole_number("n")}")
   })
 
@@ -52,7 +52,14 @@ test "a row that isn't blank is read if it fits under the header, and is reporte
   }
 
   var problems = Problems.new(), handled = List<Int>()
-  each_row("a.txt", contents, ["id"], "id", edit problems, (edit row) => handled.push(row.line()))
+  _ = each_row(
+    "a.txt",
+    contents,
+    ["id"],
+    "id",
+    edit problems,
+    (edit row) => handled.push(row.line()),
+  )
   expect handled == fitting
   reported = problems.list().filter(problem => problem.message.contains("more cells"))
   expect reported.sum(problem => problem.rows) == too_wide
@@ -67,8 +74,17 @@ test "a row that's short or isn't UTF-8 is reported, and still read" {
 test "a garbled row's id is guessed, wherever its column is" {
   var problems = Problems.new()
   contents = "n,id,x\n1,a,\n2,\"b\",3,4\n3, c ,\"\r\n\"4\n"
-  each_row("a.txt", contents, ["id"], "id", edit problems, (edit _) => {})
-  expect problems.damaged_ids("a.txt") == Set.of(["b", "c"])
+  rejected = each_row("a.txt", contents, ["id"], "id", edit problems, (edit _) => {})
+  expect rejected == Rejected { ids: Set.of(["b", "c"]), has_garbled_row: true }
+}
+
+test "a row that's rejected for what a cell says has its id kept, and isn't garbled" {
+  var problems = Problems.new()
+  rejected = each_row("a.txt", "id,n\na,1\nb,x\n,x\n", ["id"], "id", edit problems, (edit row) => {
+    _ = row.whole_number("n")
+  })
+
+  expect rejected == Rejected { ids: Set.of(["b"]) }
 }
 
 test "a mistake that's repeated is listed once" {
