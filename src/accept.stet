@@ -19,12 +19,15 @@ const columns: [Str] = ["folder", "kind", "route", "trip", "stops", "detail"]
 
 pub fn read(file: Str, contents: [u8]) -> Known {
   var by_folder = Map<Text, Rows>(), problems = sheet.Problems.new()
-  _ = sheet.each_row(file, contents, columns, none, edit problems, (edit row) => {
-    (folder, entry) = (folder_key(row.required("folder")), entry_in(row))
-    by_folder.get_or_insert(folder, Rows()).get_or_insert(entry, []).push(row.line())
-  }, ignores_other_columns: true) catch e {
+  rows = sheet.open(file, contents, columns, edit problems) catch e {
     fail Refused { messages: [e.message] }
   }
+
+  // The other columns are the planner's own, so they aren't checked.
+  _ = rows.each_row(none, edit problems, (edit row) => {
+    (folder, entry) = (folder_key(row.required("folder")), entry_in(row))
+    by_folder.get_or_insert(folder, Rows()).get_or_insert(entry, []).push(row.line())
+  })
 
   messages = problems.list().map(problem => report.problem_line(problem))
   if not messages.is_empty() { fail Refused { messages } }

@@ -108,8 +108,10 @@ fn each_row(
     return Rejected {}
   }
 
-  required = file.columns.words().list()
-  sheet.each_row(file.file_name(), contents, required, file.id_column, edit problems, handle)
+  name = file.file_name()
+  var rows = sheet.open(name, contents, file.columns.words().list(), edit problems)
+  rows.check_other_columns(edit problems)
+  rows.each_row(file.id_column, edit problems, handle)
 }
 
 fn new_id<T>(row: Row, column: Str, known: Map<Text, T>) -> Text {

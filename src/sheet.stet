@@ -138,81 +138,98 @@ fn Row.load_cells(edit self, line: [u8]) -> Line {
   :matched
 }
 
-fn Row.as_names(self) -> List<Text> { @reader.row.map(name => name.trim().lower_ascii()) }
-
-fn Row.use_as_header(edit self, file: Str, required_columns: [Str]) {
-  @columns = @as_names()
-  for column in required_columns {
-    count = @columns.count(name => name == column)
-    if count == 0 { fail Unreadable { message: "{file} has no column {column}" } }
-    if count > 1 {
-      fail Unreadable { message: "{file} has the column {column} twice" }
+// Reads the first line that isn't blank as the header, and returns the lines below it.
+fn Row.load_header(edit self, contents: [u8]) -> [u8] {
+  var rest = contents
+  while @columns.is_empty() and not rest.is_empty() {
+    (line, below) = rest.cut('\n')
+    if @load(line) {
+      @columns = @reader.row.map(name => name.trim().lower_ascii())
     }
+
+    rest = below else []
   }
+
+  rest
 }
 
-fn Row.check_other_columns(edit self) {
-  var seen = Set<Text>()
-  for position, name in copy @columns {
-    if name.is_empty() {
-      @unnamed.push(position)
-    } else if not seen.add(name) {
-      @complain(BadRow { message: "the column {name} is repeated, and only the first is read" })
-    }
-  }
-}
-
-// The names in a file's header. It has none if that can't be read, which `each_row` reports.
+// The names in a file's header. It has none if that can't be read, which `open` reports.
 pub fn column_names(contents: [u8]) -> List<Text> {
   var row = Row.new()
-  for line in contents.split('\n') {
-    is_filled = row.load(line) catch BadRow { .. } { return [] }
-    if is_filled { return row.as_names().filter(name => not name.is_empty()) }
+  _ = row.load_header(contents) catch BadRow { .. } { return [] }
+  row.columns.filter(name => not name.is_empty())
+}
+
+// A file whose header has been read. `row` is loaded with each line of `body` in turn.
+pub type Sheet { file: Str, body: [u8], row: Row }
+
+// An empty file is a problem, but isn't unreadable. It opens as a sheet with no rows.
+pub fn open(file: Str, contents: [u8], required_columns: [Str], edit problems: Problems) -> Sheet {
+  var row = Row.new()
+  body = row.load_header(contents) catch e { fail Unreadable { message: "{file}: {e.message}" } }
+  var opened = Sheet { file, body, row }
+  if opened.row.columns.is_empty() {
+    problems.add(file, 1, "the file is empty, without even a header")
+  } else {
+    for column in required_columns { opened.require_column(column) }
   }
 
-  []
+  opened.report_complaints(edit problems)
+  opened
+}
+
+fn Sheet.require_column(self, column: Str) {
+  count = @row.columns.count(name => name == column)
+  if count == 0 {
+    fail Unreadable { message: "{@file} has no column {column}" }
+  }
+
+  if count > 1 {
+    fail Unreadable { message: "{@file} has the column {column} twice" }
+  }
+}
+
+// Reports the columns that are repeated, and has `each_row` report a cell in one with no name.
+pub fn Sheet.check_other_columns(edit self, edit problems: Problems) {
+  var seen = Set<Text>()
+  for position, name in @row.columns {
+    if name.is_empty() {
+      @row.unnamed.push(position)
+    } else if not seen.add(name) {
+      problems.add(@file, @row.line(), "the column {name} is repeated, and only the first is read")
+    }
+  }
 }
 
 // Calls `handle` for each row. A row that's garbled, or that it fails on, is rejected.
-// With `ignores_other_columns`, it's no problem if such a column is repeated or has no name.
-pub fn each_row(
-  file: Str,
-  contents: [u8],
-  required_columns: [Str],
+pub fn Sheet.each_row(
+  take self,
   id_column: Str?,
   edit problems: Problems,
   handle: fn(edit Row) fails BadRow,
-  ignores_other_columns: Bool = false,
 ) -> Rejected {
-  var row = Row.new(), rejected = Rejected {}
-  for line in contents.split('\n') {
-    if row.columns.is_empty() {
-      is_filled = row.load(line) catch e { fail Unreadable { message: "{file}: {e.message}" } }
-      if is_filled {
-        row.use_as_header(file, required_columns)
-        if not ignores_other_columns { row.check_other_columns() }
+  var rejected = Rejected {}
+  body = @body
+  for line in body.split('\n') {
+    match @row.load_cells(line) {
+      :blank => {}
+      :garbled => {
+        rejected.has_garbled_row = true
+        if id_column is some(column) { rejected.add_id(@row.guess(line, column)) }
       }
-    } else {
-      match row.load_cells(line) {
-        :blank => {}
-        :garbled => {
-          rejected.has_garbled_row = true
-          if id_column is some(column) { rejected.add_id(row.guess(line, column)) }
-        }
-        :matched => handle(edit row) catch e {
-          row.complain(e)
-          if id_column is some(column) { rejected.add_id(row.cell(column)) }
-        }
+      :matched => handle(edit @row) catch e {
+        @row.complain(e)
+        if id_column is some(column) { rejected.add_id(@row.cell(column)) }
       }
     }
 
-    for message in row.complaints { problems.add(file, row.line(), message) }
-    row.complaints.clear()
-  }
-
-  if row.columns.is_empty() {
-    problems.add(file, 1, "the file is empty, without even a header")
+    @report_complaints(edit problems)
   }
 
   rejected
+}
+
+fn Sheet.report_complaints(edit self, edit problems: Problems) {
+  for message in @row.complaints { problems.add(@file, @row.line(), message) }
+  @row.complaints.clear()
 }

@@ -1,7 +1,18 @@
+// Reads a file as a feed's are read.
+fn each_row_of(
+  contents: [u8],
+  edit problems: Problems,
+  handle: fn(edit Row) fails BadRow,
+) -> Rejected {
+  var rows = open("a.txt", contents, ["id"], edit problems)
+  rows.check_other_columns(edit problems)
+  rows.each_row("id", edit problems, handle)
+}
+
 // Returns each row's id and number, and then each problem.
 fn read(contents: [u8]) -> List<Text> {
   var problems = Problems.new(), lines = List<Text>()
-  _ = each_row("a.txt", contents, ["id"], "id", edit problems, (edit row) => {
+  _ = each_row_of(contents, edit problems, (edit row) => {
     lines.push("{row.required("id")}={row.whole_number("n")}")
   })
 
@@ -10,6 +21,14 @@ fn read(contents: [u8]) -> List<Text> {
 
 test "columns are found by name, however a spreadsheet saved them" {
   expect read("\u{feff}N, id ,other\r\n1, a ,\r\n\r\n,,\r\n2,\"b,c\",x") == ["a=1", "b,c=2"]
+}
+
+test "lines are counted from the top of the file, even above the header" {
+  expect read(concat(["\n,\r\nid,n,N,", [u8(0xe9)], "\n\na,x,,"])) == [
+    "line 3 x1: the row isn't UTF-8",
+    "line 3 x1: the column n is repeated, and only the first is read",
+    "line 5 x1: n \"x\" isn't a whole number",
+  ]
 }
 
 test "a file can have no rows, but has to have a header" {
@@ -52,14 +71,7 @@ test "a row that isn't blank is read if it fits under the header, and is reporte
   }
 
   var problems = Problems.new(), handled = List<Int>()
-  _ = each_row(
-    "a.txt",
-    contents,
-    ["id"],
-    "id",
-    edit problems,
-    (edit row) => handled.push(row.line()),
-  )
+  _ = each_row_of(contents, edit problems, (edit row) => handled.push(row.line()))
   expect handled == fitting
   reported = problems.list().filter(problem => problem.message.contains("more cells"))
   expect reported.sum(problem => problem.rows) == too_wide
@@ -74,15 +86,14 @@ test "a row that's short or isn't UTF-8 is reported, and still read" {
 test "a garbled row's id is guessed, wherever its column is" {
   var problems = Problems.new()
   contents = "n,id,x\n1,a,\n2,\"b\",3,4\n3, c ,\"\r\n\"4\n"
-  rejected = each_row("a.txt", contents, ["id"], "id", edit problems, (edit _) => {})
+  rejected = each_row_of(contents, edit problems, (edit _) => {})
   expect rejected == Rejected { ids: Set.of(["b", "c"]), has_garbled_row: true }
 }
 
 test "a row that's rejected for what a cell says has its id kept, and isn't garbled" {
   var problems = Problems.new()
-  rejected = each_row("a.txt", "id,n\na,1\nb,x\n,x\n", ["id"], "id", edit problems, (edit row) => {
-    _ = row.whole_number("n")
-  })
+  rejected =
+    each_row_of("id,n\na,1\nb,x\n,x\n", edit problems, (edit row) => { _ = row.whole_number("n") })
 
   expect rejected == Rejected { ids: Set.of(["b"]) }
 }
