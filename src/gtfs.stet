@@ -1,5 +1,5 @@
 // Builds a Feed from GTFS files. A row that's wrong is reported, and the rest is still read.
-part gtfs_calendar, gtfs_vehicles
+part gtfs_calendar, gtfs_stop_times, gtfs_vehicles
 
 import tzdata
 import unicode
@@ -49,20 +49,6 @@ data TripIndex {
 
 data ShapeRow { sequence: u64, line: Int, point: geo.Point }
 
-type TimeCell = blank | unreadable | time(clock.Written)
-
-// A row of stop_times.txt. One with no `sequence` is left out, and is only kept for its times.
-data CallRow { sequence: u64?, line: Int, stop: StopId?, arrival: TimeCell, departure: TimeCell }
-
-// One time stands for both.
-fn CallRow.times(self) -> (clock.Written, clock.Written)? {
-  match (@arrival, @departure) {
-    (:time(arrival), :time(departure)) => (arrival, departure)
-    (:time(only), _) | (_, :time(only)) => (only, only)
-    else => none
-  }
-}
-
 pub fn read(files: Files) -> Feed {
   var schedule = Feed {}, problems = Problems.new()
   read_time_zone(files, edit schedule, edit problems)
@@ -73,17 +59,7 @@ pub fn read(files: Files) -> Feed {
   read_frequencies(files, trips, edit schedule, edit problems)
   read_vehicles(files, trips, services, edit schedule, edit problems)
   schedule.unread_assignment_columns = unread_assignment_columns(files)
-
-  var rows = read_call_rows(files, stops, trips, edit problems)
-  for index, edit trip in schedule.trips {
-    put_in_order(edit rows[index])
-    if incompleteness(rows[index]) is some(what) {
-      problems.add(File.trips.file_name(), trips.lines[index], "trip \"{trip.id}\" {what}")
-    }
-
-    drop_repeated_numbers(trip.id, edit rows[index], edit problems)
-    add_calls(edit trip, rows[index])
-  }
+  read_calls(files, stops, trips, edit schedule, edit problems)
 
   if schedule.trips.is_empty() and not trips.has_garbled_row {
     problems.add(File.trips.file_name(), 1, "there are no trips")
@@ -155,18 +131,6 @@ fn read_stops(files: Files, edit schedule: Feed, edit problems: Problems) -> Sto
   }
 
   StopIndex { by_id: ids, inside_stations }
-}
-
-fn stop_of(edit row: Row, stops: StopIndex) -> StopId? {
-  look_up(row, "stop_id", stops.by_id, :stops) catch e {
-    if stops.inside_stations.has(row.cell("stop_id")) {
-      row.complain(row.mistake("stop_id", "is a place inside a station, where no bus calls"))
-    } else {
-      row.complain(e)
-    }
-
-    none
-  }
 }
 
 fn read_shapes(files: Files, edit schedule: Feed, edit problems: Problems) -> ShapeIds {
@@ -245,109 +209,4 @@ fn read_trips(
   }
 
   trips
-}
-
-fn time_in(row: Row, column: Str) -> TimeCell {
-  text = row.cell(column)
-  if text.is_empty() { return :blank }
-  :time(clock.parse(text) else return :unreadable)
-}
-
-// Returns each trip's rows, as they come in the file.
-fn read_call_rows(
-  files: Files,
-  stops: StopIndex,
-  trips: TripIndex,
-  edit problems: Problems,
-) -> List<List<CallRow>> {
-  var rows = List.filled(trips.lines.size, List<CallRow>())
-  _ = each_row(files, :stop_times, edit problems, (edit row) => {
-    trip = look_up(row, "trip_id", trips.by_id, :trips)
-    (arrival, departure) = (time_in(row, "arrival_time"), time_in(row, "departure_time"))
-    var call = CallRow { sequence: none, line: row.line(), stop: none, arrival, departure }
-    {
-      call.sequence = row.whole_number("stop_sequence")
-      call.stop = stop_of(edit row, stops)
-      for (column, cell) in [("arrival_time", arrival), ("departure_time", departure)] {
-        if cell is :unreadable { row.complain(row.mistake(column, "isn't a time")) }
-      }
-    } catch e {
-      row.complain(e)
-    }
-
-    if trip is some(id) { rows[Int(id)].push(call) }
-  })
-
-  rows
-}
-
-// A row with no number keeps its place if the others are in order, and otherwise goes before them.
-fn put_in_order(edit rows: List<CallRow>) {
-  if not rows.filter_map(row => row.sequence).is_sorted() {
-    rows.sort_by(row => (row.sequence is not none, row.sequence else 0))
-  }
-}
-
-fn incompleteness(all: [CallRow]) -> Str? {
-  rows = all.filter(row => row.sequence is not none)
-  if rows.size < 2 { return "has fewer than two stops" }
-  if rows[0].times() is none { return "has no time at its first stop" }
-  if rows[rows.size - 1].times() is none { return "has no time at its last stop" }
-  none
-}
-
-fn drop_repeated_numbers(trip: Str, edit rows: List<CallRow>, edit problems: Problems) {
-  var last: u64? = none
-  for edit row in rows {
-    sequence = row.sequence else continue
-    if last == sequence {
-      message = "trip \"{trip}\" has stop_sequence {sequence} twice"
-      problems.add(File.stop_times.file_name(), row.line, message)
-      row.sequence = none
-    }
-
-    last = sequence
-  }
-}
-
-// The damage that comes after the calls which have been added so far.
-fn latest_damage(edit trip: Trip) -> edit Damage {
-  trip.damage.get_or_insert(trip.calls.size, Damage {})
-}
-
-// Takes a trip's rows in order, and puts their times on its service day.
-fn add_calls(edit trip: Trip, rows: [CallRow]) {
-  first_row = rows.first_where(row => row.sequence is not none and row.times() is not none)
-  first = first_row?.times()?.0 else 0
-  has_misnumbered = rows.any(row => row.sequence is none)
-  var previous: clock.Time = 0, last_number: u64? = none
-  for row in rows {
-    if row.arrival is :unreadable { latest_damage(edit trip).has_unreadable_time = true }
-
-    times = row.times().map(((written_arrival, written_departure)) => {
-      arrival = clock.on_service_day(first, previous, written_arrival)
-      Times { arrival, departure: clock.on_service_day(first, arrival, written_departure) }
-    })
-
-    if row.sequence is some(number) {
-      // A misnumbered call may belong where its row is, or wherever the numbers skip.
-      if has_misnumbered and last_number is some(last) and number - last > 1 {
-        latest_damage(edit trip).may_have_misnumbered_call = true
-      }
-
-      (last_number, previous) = (number, times?.departure else previous)
-      if row.stop is some(stop) {
-        trip.calls.push(Call { stop, times })
-      } else if times is some(known) {
-        latest_damage(edit trip).left_out.extend([known.arrival, known.departure])
-      }
-    } else if times is some(known) {
-      latest_damage(edit trip).may_have_misnumbered_call = true
-      trip.misnumbered_times.extend([known.arrival, known.departure])
-    }
-
-    if row.departure is :unreadable { latest_damage(edit trip).has_unreadable_time = true }
-  }
-
-  trip.misnumbered_times.sort()
 }
