@@ -100,6 +100,17 @@ test "mistakes in ids, times and trips are reported with their lines" {
   expect first_trip(sample) == "A@08:00-08:00 B C@08:15-08:15"
 }
 
+test "a row counts toward a trip's two stops if its number is repeated, but not if it has none" {
+  var sample = main_street()
+  for trip in ["twice", "lost"] { sample.trip(trip, "A@8:00") }
+  sample.row(:stop_times, "twice,0,B,8:05,8:05\nlost,x,B,8:05,8:05")
+  expect problems_of(sample) == [
+    `stop_times.txt:4: trip "twice" has stop_sequence 0 twice`,
+    `stop_times.txt:5: stop_sequence "x" isn't a whole number`,
+    `trips.txt:3: trip "lost" has fewer than two stops`,
+  ]
+}
+
 test "a place inside a station needs no position" {
   var sample = Sample.new()
   sample.files[:stops] = "stop_id,stop_lat,stop_lon,location_type\nA,0,0,0\nstairs,,,3\n"

@@ -3,8 +3,24 @@ part of gtfs
 
 type TimeCell = blank | unreadable | time(clock.Written)
 
-// A row of stop_times.txt. One with no `sequence` is left out, and is only kept for its times.
-data CallRow { sequence: u64?, line: Int, stop: StopId?, arrival: TimeCell, departure: TimeCell }
+// A row is misnumbered unless its stop_sequence is its own. An earlier row has a repeated one.
+type Sequence = own(u64) | repeated(u64) | unreadable
+
+// A row of stop_times.txt. It has no `stop` if that can't be used.
+data CallRow {
+  sequence: Sequence,
+  line: Int,
+  stop: StopId?,
+  arrival: TimeCell,
+  departure: TimeCell,
+}
+
+fn CallRow.number(self) -> u64? {
+  match @sequence {
+    :own(number) | :repeated(number) => number
+    :unreadable => none
+  }
+}
 
 // One time stands for both.
 fn CallRow.times(self) -> (clock.Written, clock.Written)? {
@@ -25,11 +41,11 @@ fn read_calls(
   var rows = read_call_rows(files, stops, trips, edit problems)
   for index, edit trip in schedule.trips {
     put_in_order(edit rows[index])
+    mark_repeated_numbers(trip.id, edit rows[index], edit problems)
     if incompleteness(rows[index]) is some(what) {
       problems.add(File.trips.file_name(), trips.lines[index], "trip \"{trip.id}\" {what}")
     }
 
-    drop_repeated_numbers(trip.id, edit rows[index], edit problems)
     add_calls(edit trip, rows[index])
   }
 }
@@ -63,9 +79,9 @@ fn read_call_rows(
   _ = each_row(files, :stop_times, edit problems, (edit row) => {
     trip = look_up(row, "trip_id", trips.by_id, :trips)
     (arrival, departure) = (time_in(row, "arrival_time"), time_in(row, "departure_time"))
-    var call = CallRow { sequence: none, line: row.line(), stop: none, arrival, departure }
+    var call = CallRow { sequence: :unreadable, line: row.line(), stop: none, arrival, departure }
     {
-      call.sequence = row.whole_number("stop_sequence")
+      call.sequence = :own(row.whole_number("stop_sequence"))
       call.stop = stop_of(edit row, stops)
       for (column, cell) in [("arrival_time", arrival), ("departure_time", departure)] {
         if cell is :unreadable { row.complain(row.mistake(column, "isn't a time")) }
@@ -82,31 +98,33 @@ fn read_call_rows(
 
 // A row with no number keeps its place if the others are in order, and otherwise goes before them.
 fn put_in_order(edit rows: List<CallRow>) {
-  if not rows.filter_map(row => row.sequence).is_sorted() {
-    rows.sort_by(row => (row.sequence is not none, row.sequence else 0))
+  if not rows.filter_map(row => row.number()).is_sorted() {
+    rows.sort_by(row => (row.number() is not none, row.number() else 0))
   }
 }
 
+// This and the functions below take one trip's rows, in order.
+fn mark_repeated_numbers(trip: Str, edit rows: List<CallRow>, edit problems: Problems) {
+  var last: u64? = none
+  for edit row in rows {
+    number = row.number() else continue
+    if last == number {
+      message = "trip \"{trip}\" has stop_sequence {number} twice"
+      problems.add(File.stop_times.file_name(), row.line, message)
+      row.sequence = :repeated(number)
+    }
+
+    last = number
+  }
+}
+
+// Each row that has a number counts as a stop here, even if that's repeated.
 fn incompleteness(all: [CallRow]) -> Str? {
-  rows = all.filter(row => row.sequence is not none)
+  rows = all.filter(row => row.number() is not none)
   if rows.size < 2 { return "has fewer than two stops" }
   if rows[0].times() is none { return "has no time at its first stop" }
   if rows[rows.size - 1].times() is none { return "has no time at its last stop" }
   none
-}
-
-fn drop_repeated_numbers(trip: Str, edit rows: List<CallRow>, edit problems: Problems) {
-  var last: u64? = none
-  for edit row in rows {
-    sequence = row.sequence else continue
-    if last == sequence {
-      message = "trip \"{trip}\" has stop_sequence {sequence} twice"
-      problems.add(File.stop_times.file_name(), row.line, message)
-      row.sequence = none
-    }
-
-    last = sequence
-  }
 }
 
 // The damage that comes after the calls which have been added so far.
@@ -116,9 +134,9 @@ fn latest_damage(edit trip: Trip) -> edit Damage {
 
 // Takes a trip's rows in order, and puts their times on its service day.
 fn add_calls(edit trip: Trip, rows: [CallRow]) {
-  first_row = rows.first_where(row => row.sequence is not none and row.times() is not none)
+  first_row = rows.first_where(row => row.sequence is :own(_) and row.times() is not none)
   first = first_row?.times()?.0 else 0
-  has_misnumbered = rows.any(row => row.sequence is none)
+  has_misnumbered = rows.any(row => row.sequence is not :own(_))
   var previous: clock.Time = 0, last_number: u64? = none
   for row in rows {
     if row.arrival is :unreadable { latest_damage(edit trip).has_unreadable_time = true }
@@ -128,7 +146,7 @@ fn add_calls(edit trip: Trip, rows: [CallRow]) {
       Times { arrival, departure: clock.on_service_day(first, arrival, written_departure) }
     })
 
-    if row.sequence is some(number) {
+    if row.sequence is :own(number) {
       // A misnumbered call may belong where its row is, or wherever the numbers skip.
       if has_misnumbered and last_number is some(last) and number - last > 1 {
         latest_damage(edit trip).may_have_misnumbered_call = true
