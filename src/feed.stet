@@ -18,12 +18,19 @@ pub data Times { arrival: Time, departure: Time }
 // A stop between two timing points may have no times.
 pub data Call { stop: StopId, times: Times? }
 
-// What's wrong with the rows between two calls that are kept, which may make the gap look longer.
-pub data Damage {
-  left_out: List<Time> = [],  // The times of calls whose stops can't be used, in travel order.
-  has_unreadable_time: Bool = false,
-  may_have_misnumbered_call: Bool = false,
-}
+// What a trip's rows have, or may have, and its calls don't. Without it, a gap could look longer.
+pub type Omitted =
+  | unreadable_time
+  | bad_stop(Times)     // A call that's left out because its stop can't be used.
+  | misnumbered(Times)  // A call whose stop_sequence is repeated or can't be read.
+  | skipped_number      // The numbers skip here, in a trip that has a misnumbered row.
+
+// `next_call` is the position of the trip's call that comes after it.
+pub data Omission { next_call: Int, what: Omitted }
+
+// These are in travel order.
+pub type Omissions = List<Omission>
+  where every i in 1..it.size { it[i - 1].next_call <= it[i].next_call }
 
 // A block is one vehicle's work, so it stands for that vehicle wherever no other is named.
 pub type Vehicle = named(Text) | block(Text)
@@ -37,12 +44,7 @@ pub data Trip {
   vehicle_by_day: Map<calendar.Day, VehicleId> = Map(),  // On these service days, it has another.
   is_repeated: Bool = false,  // It runs every few minutes, so its times are only a pattern.
   calls: List<Call> = [],  // These are in travel order.
-
-  // This is by the position of the call that comes after it.
-  damage: Map<Int, Damage> = Map(),
-
-  // The times of the calls that are left out for their stop_sequence, earliest first.
-  misnumbered_times: List<Time> = [],
+  omissions: Omissions = [],
 }
 
 // If no route is given, every trip counts.

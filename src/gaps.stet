@@ -1,6 +1,6 @@
 // Finds the long gaps in a trip's times, which are likelier to be slips than slow running.
 import ./clock { Time }
-import ./feed { Call, Times, Trip }
+import ./feed { Call, Omission, Omissions, Times, Trip }
 import ./spans { Span }
 import ./speed
 
@@ -27,14 +27,17 @@ spec fn is_long_gap(calls: [Call], gap: Gap, limit: u16) -> Bool {
   is_gap(calls, gap) and gap.end - gap.start - 60 > Int(limit) * 60
 }
 
-// None of its rows is damaged.
+spec fn is_within(omission: Omission, span: Span) -> Bool {
+  span.from < omission.next_call <= span.to
+}
+
 spec fn is_whole(trip: Trip, gap: Gap) -> Bool {
-  every i in gap.span.from..gap.span.to { not trip.damage.has(i + 1) }
+  every omission in trip.omissions { not is_within(omission, gap.span) }
 }
 
 spec fn has_unreadable_time(trip: Trip, gap: Gap) -> Bool {
-  any i in gap.span.from..gap.span.to {
-    trip.damage.get(i + 1) is some(damage) and damage.has_unreadable_time
+  any omission in trip.omissions {
+    is_within(omission, gap.span) and omission.what is :unreadable_time
   }
 }
 
@@ -43,7 +46,7 @@ pub fn long_gaps(trip: Trip, limit: u16) -> List<Gap> {
   // Each is one of the trip's gaps, and is over the limit even with a minute taken off.
   claim every gap in result { is_long_gap(trip.calls, gap, limit) }
 
-  // Every such gap is found, unless it has a damaged row.
+  // Every such gap is found, unless something was omitted from it.
   claim every gap: Gap {
     if is_long_gap(trip.calls, gap, limit) and is_whole(trip, gap) { result.has(gap) }
   }
@@ -64,6 +67,7 @@ pub fn long_gaps(trip: Trip, limit: u16) -> List<Gap> {
     }
   }
 
+  misnumbered = misnumbered_times(trip.omissions)
   var found = List<Gap>(), previous: (Int, Times)? = none
   for index, call in trip.calls {
     invariant match previous {
@@ -81,7 +85,7 @@ pub fn long_gaps(trip: Trip, limit: u16) -> List<Gap> {
         end: times.arrival,
       }
 
-      if not may_be_filled(trip, gap, limit) { found.push(gap) }
+      if not may_be_filled(trip, gap, misnumbered, limit) { found.push(gap) }
     }
 
     if is_long(times.arrival, times.departure, limit) {
@@ -99,34 +103,55 @@ fn is_long(start: Time, end: Time, limit: u16) -> Bool {
   end - start - speed.rounding_seconds > Int(limit) * 60
 }
 
-// A damaged row mustn't make up a gap, so this looks at the times that such rows had.
-fn may_be_filled(trip: Trip, gap: Gap, limit: u16) -> Bool {
+// Returns them earliest first.
+fn misnumbered_times(omissions: [Omission]) -> List<Time> {
+  var times = List<Time>()
+  for omission in omissions {
+    if omission.what is :misnumbered(own) { times.extend([own.arrival, own.departure]) }
+  }
+
+  times.sort()
+  times
+}
+
+fn omissions_within(all: Omissions, span: Span) -> [Omission] {
+  later = all[all.partition_point(omission => omission.next_call <= span.from)..]
+  later[..later.partition_point(omission => omission.next_call <= span.to)]
+}
+
+// A bad row mustn't make up a gap, so this looks at the times that such rows had.
+fn may_be_filled(trip: Trip, gap: Gap, misnumbered: [Time], limit: u16) -> Bool {
   claim if is_whole(trip, gap) { result == not is_long(gap.start, gap.end, limit) }
   claim if has_unreadable_time(trip, gap) { result }
 
-  var left_out = List<Time>(), others: [Time] = []
-  for index in gap.span.from..gap.span.to {
-    damage = trip.damage.get(index + 1) else continue
-    if damage.has_unreadable_time { return true }
-    if damage.may_have_misnumbered_call { others = trip.misnumbered_times }
-    left_out.extend(damage.left_out)
-  }
+  within = omissions_within(trip.omissions, gap.span)
+  if within.any(omission => omission.what is :unreadable_time) { return true }
 
+  // A misnumbered call may belong where any such row stands, or wherever the numbers skip.
+  has_room = within.any(omission => omission.what is :misnumbered(_) | :skipped_number)
+  fillers: [Time] = if has_room { misnumbered } else { [] }
+
+  // A call at a bad stop has a sure place, so its times count in travel order.
   var latest = gap.start
-  for time in left_out {
-    if has_long_part(latest, time, others, limit) { return false }
-    latest = time
+  for omission in within {
+    :bad_stop(times) = omission.what else continue
+    if has_long_part(latest, times.arrival, fillers, limit)
+        or has_long_part(times.arrival, times.departure, fillers, limit) {
+      return false
+    }
+
+    latest = times.departure
   }
 
-  not has_long_part(latest, gap.end, others, limit)
+  not has_long_part(latest, gap.end, fillers, limit)
 }
 
-// Splits the time from `start` to `end` at those `others` that fall in it. They're in order.
-fn has_long_part(start: Time, end: Time, others: [Time], limit: u16) -> Bool {
-  claim if others.is_empty() { result == is_long(start, end, limit) }
+// Splits the time from `start` to `end` at those `fillers` that fall in it. They're in order.
+fn has_long_part(start: Time, end: Time, fillers: [Time], limit: u16) -> Bool {
+  claim if fillers.is_empty() { result == is_long(start, end, limit) }
 
   var latest = start
-  for time in others[others.partition_point(time => time <= start)..] {
+  for time in fillers[fillers.partition_point(time => time <= start)..] {
     if time >= end { break }
     if is_long(latest, time, limit) { return true }
     latest = time

@@ -6,8 +6,8 @@ import unicode
 import ./calendar
 import ./clock
 import ./feed {
-  Call, Damage, Feed, ServiceId, Shape, ShapeId, Stop, StopId, Times, Trip, TripId, Vehicle,
-  VehicleId,
+  Call, Feed, Omission, Omissions, Omitted, ServiceId, Shape, ShapeId, Stop, StopId, Times, Trip,
+  TripId, Vehicle, VehicleId,
 }
 import ./geo
 import ./sheet { BadRow, Problems, Rejected, Row }

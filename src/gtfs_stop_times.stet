@@ -22,6 +22,11 @@ fn CallRow.number(self) -> u64? {
   }
 }
 
+// Returns none if the row's call is left out, for its stop or for its number.
+fn CallRow.kept_stop(self) -> StopId? {
+  if @sequence is :own(_) { @stop } else { none }
+}
+
 // One time stands for both.
 fn CallRow.times(self) -> (clock.Written, clock.Written)? {
   match (@arrival, @departure) {
@@ -46,7 +51,9 @@ fn read_calls(
       problems.add(File.trips.file_name(), trips.lines[index], "trip \"{trip.id}\" {what}")
     }
 
-    add_calls(edit trip, rows[index])
+    times = service_day_times(rows[index])
+    trip.calls = calls_of(rows[index], times)
+    trip.omissions = omissions_of(rows[index], times)
   }
 }
 
@@ -127,44 +134,53 @@ fn incompleteness(all: [CallRow]) -> Str? {
   none
 }
 
-// The damage that comes after the calls which have been added so far.
-fn latest_damage(edit trip: Trip) -> edit Damage {
-  trip.damage.get_or_insert(trip.calls.size, Damage {})
-}
-
-// Takes a trip's rows in order, and puts their times on its service day.
-fn add_calls(edit trip: Trip, rows: [CallRow]) {
+// Returns each row's times, carried past midnight. A misnumbered row may be out of place, so its
+// times don't affect how any other's are read.
+fn service_day_times(rows: [CallRow]) -> List<Times?> {
   first_row = rows.first_where(row => row.sequence is :own(_) and row.times() is not none)
   first = first_row?.times()?.0 else 0
-  has_misnumbered = rows.any(row => row.sequence is not :own(_))
-  var previous: clock.Time = 0, last_number: u64? = none
-  for row in rows {
-    if row.arrival is :unreadable { latest_damage(edit trip).has_unreadable_time = true }
+  var previous: clock.Time = 0
+  rows.map(row => {
+    (written_arrival, written_departure) = try row.times()
+    arrival = clock.on_service_day(first, previous, written_arrival)
+    departure = clock.on_service_day(first, arrival, written_departure)
+    if row.sequence is :own(_) { previous = departure }
+    some(Times { arrival, departure })
+  })
+}
 
-    times = row.times().map(((written_arrival, written_departure)) => {
-      arrival = clock.on_service_day(first, previous, written_arrival)
-      Times { arrival, departure: clock.on_service_day(first, arrival, written_departure) }
-    })
-
-    if row.sequence is :own(number) {
-      // A misnumbered call may belong where its row is, or wherever the numbers skip.
-      if has_misnumbered and last_number is some(last) and number - last > 1 {
-        latest_damage(edit trip).may_have_misnumbered_call = true
-      }
-
-      (last_number, previous) = (number, times?.departure else previous)
-      if row.stop is some(stop) {
-        trip.calls.push(Call { stop, times })
-      } else if times is some(known) {
-        latest_damage(edit trip).left_out.extend([known.arrival, known.departure])
-      }
-    } else if times is some(known) {
-      latest_damage(edit trip).may_have_misnumbered_call = true
-      trip.misnumbered_times.extend([known.arrival, known.departure])
-    }
-
-    if row.departure is :unreadable { latest_damage(edit trip).has_unreadable_time = true }
+fn calls_of(rows: [CallRow], times: [Times?]) -> List<Call> {
+  var calls = List<Call>()
+  for index, row in rows {
+    calls.push(Call { stop: row.kept_stop() else continue, times: times[index] })
   }
 
-  trip.misnumbered_times.sort()
+  calls
+}
+
+fn omissions_of(rows: [CallRow], times: [Times?]) -> Omissions {
+  has_misnumbered = rows.any(row => row.sequence is not :own(_))
+  var found = List<Omission>(), next_call = 0, last_number: u64? = none
+  for index, row in rows {
+    if row.arrival is :unreadable { found.push(Omission { next_call, what: :unreadable_time }) }
+
+    if has_misnumbered and row.sequence is :own(number) {
+      if last_number is some(last) and number - last > 1 {
+        found.push(Omission { next_call, what: :skipped_number })
+      }
+
+      last_number = number
+    }
+
+    if row.kept_stop() is not none {
+      next_call += 1
+    } else if times[index] is some(known) {
+      what: Omitted = if row.sequence is :own(_) { :bad_stop(known) } else { :misnumbered(known) }
+      found.push(Omission { next_call, what })
+    }
+
+    if row.departure is :unreadable { found.push(Omission { next_call, what: :unreadable_time }) }
+  }
+
+  found
 }
