@@ -64,12 +64,11 @@ fn as_listed(entry: Entry) -> Entry {
 // A cell loses the spaces around it when it's read, so a folder's name has to as well.
 fn folder_key(name: Str) -> Text { listing.safe_cell(name.trim_chars(" ").trim_end_chars("/")) }
 
-// How many of the list's rows for `route` were hidden, and the accepted rows that matched any
-// route's.
-data Tally { route: Text?, hidden: Int = 0, used: Set<Entry> = Set() }
+// The trip of each listed row that was hidden, and the accepted rows that matched any.
+data Tally { hidden: List<TripId> = [], used: Set<Entry> = Set() }
 
-// What's left of a folder's findings, and the notes that say what was accepted.
-pub data Sifted { findings: Findings, notes: List<Text> = [] }
+// What's left of a folder's findings, and what was taken out.
+pub data Sifted { findings: Findings, accepted: report.Accepted = report.Accepted {} }
 
 spec fn matches(row: Entry, listed: Entry) -> Bool {
   row.kind == listed.kind
@@ -83,14 +82,7 @@ spec fn is_matched(rows: Rows, listed: Entry) -> Bool {
   any row, _ in rows { matches(row, listed) }
 }
 
-// A `route` only changes which of the hidden faults the note counts.
-pub fn sift(
-  known: Known?,
-  folder: Str,
-  schedule: Feed,
-  take found: Findings,
-  route: Text? = none,
-) -> Sifted {
+pub fn sift(known: Known?, folder: Str, schedule: Feed, take found: Findings) -> Sifted {
   // No row can hide a conflict, or a row that couldn't be read.
   claim result.findings.problems == (old found).problems
   claim result.findings.conflicts == (old found).conflicts
@@ -114,13 +106,19 @@ pub fn sift(
     }
   }
 
-  accepted = known else return Sifted { findings: found }
-  rows = accepted.by_folder.get(folder_key(folder)) else return Sifted { findings: found }
+  kept = known else return Sifted { findings: found }
+  rows = kept.by_folder.get(folder_key(folder)) else return Sifted { findings: found }
 
-  var tally = Tally { route }
+  var tally = Tally {}
   left = unaccepted_faults(rows, schedule, found.stretches, edit tally)
   found.stretches = stretches.group(faults.in_order_found(left))
-  Sifted { findings: found, notes: notes(accepted.file, rows, tally) }
+  accepted = report.Accepted {
+    hidden: tally.hidden,
+    file: kept.file,
+    unused_lines: unused_lines(rows, tally.used),
+  }
+
+  Sifted { findings: found, accepted }
 }
 
 fn unaccepted_faults(rows: Rows, schedule: Feed, all: [Stretch], edit tally: Tally) -> List<Fault> {
@@ -190,7 +188,7 @@ fn unaccepted_trips(
     if matching.is_empty() {
       trips[trip] = case
     } else {
-      if schedule.trips[trip].is_on(tally.route) { tally.hidden += 1 }
+      tally.hidden.push(trip)
       tally.used.extend(matching)
     }
   }
@@ -211,20 +209,11 @@ fn matching_rows(rows: Rows, listed: Entry) -> List<Entry> {
   with_details.filter(row => rows.has(row))
 }
 
-fn notes(file: Str, rows: Rows, tally: Tally) -> List<Text> {
-  var lines = List<Text>(), unused = List<Int>()
-  if tally.hidden > 0 {
-    lines.push("Note: {tally.hidden.with_noun("accepted fault")} not shown")
-  }
-
+fn unused_lines(rows: Rows, used: Set<Entry>) -> List<Int> {
+  var lines = List<Int>()
   for row, numbers in rows {
-    if not tally.used.has(row) { unused.extend(numbers) }
+    if not used.has(row) { lines.extend(numbers) }
   }
 
-  if not unused.is_empty() {
-    numbers = unused.sorted().map(number => "{number}").join(", ")
-    lines.push("Note: lines of {file} that match nothing: {numbers}")
-  }
-
-  lines
+  lines.sorted()
 }

@@ -96,8 +96,12 @@ test "an accepted row with an extra cell is refused, even if that's blank" with 
   })
 }
 
-fn sifted(sample: Sample, rows: Str, folder: Str = "f", route: Text? = none) -> Sifted {
-  sift(read("k.csv", listing.header + rows), folder, sample.read(), sample.findings(), route)
+fn sifted(sample: Sample, rows: Str, folder: Str = "f") -> Sifted {
+  sift(read("k.csv", listing.header + rows), folder, sample.read(), sample.findings())
+}
+
+fn notes_on(sample: Sample, result: Sifted, route: Text? = none) -> List<Text> {
+  report.accepted_notes(sample.read(), result.accepted, route)
 }
 
 // What a planner does to a row. The columns are numbered as in the list.
@@ -142,7 +146,7 @@ test "accepting hides just the listed rows that match, and the notes say so" (
   var file = csv.Writer.for_programs(',')
   for row in kept { file.write_row(row) }
   route: Text? = each(none, "r0", "r1")
-  result = sifted(sample, file.take_text(), route: route)
+  result = sifted(sample, file.take_text())
 
   left = listed.filter(row => not kept.any(own => model_accepts(own, row)))
   expect contents_of(sample.rows_for(result.findings)) == contents_of(left)
@@ -163,7 +167,7 @@ test "accepting hides just the listed rows that match, and the notes say so" (
     expected.push("Note: lines of k.csv that match nothing: {unused.join(", ")}")
   }
 
-  expect result.notes == expected
+  expect notes_on(sample, result, route) == expected
 }
 
 test "a row that matches nothing changes no finding, nor their order" (feed: Messy) {
@@ -181,7 +185,8 @@ test "a list accepts its own faults, whatever their names" (name: Text, sign: u8
   sample.row(:stop_times, "{id},1,{id},8:05,8:00\n{id},2,A,8:10,8:10")
   folder = odd + each("", " ", "/", "\t")
   result = sifted(sample, listing.text(folder, sample.read(), sample.findings()), folder)
-  expect result.findings.count() == 0 and result.notes == ["Note: 1 accepted fault not shown"]
+  expect result.findings.count() == 0
+    and notes_on(sample, result) == ["Note: 1 accepted fault not shown"]
 }
 
 test "a row still matches if a spreadsheet has dropped its marks" {
@@ -196,7 +201,8 @@ test "accepting the row of a trip that has one fault twice hides both" {
   var sample = main_street()
   sample.trip("t", "A@8:00-12:00 B@12:05 A@12:10-17:00 B@17:05")
   result = sifted(sample, "f,1,Long gap,1,t,A,\"Long gap at A: 12:10, then 17:00\"")
-  expect result.findings.count() == 0 and result.notes == ["Note: 1 accepted fault not shown"]
+  expect result.findings.count() == 0
+    and notes_on(sample, result) == ["Note: 1 accepted fault not shown"]
 }
 
 test "what's accepted leaves the list, and a blank trip matches any" with scenarios {

@@ -130,7 +130,7 @@ fn check_folder(
 
   // Nor if anything on its roads is left, once what's accepted is taken out.
   claim if result is :clean and options.trip is none and options.route is none {
-    any accept.sift(_, _, _, _, _) returned sifted { sifted.findings.stretches.is_empty() }
+    any accept.sift(_, _, _, _) returned sifted { sifted.findings.stretches.is_empty() }
   }
 
   // A route is called clean only if it has a trip, and none of its trips is in an overlap, or has a
@@ -142,7 +142,7 @@ fn check_folder(
           (known is not none or narrow.has_no_fault(id, schedule, found))
             and narrow.has_no_overlap(id, schedule, found)
         })
-        and any accept.sift(_, _, _, _, _) returned sifted {
+        and any accept.sift(_, _, _, _) returned sifted {
           narrow.has_no_fault(id, schedule, sifted.findings)
         }
     }
@@ -171,15 +171,15 @@ fn check_folder(
   }
 
   // Accepting comes first, so that a row which another route needs isn't said to match nothing.
-  accept.Sifted { findings: unaccepted, notes } =
-    accept.sift(known, name, schedule, check.findings(schedule, options.limits()), route)
+  accept.Sifted { findings: unaccepted, accepted } =
+    accept.sift(known, name, schedule, check.findings(schedule, options.limits()))
   findings = narrow.to_route(route, schedule, unaccepted)
   outcome: Outcome = if findings.count() == 0 { :clean } else { :findings }
   if options.list {
     return print(listing.text(name, schedule, findings), outcome)
   }
 
-  print(separator + report.text(name, schedule, findings, notes, route), outcome)
+  print(separator + report.text(name, schedule, findings, accepted, route), outcome)
 }
 
 // Returns `outcome`, unless the text can't be written.

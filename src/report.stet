@@ -7,26 +7,33 @@ import ./calendar
 import ./check { Findings }
 import ./clock
 import ./faults { Case, Fault, Run, Turnaround }
-import ./feed { Feed, StopId, Trip, VehicleId }
+import ./feed { Feed, StopId, Trip, TripId, VehicleId }
 import ./fit { Place }
 import ./sheet
 import ./stretches { Stretch }
 import ./timeline { Booking }
 import ./vehicles
 
+// What `--accept` did in one folder, whatever the route.
+pub data Accepted {
+  hidden: List<TripId> = [],  // The trip of each row that it took out of the list.
+  file: Text = "",
+  unused_lines: List<Int> = [],  // These lines of the file match nothing.
+}
+
 // If the findings were narrowed to a `route`, just its trips are counted.
 pub fn text(
   name: Str,
   schedule: Feed,
   findings: Findings,
-  last_notes: [Text] = [],
+  accepted: Accepted = Accepted {},
   route: Text? = none,
 ) -> Text {
   count = if findings.count() == 0 { "no findings" } else { findings.count().with_noun("finding") }
   trips = schedule.trips.count(trip => trip.is_on(route)).with_noun("trip")
   on_route = route.map(id => " on route {id}") else ""
   var lines: List<Text> = ["{name}: {count} in {trips}{on_route}"]
-  lines += notes(schedule, route) + last_notes
+  lines += notes(schedule, route) + accepted_notes(schedule, accepted, route)
   if not findings.problems.is_empty() {
     lines += ["", "In the files"]
     for problem in findings.problems { lines.push("  {problem_line(problem)}") }
@@ -68,6 +75,21 @@ fn notes(schedule: Feed, route: Text?) -> List<Text> {
   unread = schedule.unread_assignment_columns
   if not unread.is_empty() {
     lines.push("Note: columns not read in vehicle_assignments.txt: {unread.join(", ")}")
+  }
+
+  lines
+}
+
+pub fn accepted_notes(schedule: Feed, accepted: Accepted, route: Text?) -> List<Text> {
+  var lines = List<Text>()
+  hidden = accepted.hidden.count(trip => schedule.trips[trip].is_on(route))
+  if hidden > 0 {
+    lines.push("Note: {hidden.with_noun("accepted fault")} not shown")
+  }
+
+  if not accepted.unused_lines.is_empty() {
+    numbers = accepted.unused_lines.map(number => "{number}").join(", ")
+    lines.push("Note: lines of {accepted.file} that match nothing: {numbers}")
   }
 
   lines
