@@ -1,7 +1,7 @@
 // Reads the rows that a planner has kept from a list, and takes their faults out of the findings.
 import ./check { Findings }
-import ./faults { Case, Fault, has_case }
-import ./feed { Feed, StopId, TripId }
+import ./faults { Case, has_case }
+import ./feed { Feed, StopId }
 import ./listing { Entry }
 import ./report
 import ./sheet
@@ -64,8 +64,9 @@ fn as_listed(entry: Entry) -> Entry {
 // A cell loses the spaces around it when it's read, so a folder's name has to as well.
 fn folder_key(name: Str) -> Text { listing.safe_cell(name.trim_chars(" ").trim_end_chars("/")) }
 
-// The trip of each listed row that was hidden, and the accepted rows that matched any.
-data Tally { hidden: List<TripId> = [], used: Set<Entry> = Set() }
+// The list's rows that were matched, each by its stops and its case, and the accepted rows that
+// matched them.
+data Matches { listed: Set<(List<StopId>, Case)> = Set(), used: Set<Entry> = Set() }
 
 // What's left of a folder's findings, and what was taken out.
 pub data Sifted { findings: Findings, accepted: report.Accepted = report.Accepted {} }
@@ -109,91 +110,47 @@ pub fn sift(known: Known?, folder: Str, schedule: Feed, take found: Findings) ->
   kept = known else return Sifted { findings: found }
   rows = kept.by_folder.get(folder_key(folder)) else return Sifted { findings: found }
 
-  var tally = Tally {}
-  left = unaccepted_faults(rows, schedule, found.stretches, edit tally)
-  found.stretches = stretches.group(faults.in_order_found(left))
+  Matches { listed, used } = find_matches(rows, schedule, found.stretches)
+  found.stretches =
+    stretches.keeping(found.stretches, (stops, _, case) => not listed.has((copy stops, case)))
   accepted = report.Accepted {
-    hidden: tally.hidden,
+    hidden: listed.map(((_, case)) => case.trip),
     file: kept.file,
-    unused_lines: unused_lines(rows, tally.used),
+    unused_lines: unused_lines(rows, used),
   }
 
   Sifted { findings: found, accepted }
 }
 
-fn unaccepted_faults(rows: Rows, schedule: Feed, all: [Stretch], edit tally: Tally) -> List<Fault> {
+fn find_matches(rows: Rows, schedule: Feed, all: [Stretch]) -> Matches {
+  // A trip's fault is among them exactly when a row matches its row of the list.
+  claim every (stops, case) in result.listed { is_matched(rows, listed_row(schedule, stops, case)) }
   claim every stretch in all {
     every fault in stretch.faults {
-      every trip, case in fault.trips {
-        is_matched(rows, listed_row(schedule, fault.stops, case))
-          or has_case(result, fault.stops, trip, case)
+      every _, case in fault.trips {
+        if is_matched(rows, listed_row(schedule, fault.stops, case)) {
+          result.listed.has((fault.stops, case))
+        }
       }
     }
   }
 
-  var left = List<Fault>()
-  for index, stretch in all {
-    invariant every done in all[..index] {
-      every fault in done.faults {
-        every trip, case in fault.trips {
-          is_matched(rows, listed_row(schedule, fault.stops, case))
-            or has_case(left, fault.stops, trip, case)
-        }
+  var found = Matches {}
+  for stretch in all {
+    for fault in stretch.faults {
+      for _, case in fault.trips {
+        matching = matching_rows(rows, listed_row(schedule, fault.stops, case))
+        if not matching.is_empty() { found.listed.add((fault.stops, case)) }
+        found.used.extend(matching)
       }
-    }
-
-    spec before = left
-    for at, fault in stretch.faults {
-      invariant every kept in before { left.has(kept) }
-      invariant every done in stretch.faults[..at] {
-        every trip, case in done.trips {
-          is_matched(rows, listed_row(schedule, done.stops, case))
-            or has_case(left, done.stops, trip, case)
-        }
-      }
-
-      trips = unaccepted_trips(rows, schedule, fault, edit tally)
-      if not trips.is_empty() { left.push(Fault { stops: fault.stops, trips }) }
     }
   }
 
-  left
+  found
 }
 
 fn listed_row(schedule: Feed, stops: [StopId], case: Case) -> Entry {
   as_listed(listing.case_entry(schedule, stops, case))
-}
-
-fn unaccepted_trips(
-  rows: Rows,
-  schedule: Feed,
-  fault: Fault,
-  edit tally: Tally,
-) -> Map<TripId, Case> {
-  // A trip stays, with its own figures, exactly when no row matches its row of the list.
-  claim every trip, case in result { fault.trips.get(trip) == case }
-  claim every trip, case in fault.trips {
-    result.has(trip) == not is_matched(rows, listed_row(schedule, fault.stops, case))
-  }
-
-  var trips = Map<TripId, Case>()
-  for trip, case in fault.trips {
-    invariant every done, _ in trips { not _rest.has(done) }
-    invariant every done, own in fault.trips {
-      _rest.has(done)
-        or trips.has(done) == not is_matched(rows, listed_row(schedule, fault.stops, own))
-    }
-
-    matching = matching_rows(rows, listed_row(schedule, fault.stops, case))
-    if matching.is_empty() {
-      trips[trip] = case
-    } else {
-      tally.hidden.push(trip)
-      tally.used.extend(matching)
-    }
-  }
-
-  trips
 }
 
 // There may be very many rows, so this looks up each of the eight that could match.

@@ -1,9 +1,9 @@
 // Narrows a feed's findings to one route. The checks still run on every trip, since routes can
 // share a vehicle.
 import ./check { Findings }
-import ./faults { Fault, has_case }
+import ./faults { has_case }
 import ./feed { Feed, TripId }
-import ./stretches { Stretch }
+import ./stretches
 import ./vehicles { Conflict, Overlap }
 
 spec fn is_own(route: Text?, schedule: Feed, id: TripId) -> Bool {
@@ -62,48 +62,10 @@ pub fn to_route(route: Text?, schedule: Feed, take found: Findings) -> Findings 
 
   if route is none { return found }
 
-  left = own_faults(route, schedule, found.stretches)
-  found.stretches = stretches.group(faults.in_order_found(left))
+  found.stretches =
+    stretches.keeping(found.stretches, (_, trip, _) => schedule.trips[trip].is_on(route))
   found.conflicts = own_conflicts(route, schedule, found.conflicts)
   found
-}
-
-fn own_faults(route: Text?, schedule: Feed, all: [Stretch]) -> List<Fault> {
-  claim every stretch in all {
-    every fault in stretch.faults {
-      every trip, case in fault.trips {
-        if is_own(route, schedule, trip) { has_case(result, fault.stops, trip, case) }
-      }
-    }
-  }
-
-  claim every fault in result {
-    every trip, _ in fault.trips { is_own(route, schedule, trip) }
-  }
-
-  var left = List<Fault>()
-  for index, stretch in all {
-    invariant every done in all[..index] {
-      every fault in done.faults {
-        every trip, case in fault.trips {
-          if is_own(route, schedule, trip) { has_case(left, fault.stops, trip, case) }
-        }
-      }
-    }
-
-    for at, fault in stretch.faults {
-      invariant every done in stretch.faults[..at] {
-        every trip, case in done.trips {
-          if is_own(route, schedule, trip) { has_case(left, done.stops, trip, case) }
-        }
-      }
-
-      trips = fault.trips.filter((trip, _) => schedule.trips[trip].is_on(route))
-      if not trips.is_empty() { left.push(Fault { stops: fault.stops, trips }) }
-    }
-  }
-
-  left
 }
 
 // An overlap with another route's trip stays, or neither route's check would report it.

@@ -1,6 +1,6 @@
 // Groups faults by stretch of road, so that one misplaced stop makes one finding.
 import graph
-import ./faults { Fault }
+import ./faults { Case, Fault, has_case }
 import ./feed { StopId, TripId }
 
 pub data Stretch { faults: List<Fault> } where not faults.is_empty()
@@ -63,6 +63,65 @@ pub fn group(take all: List<Fault>) -> List<Stretch> {
   }
 
   grouped
+}
+
+// Takes the other trips out of each fault, and groups what's left as if they'd never been found.
+// `is_kept` is given a fault's stops, one of its trips, and that trip's figures.
+pub fn keeping(all: [Stretch], is_kept: fn([StopId], TripId, Case) -> Bool) -> List<Stretch> {
+  claim every stretch in all {
+    every fault in stretch.faults {
+      every trip, case in fault.trips {
+        if is_kept(fault.stops, trip, case) {
+          any kept in result { has_case(kept.faults, fault.stops, trip, case) }
+        }
+      }
+    }
+  }
+
+  group(faults.in_order_found(kept_faults(all, is_kept)))
+}
+
+fn kept_faults(all: [Stretch], is_kept: fn([StopId], TripId, Case) -> Bool) -> List<Fault> {
+  // Each trip that's to be kept still has its fault, with its own figures.
+  claim every stretch in all {
+    every fault in stretch.faults {
+      every trip, case in fault.trips {
+        if is_kept(fault.stops, trip, case) { has_case(result, fault.stops, trip, case) }
+      }
+    }
+  }
+
+  // No other is left, and none is made up.
+  claim every fault in result {
+    every trip, case in fault.trips {
+      is_kept(fault.stops, trip, case)
+        and any stretch in all { has_case(stretch.faults, fault.stops, trip, case) }
+    }
+  }
+
+  var left = List<Fault>()
+  for index, stretch in all {
+    invariant every done in all[..index] {
+      every fault in done.faults {
+        every trip, case in fault.trips {
+          if is_kept(fault.stops, trip, case) { has_case(left, fault.stops, trip, case) }
+        }
+      }
+    }
+
+    for at, fault in stretch.faults {
+      invariant every done in stretch.faults[..at] {
+        every trip, case in done.trips {
+          if is_kept(done.stops, trip, case) { has_case(left, done.stops, trip, case) }
+        }
+      }
+
+      trips = fault.trips.filter((trip, case) => is_kept(fault.stops, trip, case))
+      if not trips.is_empty() { left.push(Fault { stops: fault.stops, trips }) }
+    }
+  }
+
+  left
 }
 
 pub fn Stretch.trip_count(self) -> Int {
