@@ -83,6 +83,10 @@ table Outcome | exit_code: u8 {
   output_lost | 3
 }
 
+fn Outcome.or_worse(self, other: Outcome) -> Outcome {
+  if other.exit_code > @exit_code { other } else { self }
+}
+
 // A link that leads nowhere reads like a missing file, but the feed was meant to have that file.
 fn read_if_present(path: Path, file: gtfs.File) -> List<u8>? {
   io.read(path) catch io.Error { reason: :missing, .. } {
@@ -91,7 +95,7 @@ fn read_if_present(path: Path, file: gtfs.File) -> List<u8>? {
   }
 }
 
-fn load(folder: Path) -> Feed {
+fn read_feed(folder: Path) -> Feed {
   details = io.stat(folder) else fail sheet.Unreadable { message: "no such folder" }
   if details.kind is not :folder {
     fail sheet.Unreadable { message: "this isn't a folder. If it's a zip file, unzip it first" }
@@ -105,37 +109,59 @@ fn load(folder: Path) -> Feed {
   gtfs.read(files)
 }
 
-fn complain(outcome: Outcome, message: Str) -> Outcome {
-  _ = io.report(outcome.exit_code, "buscheck: {system.unquoted_line(message)}")
-  outcome
+// The failure for a folder that gets a message in place of a report.
+data Unchecked { message: Text }
+
+fn load(folder: cli.File) -> Feed {
+  read_feed(folder.path()) catch e {
+    fail match e {
+      sheet.Unreadable(reason) => Unchecked { message: "{folder}: {reason.message}" }
+      io.Error(reason) => Unchecked { message: reason.unquoted() }
+    }
+  }
 }
 
-fn check_folder(
-  folder: cli.File,
+// A trip whose row is garbled could be on any route.
+fn may_have_route(schedule: Feed, route: Text) -> Bool {
+  schedule.has_garbled_trip or schedule.trips.any(trip => trip.route == route)
+}
+
+fn findings_to_show(
+  name: Str,
+  schedule: Feed,
   options: Options,
   known: accept.Known?,
-  separator: Str,
-) -> Outcome {
+) -> accept.Sifted {
+  // Accepting comes first, so that a row which another route needs isn't said to match nothing.
+  accept.Sifted { findings, accepted } =
+    accept.sift(known, name, schedule, check.findings(schedule, options.limits()))
+  accept.Sifted { findings: narrow.to_route(options.route, schedule, findings), accepted }
+}
+
+// `text` is the folder's report, or its rows of the list.
+data Checked { text: Text, outcome: Outcome }
+
+fn check_folder(folder: cli.File, options: Options, known: accept.Known?) -> Checked {
   // A folder is called clean only if it was loaded, and none of its rows was wrong.
-  claim if result is :clean and options.trip is none {
+  claim if succeeds and result.outcome is :clean {
     any load(_) returned schedule { schedule.problems.is_empty() }
   }
 
   // Nor is it if anything was found for its vehicles, or on its roads unless that was accepted.
-  claim if result is :clean and options.trip is none and options.route is none {
+  claim if succeeds and result.outcome is :clean and options.route is none {
     any check.findings(_, _) returned found {
       (found.stretches.is_empty() or known is not none) and found.conflicts.is_empty()
     }
   }
 
   // Nor if anything on its roads is left, once what's accepted is taken out.
-  claim if result is :clean and options.trip is none and options.route is none {
+  claim if succeeds and result.outcome is :clean and options.route is none {
     any accept.sift(_, _, _, _) returned sifted { sifted.findings.stretches.is_empty() }
   }
 
   // A route is called clean only if it has a trip, and none of its trips is in an overlap, or has a
   // fault that wasn't accepted.
-  claim if result is :clean and options.route is some(id) {
+  claim if succeeds and result.outcome is :clean and options.route is some(id) {
     any load(_) returned schedule {
       (any trip in schedule.trips { trip.route == id })
         and (any check.findings(_, _) returned found {
@@ -148,38 +174,24 @@ fn check_folder(
     }
   }
 
-  name = "{folder}"
-  schedule = load(folder.path()) catch e {
-    return match e {
-      sheet.Unreadable(reason) => complain(:unchecked, "{name}: {reason.message}")
-      io.Error(reason) => complain(:unchecked, reason.unquoted())
-    }
+  (name, schedule) = ("{folder}", load(folder))
+  if options.route is some(id) and not may_have_route(schedule, id) {
+    fail Unchecked { message: "{name}: there's no route \"{id}\"" }
   }
 
-  if options.trip is some(id) {
-    trip = schedule.trips.first_where(trip => trip.id == id)
-      else return complain(:unchecked, "{name}: there's no trip \"{id}\"")
-    placement = placing.place(schedule, placing.Pattern.of(trip), options.max_offset)
-    return print(report.trip_table(schedule, trip, placement.places), :clean)
+  accept.Sifted { findings, accepted } = findings_to_show(name, schedule, options, known)
+  text = if options.list {
+    listing.text(name, schedule, findings)
+  } else {
+    report.text(name, schedule, findings, accepted, options.route)
   }
 
-  route = options.route
-  if route is some(id)
-      and not schedule.trips.any(trip => trip.is_on(route))
-      and not schedule.has_garbled_trip {
-    return complain(:unchecked, "{name}: there's no route \"{id}\"")
-  }
+  Checked { text, outcome: if findings.count() == 0 { :clean } else { :findings } }
+}
 
-  // Accepting comes first, so that a row which another route needs isn't said to match nothing.
-  accept.Sifted { findings: unaccepted, accepted } =
-    accept.sift(known, name, schedule, check.findings(schedule, options.limits()))
-  findings = narrow.to_route(route, schedule, unaccepted)
-  outcome: Outcome = if findings.count() == 0 { :clean } else { :findings }
-  if options.list {
-    return print(listing.text(name, schedule, findings), outcome)
-  }
-
-  print(separator + report.text(name, schedule, findings, accepted, route), outcome)
+fn complain(outcome: Outcome, message: Str) -> Outcome {
+  _ = io.report(outcome.exit_code, "buscheck: {system.unquoted_line(message)}")
+  outcome
 }
 
 // Returns `outcome`, unless the text can't be written.
@@ -191,18 +203,53 @@ fn print(text: Str, outcome: Outcome) -> Outcome {
   outcome
 }
 
+// Prints each folder's report or rows as soon as it's checked, and returns the worst outcome.
+fn check_folders(options: Options, known: accept.Known?) -> Outcome {
+  if options.list and print(listing.header, :clean) is :output_lost { return :output_lost }
+
+  var worst = Outcome.clean, has_printed = false
+  for folder in options.folders {
+    checked = check_folder(folder, options, known) catch e {
+      worst = worst.or_worse(complain(:unchecked, e.message))
+      continue
+    }
+
+    text = if has_printed and not options.list { "\n" + checked.text } else { checked.text }
+    worst = worst.or_worse(print(text, checked.outcome))
+    if worst is :output_lost { break }
+    has_printed = true
+  }
+
+  worst
+}
+
+fn show_trip(folder: cli.File, id: Str, max_offset: Size) -> Outcome {
+  schedule = load(folder) catch e { return complain(:unchecked, e.message) }
+  trip = schedule.trips.first_where(trip => trip.id == id)
+    else return complain(:unchecked, "{folder}: there's no trip \"{id}\"")
+  placement = placing.place(schedule, placing.Pattern.of(trip), max_offset)
+  print(report.trip_table(schedule, trip, placement.places), :clean)
+}
+
 fn main() -> u8 {
-  // A later folder that's clean can't hide an earlier one that isn't.
+  // A later folder that's clean can't hide an earlier one that isn't, or that wasn't checked.
   claim if result == 0 {
-    every check_folder(_, _, _, _) returned outcome { outcome is :clean }
+    check_folder never failed
+      and (every check_folder(_, _, _) returned checked { checked.outcome is :clean })
+      and (every show_trip(_, _, _) returned outcome { outcome is :clean })
+      and every print(_, _) returned outcome { outcome is :clean }
   }
 
   // Nothing is checked or printed unless the accepted rows could be used.
   claim if accept.read failed _ {
-    check_folder never called and print never called and result == 2
+    check_folder never called and show_trip never called and print never called and result == 2
   }
 
   options = read_options() catch e { return cli.report(e) }
+  if options.trip is some(id) {
+    return show_trip(options.folders[0], id, options.max_offset).exit_code
+  }
+
   known = options.accept.map(file => accept.read("{file}", io.read(file.path()))) catch e {
     match e {
       accept.Refused(refused) => for message in refused.messages {
@@ -214,20 +261,5 @@ fn main() -> u8 {
     return Outcome.unchecked.exit_code
   }
 
-  if options.list and print(listing.header, :clean) is :output_lost {
-    return Outcome.output_lost.exit_code
-  }
-
-  var exit_code = Outcome.clean.exit_code, has_printed = false
-  for folder in options.folders {
-    outcome = check_folder(folder, options, known, if has_printed { "\n" } else { "" })
-    exit_code = max(exit_code, outcome.exit_code)
-    match outcome {
-      :clean | :findings => has_printed = true
-      :unchecked => {}
-      :output_lost => break
-    }
-  }
-
-  exit_code
+  check_folders(options, known).exit_code
 }
