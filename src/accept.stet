@@ -160,10 +160,17 @@ fn matching_rows(rows: Rows, listed: Entry) -> List<Entry> {
     if matches(row, listed) { result.has(row) }
   }
 
-  with_routes = [listed, Entry { ..listed, route: "" }]
-  with_trips = with_routes + with_routes.map(row => Entry { ..row, trip: "" })
-  with_details = with_trips + with_trips.map(row => Entry { ..row, detail: "" })
-  with_details.filter(row => rows.has(row))
+  var found = List<Entry>()
+  for route in [listed.route[..], ""] {
+    for trip in [listed.trip[..], ""] {
+      for detail in [listed.detail[..], ""] {
+        row = Entry { ..listed, route, trip, detail }
+        if rows.has(row) { found.push(row) }
+      }
+    }
+  }
+
+  found
 }
 
 fn unused_lines(rows: Rows, used: Set<Entry>) -> List<Int> {

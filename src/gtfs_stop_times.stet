@@ -126,11 +126,12 @@ fn mark_repeated_numbers(trip: Str, edit rows: List<CallRow>, edit problems: Pro
 }
 
 // Each row that has a number counts as a stop here, even if that's repeated.
-fn incompleteness(all: [CallRow]) -> Str? {
-  rows = all.filter(row => row.number() is not none)
-  if rows.size < 2 { return "has fewer than two stops" }
-  if rows[0].times() is none { return "has no time at its first stop" }
-  if rows[rows.size - 1].times() is none { return "has no time at its last stop" }
+fn incompleteness(rows: [CallRow]) -> Str? {
+  first = rows.find_where(row => row.number() is not none) else 0
+  last = rows.find_last_where(row => row.number() is not none) else 0
+  if first == last { return "has fewer than two stops" }
+  if rows[first].times() is none { return "has no time at its first stop" }
+  if rows[last].times() is none { return "has no time at its last stop" }
   none
 }
 
