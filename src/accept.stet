@@ -1,6 +1,6 @@
 // Reads the rows that a planner has kept from a list, and takes their faults out of the findings.
 import ./check { Findings }
-import ./faults { Case, has_case }
+import ./faults { Case, Fault, has_case }
 import ./feed { Feed, StopId }
 import ./listing { Entry }
 import ./report
@@ -136,17 +136,70 @@ fn find_matches(rows: Rows, schedule: Feed, all: [Stretch]) -> Matches {
   }
 
   var found = Matches {}
-  for stretch in all {
-    for fault in stretch.faults {
-      for _, case in fault.trips {
-        matching = matching_rows(rows, listed_row(schedule, fault.stops, case))
-        if not matching.is_empty() { found.listed.add((fault.stops, case)) }
-        found.used.extend(matching)
+  for index, stretch in all {
+    invariant every (stops, case) in found.listed {
+      is_matched(rows, listed_row(schedule, stops, case))
+    }
+
+    invariant every done in all[..index] {
+      every fault in done.faults {
+        every _, case in fault.trips {
+          if is_matched(rows, listed_row(schedule, fault.stops, case)) {
+            found.listed.has((fault.stops, case))
+          }
+        }
       }
+    }
+
+    spec before = found.listed
+    for at, fault in stretch.faults {
+      invariant every (stops, case) in found.listed {
+        is_matched(rows, listed_row(schedule, stops, case))
+      }
+
+      invariant every earlier in before { found.listed.has(earlier) }
+      invariant every done in stretch.faults[..at] {
+        every _, case in done.trips {
+          if is_matched(rows, listed_row(schedule, done.stops, case)) {
+            found.listed.has((done.stops, case))
+          }
+        }
+      }
+
+      found.add(rows, schedule, fault)
     }
   }
 
   found
+}
+
+fn Matches.add(edit self, rows: Rows, schedule: Feed, fault: Fault) {
+  claim every earlier in old @listed { @listed.has(earlier) }
+  claim every (stops, case) in @listed {
+    (old @listed).has((stops, case)) or is_matched(rows, listed_row(schedule, stops, case))
+  }
+
+  claim every _, case in fault.trips {
+    if is_matched(rows, listed_row(schedule, fault.stops, case)) {
+      @listed.has((fault.stops, case))
+    }
+  }
+
+  for _, case in fault.trips {
+    invariant every (stops, own) in @listed {
+      (old @listed).has((stops, own)) or is_matched(rows, listed_row(schedule, stops, own))
+    }
+
+    invariant every done, own in fault.trips {
+      if not _rest.has(done) and is_matched(rows, listed_row(schedule, fault.stops, own)) {
+        @listed.has((fault.stops, own))
+      }
+    }
+
+    matching = matching_rows(rows, listed_row(schedule, fault.stops, case))
+    if not matching.is_empty() { @listed.add((fault.stops, case)) }
+    @used.extend(matching)
+  }
 }
 
 fn listed_row(schedule: Feed, stops: [StopId], case: Case) -> Entry {

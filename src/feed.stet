@@ -74,4 +74,4 @@ pub data Feed {
   problems: List<sheet.Problem> = [],
   has_garbled_trip: Bool = false,  // Such a row isn't among the trips, and could be on any route.
   unread_assignment_columns: List<Text> = [],
-}
+} where not has_garbled_trip or not problems.is_empty()

@@ -115,6 +115,11 @@ fn misnumbered_times(omissions: [Omission]) -> List<Time> {
 }
 
 fn omissions_within(all: Omissions, span: Span) -> [Omission] {
+  claim every omission in result { all.has(omission) and is_within(omission, span) }
+  claim every omission in all {
+    if is_within(omission, span) { result.has(omission) }
+  }
+
   later = all[all.partition_point(omission => omission.next_call <= span.from)..]
   later[..later.partition_point(omission => omission.next_call <= span.to)]
 }
@@ -125,6 +130,10 @@ fn may_be_filled(trip: Trip, gap: Gap, misnumbered: [Time], limit: u16) -> Bool 
   claim if has_unreadable_time(trip, gap) { result }
 
   within = omissions_within(trip.omissions, gap.span)
+  prove if is_whole(trip, gap) { within.is_empty() } by {
+    prove if not within.is_empty() { within.has(within[0]) }
+  }
+
   if within.any(omission => omission.what is :unreadable_time) { return true }
 
   // A misnumbered call may belong where any such row stands, or wherever the numbers skip.

@@ -109,7 +109,9 @@ fn kept_faults(all: [Stretch], is_kept: fn([StopId], TripId, Case) -> Bool) -> L
       }
     }
 
+    spec before = left
     for at, fault in stretch.faults {
+      invariant every kept in before { left.has(kept) }
       invariant every done in stretch.faults[..at] {
         every trip, case in done.trips {
           if is_kept(done.stops, trip, case) { has_case(left, done.stops, trip, case) }
@@ -117,6 +119,10 @@ fn kept_faults(all: [Stretch], is_kept: fn([StopId], TripId, Case) -> Bool) -> L
       }
 
       trips = fault.trips.filter((trip, case) => is_kept(fault.stops, trip, case))
+      prove every trip, case in fault.trips {
+        if is_kept(fault.stops, trip, case) { trips.get(trip) == case }
+      }
+
       if not trips.is_empty() { left.push(Fault { stops: fault.stops, trips }) }
     }
   }
