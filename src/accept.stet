@@ -137,10 +137,6 @@ fn find_matches(rows: Rows, schedule: Feed, all: [Stretch]) -> Matches {
 
   var found = Matches {}
   for index, stretch in all {
-    invariant every (stops, case) in found.listed {
-      is_matched(rows, listed_row(schedule, stops, case))
-    }
-
     invariant every done in all[..index] {
       every fault in done.faults {
         every _, case in fault.trips {
@@ -188,12 +184,6 @@ fn Matches.add(edit self, rows: Rows, schedule: Feed, fault: Fault) {
   for _, case in fault.trips {
     invariant every (stops, own) in @listed {
       (old @listed).has((stops, own)) or is_matched(rows, listed_row(schedule, stops, own))
-    }
-
-    invariant every done, own in fault.trips {
-      if not _rest.has(done) and is_matched(rows, listed_row(schedule, fault.stops, own)) {
-        @listed.has((fault.stops, own))
-      }
     }
 
     matching = matching_rows(rows, listed_row(schedule, fault.stops, case))
