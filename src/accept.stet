@@ -107,6 +107,17 @@ pub fn sift(known: Known?, folder: Str, schedule: Feed, take found: Findings) ->
     }
   }
 
+  // And none that's left is matched.
+  claim if known is some(given) and given.by_folder.get(folder_key(folder)) is some(own) {
+    every stretch in result.findings.stretches {
+      every fault in stretch.faults {
+        every _, case in fault.trips {
+          not is_matched(own, listed_row(schedule, fault.stops, case))
+        }
+      }
+    }
+  }
+
   kept = known else return Sifted { findings: found }
   rows = kept.by_folder.get(folder_key(folder)) else return Sifted { findings: found }
 

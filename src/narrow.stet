@@ -44,6 +44,15 @@ pub fn to_route(route: Text?, schedule: Feed, take found: Findings) -> Findings 
     }
   }
 
+  // No other route's trip is left in a fault.
+  claim every stretch in result.stretches {
+    every fault in stretch.faults {
+      every trip, _ in fault.trips {
+        if Int(trip) < schedule.trips.size { is_own(route, schedule, trip) }
+      }
+    }
+  }
+
   // No trip of the route loses an overlap, whichever route the other trip is on.
   claim every conflict in (old found).conflicts {
     every overlap in conflict.overlaps {

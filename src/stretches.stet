@@ -13,6 +13,11 @@ pub fn group(take all: List<Fault>) -> List<Stretch> {
     any stretch in result { stretch.faults.has(fault) }
   }
 
+  // None is made up.
+  claim every stretch in result {
+    every fault in stretch.faults { (old all).has(fault) }
+  }
+
   var joined = graph.UnionFind.new(), first_fault_at = Map<StopId, Size>()
   for index, fault in all {
     for stop in fault.stops {
@@ -26,6 +31,10 @@ pub fn group(take all: List<Fault>) -> List<Stretch> {
     invariant roots.size == index
     invariant every i in 0..index {
       by_root.get(roots[i]) is some(members) and members.has((old all)[i])
+    }
+
+    invariant every _, members in by_root {
+      every member in members { (old all).has(member) }
     }
 
     root = joined.find(index)
@@ -74,6 +83,15 @@ pub fn keeping(all: [Stretch], is_kept: fn([StopId], TripId, Case) -> Bool) -> L
         if is_kept(fault.stops, trip, case) {
           any kept in result { has_case(kept.faults, fault.stops, trip, case) }
         }
+      }
+    }
+  }
+
+  claim every stretch in result {
+    every fault in stretch.faults {
+      every trip, case in fault.trips {
+        is_kept(fault.stops, trip, case)
+          and any source in all { has_case(source.faults, fault.stops, trip, case) }
       }
     }
   }
