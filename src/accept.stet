@@ -118,15 +118,15 @@ pub fn sift(known: Known?, folder: Str, schedule: Feed, take found: Findings) ->
     }
   }
 
-  kept = known else return Sifted { findings: found }
-  rows = kept.by_folder.get(folder_key(folder)) else return Sifted { findings: found }
+  accepting = known else return Sifted { findings: found }
+  rows = accepting.by_folder.get(folder_key(folder)) else return Sifted { findings: found }
 
   Matches { listed, used } = find_matches(rows, schedule, found.stretches)
   found.stretches =
     stretches.keeping(found.stretches, (stops, _, case) => not listed.has((copy stops, case)))
   accepted = report.Accepted {
     hidden: listed.map(((_, case)) => case.trip),
-    file: kept.file,
+    file: accepting.file,
     unused_lines: unused_lines(rows, used),
   }
 

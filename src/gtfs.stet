@@ -43,7 +43,7 @@ data TripIndex {
   by_id: Map<Text, TripId?> = Map(),  // A trip whose row is garbled has no TripId.
   by_block: Map<Text, List<TripId>> = Map(),
   lines: List<Int> = [],                            // Each trip's line in trips.txt.
-  partly_read_services: Map<TripId, Text> = Map(),  // The service_id of each trip that has one.
+  partly_read_services: Map<TripId, Text> = Map(),  // These trips' services are partly read.
   has_garbled_row: Bool = false,
 }
 

@@ -3,7 +3,7 @@ part of gtfs
 
 type TimeCell = blank | unreadable | time(clock.Written)
 
-// A row is misnumbered unless its stop_sequence is its own. An earlier row has a repeated one.
+// A row is misnumbered unless its stop_sequence is its own. It's repeated if an earlier row has it.
 type Sequence = own(u64) | repeated(u64) | unreadable
 
 // A row of stop_times.txt. It has no `stop` if that can't be used.
