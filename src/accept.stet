@@ -65,8 +65,8 @@ fn as_listed(entry: Entry) -> Entry {
 fn folder_key(name: Str) -> Text { listing.safe_cell(name.trim_chars(" ").trim_end_chars("/")) }
 
 // The list's rows that were matched, each by its stops and its case, and the accepted rows that
-// matched them.
-data Matches { listed: Set<(List<StopId>, Case)> = Set(), used: Set<Entry> = Set() }
+// matched them, each by the first line that it's on.
+data Matches { listed: Set<(List<StopId>, Case)> = Set(), used: Set<Int> = Set() }
 
 // What's left of a folder's findings, and what was taken out.
 pub data Sifted { findings: Findings, accepted: report.Accepted = report.Accepted {} }
@@ -199,7 +199,7 @@ fn Matches.add(edit self, rows: Rows, schedule: Feed, fault: Fault) {
 
     matching = matching_rows(rows, listed_row(schedule, fault.stops, case))
     if not matching.is_empty() { @listed.add((fault.stops, case)) }
-    @used.extend(matching)
+    for row in matching { @used.add(rows[row][0]) }
   }
 }
 
@@ -214,11 +214,13 @@ fn matching_rows(rows: Rows, listed: Entry) -> List<Entry> {
     if matches(row, listed) { result.has(row) }
   }
 
-  var found = List<Entry>()
-  for route in [listed.route[..], ""] {
-    for trip in [listed.trip[..], ""] {
-      for detail in [listed.detail[..], ""] {
-        row = Entry { ..listed, route, trip, detail }
+  var found = List<Entry>(), row = copy listed
+  for detail in [listed.detail[..], ""] {
+    row.detail = detail
+    for route in [listed.route[..], ""] {
+      row.route = route
+      for trip in [listed.trip[..], ""] {
+        row.trip = trip
         if rows.has(row) { found.push(row) }
       }
     }
@@ -227,10 +229,10 @@ fn matching_rows(rows: Rows, listed: Entry) -> List<Entry> {
   found
 }
 
-fn unused_lines(rows: Rows, used: Set<Entry>) -> List<Int> {
+fn unused_lines(rows: Rows, used: Set<Int>) -> List<Int> {
   var lines = List<Int>()
-  for row, numbers in rows {
-    if not used.has(row) { lines.extend(numbers) }
+  for _, numbers in rows {
+    if not used.has(numbers[0]) { lines.extend(numbers) }
   }
 
   lines.sorted()
