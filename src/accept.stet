@@ -197,6 +197,13 @@ fn Matches.add(edit self, rows: Rows, schedule: Feed, fault: Fault) {
       (old @listed).has((stops, own)) or is_matched(rows, listed_row(schedule, stops, own))
     }
 
+    // Each trip that's done has been added if it matches.
+    invariant every done, own in fault.trips {
+      if not _rest.has(done) and is_matched(rows, listed_row(schedule, fault.stops, own)) {
+        @listed.has((fault.stops, own))
+      }
+    }
+
     matching = matching_rows(rows, listed_row(schedule, fault.stops, case))
     if not matching.is_empty() { @listed.add((fault.stops, case)) }
     for row in matching { @used.add(rows[row][0]) }
